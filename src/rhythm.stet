@@ -1,0 +1,74 @@
+// Patterns of strong and weak syllables, and the masks that summarize sets of them.
+import ./sound { Beat, Sound }
+
+table beat_of(mark: u8) -> Beat? {
+  '/' or '1' => :strong
+  'x' or '0' => :weak
+  _          => none
+}
+
+// Reads a pattern such as "x/" or "01". Returns none if it's empty or has any other mark.
+pub fn parse(pattern: Str) -> List<Beat>? {
+  if pattern.is_empty() { return none }
+  var beats = List<Beat>()
+  for mark in pattern.bytes { beats.push(try beat_of(mark)) }
+  beats
+}
+
+pub fn show(beats: [Beat]) -> Text {
+  beats.map(beat => if beat == :strong { "/" } else { "x" }).join("")
+}
+
+pub fn of(sounds: [Sound]) -> List<Beat> { sounds.filter_map(sound => sound.kind.beat) }
+
+// A set of rhythms. Each rhythm of n syllables, up to four, has its own bit among the 2^n that
+// start at bit 2^n. All the longer ones share bit 0, so a mask may seem to have one of those and
+// not.
+pub data Mask { bits: u32 }
+
+pub const no_rhythms = Mask { bits: 0 }
+
+// Returns the set that has just this rhythm.
+pub fn mask(beats: [Beat]) -> Mask { Mask { bits: u32(1) << position(beats) } }
+
+type Position = Int where 0 <= it < 32
+
+fn position(beats: [Beat]) -> Position {
+  match beats {
+    [] => 1
+    [a] => 2 + Int(a)
+    [a, b] => 4 + Int(a) + 2 * Int(b)
+    [a, b, c] => 8 + Int(a) + 2 * Int(b) + 4 * Int(c)
+    [a, b, c, d] => 16 + Int(a) + 2 * Int(b) + 4 * Int(c) + 8 * Int(d)
+    else => 0
+  }
+}
+
+pub fn Mask.union(self, other: Mask) -> Mask { Mask { bits: @bits | other.bits } }
+
+pub fn Mask.overlaps(self, other: Mask) -> Bool { @bits & other.bits != 0 }
+
+// Adds a syllable to the end of every rhythm in the set. Those of one length all move together.
+pub fn Mask.followed_by(self, beat: Beat) -> Mask {
+  steps = if beat == :strong { 2 } else { 1 }
+  Mask {
+    bits: ((@bits & 0x0002) << steps)
+      | ((@bits & 0x000c) << (2 * steps))
+      | ((@bits & 0x00f0) << (4 * steps))
+      | ((@bits & 0xff00) << (8 * steps))
+      | u32(@bits & 0xffff_0001 != 0),
+  }
+}
+
+// These three are the steps by which a branch's mask is built, and none of them loses a rhythm.
+pub proof fn mask_has_its_rhythm(beats: [Beat]) { claim mask(beats).overlaps(mask(beats)) }
+
+pub proof fn union_keeps_rhythms(a: Mask, b: Mask, wanted: Mask) {
+  claim a.union(b).overlaps(wanted) == (a.overlaps(wanted) or b.overlaps(wanted))
+}
+
+pub proof fn syllable_keeps_rhythms(set: Mask, beats: [Beat], last: Beat, longer: [Beat]) {
+  require longer == beats + [last], set.overlaps(mask(beats))
+
+  claim set.followed_by(last).overlaps(mask(longer))
+}
