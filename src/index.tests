@@ -1,0 +1,58 @@
+const sample = "READ R IY1 D\nred R EH1 D\nREAD(2) R EH1 D\nRead(3) R IY1 D\nhmm HH M\n"
+
+fn said(file: [u8], word: Str) -> List<Text> {
+  open(file).pronunciations(word).map(sounds => sounds.map(each => "{each}").join(" ")).sorted()
+}
+
+test "a word's pronunciations are read back, each one once" {
+  file = pack(dictionary.parse(sample))
+  expect said(file, "read") == ["R EH1 D", "R IY1 D"]
+  expect said(file, "red") == ["R EH1 D"] and said(file, "hmm") == ["HH M"]
+  expect said(file, each("", "a", "rea", "zoo")).is_empty()
+  expect open(file).words.count() == 3 and open(file).pronunciation_count() == 4
+}
+
+type Word = a | ab | b | c
+type Spoken = k | t | ah0 | ah1 | ow2
+
+test "nothing in a dictionary is lost or added" (lines: List<(Word, Spoken, List<Spoken>)>) {
+  var text = "other AH1\n", expected = Map<Word, Set<Text>>()
+  for (word, first, rest) in lines {
+    sounds = ([first] + rest).map(each => each.name).join(" ")
+    text.add("{word.name} {sounds}\n")
+    expected.get_or_insert(word, Set()).add(sounds)
+  }
+
+  file = pack(dictionary.parse(text))
+  for word in Word.all {
+    expect said(file, word.name) == expected.get_or_insert(word, Set()).keys().sorted()
+  }
+}
+
+test "any flipped bit is noticed" {
+  var file = pack(dictionary.parse(sample))
+  for bit in 0..8 * file.size {
+    file[bit / 8] ^= u8(1) << (bit % 8)
+    if bit / 8 < signature.size {
+      expect said(file, "red") fails NotAnIndex {}
+    } else {
+      expect said(file, "red") fails Damaged {}
+    }
+
+    file[bit / 8] ^= u8(1) << (bit % 8)
+  }
+}
+
+test "a file that's cut short or has more after it is refused, even with a right checksum" {
+  file = pack(dictionary.parse(sample))
+  longer = file[..file.size - 4] + [0]
+  for size in signature.size..file.size {
+    expect said(file[..size], "red") fails Damaged {}
+    if size <= longer.size and size != file.size - 4 {
+      expect said(
+        concat([longer[..size], crc.crc32c(0, longer[..size]).le_bytes()]),
+        "red",
+      ) fails Damaged {}
+    }
+  }
+}
