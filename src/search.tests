@@ -1,0 +1,42 @@
+import ./dictionary
+
+const sample = """
+  night N AY1 T
+  light L AY1 T
+  knight N AY1 T
+  ite AY1 T
+  delight D IH0 L AY1 T
+  dynamite D AY1 N AH0 M AY2 T
+  applied AH0 P L AY1 D
+  lighter L AY1 T ER0
+  """
+
+fn search(given: Str, pattern: Str, large_branch: Size) -> (List<Text>, Effort) {
+  file = index.pack(dictionary.parse(sample), large_branch)
+  packed = index.open(file)
+  beats = rhythm.parse(pattern) else panic("a test's pattern is valid")
+  var effort = Effort {}
+  hits = find(packed, packed.pronunciations(given)[0], beats, families.parse("T D"), edit effort)
+  (hits.map(hit => "{packed.words.get(hit.word)} {hit.swaps}").sorted(), effort)
+}
+
+test "a walk finds the same words, however many branches have masks" {
+  large_branch = each(1, 3, 1000)
+  expect search("night", "/", large_branch).0 == ["ite 0", "light 0"]
+  expect search("ite", "/", large_branch).0 == ["knight 0", "light 0", "night 0"]
+  expect search("night", "x/", large_branch).0 == ["applied 1", "delight 0"]
+  expect search("light", "x/", large_branch).0 == ["applied 1"]
+  expect search("night", "/x/", large_branch).0 == ["dynamite 0"]
+  expect search("night", "/x", large_branch).0.is_empty()
+}
+
+test "masks skip the hopeless branches" {
+  // Without masks, it goes down to the first wrong syllable of every word in T and in D.
+  expect search("night", "/x/", 1000).1 == Effort { visited: 17, skipped: 0 }
+
+  // With them, it turns back at D and at AY1 T, and only follows "dynamite".
+  expect search("night", "/x/", 1).1 == Effort { visited: 10, skipped: 2 }
+
+  // No word at all has this rhythm, which the root knows.
+  expect search("night", "xx/", 1).1 == Effort { visited: 1, skipped: 1 }
+}
