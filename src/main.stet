@@ -3,23 +3,38 @@ import cli
 import io
 import system
 import ./dictionary
-import ./index
+import ./families { Families }
+import ./index { Index }
+import ./packed/damage { Damaged }
+import ./rhythm
+import ./search { Effort }
+import ./sound { Sound }
+import ./suggest { Request }
 
 // Finds rhymes that fit the beat of a line.
 type Command =
   | pack(dictionary: cli.File, PackOptions)  // pack a pronouncing dictionary into an index
+  // list rhymes that fit a pattern, such as x/ for weak-strong
+  | find(index: cli.File, word: Text, pattern: Text, FindOptions)
 
 data PackOptions {
   out: cli.File,  // where to save the index
 }
 
+data FindOptions {
+  families: cli.File?,  // list near rhymes too, using these sound families
+}
+
 Command is cli.Cli
 PackOptions is cli.Cli { out as "-o --out INDEX" }
+FindOptions is cli.Cli { families as "-f --families FILE" }
 
 // Why a command couldn't do its job, in words for the user.
 data Trouble { message: Text }
 
-fn pack(source: Path, source_name: Str, out: Path) {
+fn warn(message: Str) { Log.line("rhyme: {system.unquoted_line(message)}") }
+
+fn pack(source: Path, source_name: Str, out: Path) -> u8 {
   // A dictionary is never replaced by its own index.
   claim before io.save(saved, _) { io.is_same_file(source, saved) returned false }
 
@@ -29,28 +44,75 @@ fn pack(source: Path, source_name: Str, out: Path) {
   file = index.pack(parsed)
   packed = index.open(file) catch e { panic("a new index can't be opened: {e}") }
   io.save(out, file)
-  Console.print(
-    [
-      packed.words.count().with_noun("word", "words"),
-      packed.pronunciation_count().with_noun("pronunciation", "pronunciations"),
-      packed.tree.node_count().with_noun("node", "nodes"),
-      file.size.with_noun("byte", "bytes"),
-    ].join(", ")
-  )
+  sizes = [
+    packed.words.count().with_noun("word", "words"),
+    packed.pronunciation_count().with_noun("pronunciation", "pronunciations"),
+    packed.tree.node_count().with_noun("node", "nodes"),
+    file.size.with_noun("byte", "bytes"),
+  ]
+  Console.print(sizes.join(", "))
+  0
 }
 
+fn find(file: [u8], word: Str, pattern: Str, options: FindOptions) -> u8 {
+  beats = rhythm.parse(pattern) else fail Trouble {
+    message: "a pattern has / or 1 for each strong syllable, and x or 0 for each weak one",
+  }
+
+  packed = index.open(file)
+  spelling = dictionary.spelling(word)
+  request = Request {
+    spelling,
+    pronunciations: pronunciations(packed, spelling),
+    beats,
+    families: read_families(options.families, packed),
+  }
+
+  var effort = Effort {}
+  suggestions = suggest.list(packed, request, edit effort)
+  if suggestions.is_empty() {
+    warn(suggest.why_none(request))
+    return 1
+  }
+
+  for suggestion in suggestions { Console.print(suggestion.line()) }
+  0
+}
+
+fn pronunciations(packed: Index, spelling: Str) -> List<List<Sound>> {
+  found = packed.pronunciations(spelling)
+  if found.is_empty() {
+    fail Trouble { message: "\"{spelling}\" isn't in the dictionary" }
+  }
+
+  found
+}
+
+fn read_families(file: cli.File?, packed: Index) -> Families {
+  named = file else return families.empty()
+  kin = families.parse(io.read_text(named.path()))
+  strangers = kin.strangers(packed.alphabet)
+  if not strangers.is_empty() {
+    warn("{named.text()}: the dictionary has no sound named {strangers.join(" or ")}")
+  }
+
+  kin
+}
+
+// Returns 0 if all went well, 1 if there are no rhymes to list, and 2 for any trouble.
 fn main() -> u8 {
   command = cli.read<Command>("rhyme") catch e { return cli.report(e) }
   match command {
     :pack(source, options) => pack(source.path(), source.text(), options.out.path())
+    :find(file, word, pattern, options) => find(io.read(file.path()), word, pattern, options)
   } catch failure {
-    message = match failure {
+    warn(match failure {
       Trouble(trouble) => trouble.message
       io.Error(e) => e.unquoted()
-    }
+      index.NotAnIndex(e) => "{e}"
+      Damaged(e) => "{e}"
+    })
 
-    return io.report(2, "rhyme: {system.unquoted_line(message)}")
+    2
   }
-
-  0
 }

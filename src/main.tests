@@ -1,5 +1,7 @@
 // These tests run the real main on a simulated machine.
-import server/scenarios { CommandResult, check_all_or_nothing, read_file, run_command, write_file }
+import server/scenarios {
+  CommandResult, check_all_or_nothing, read_file, read_file_bytes, run_command, write_file,
+}
 
 const words = """
   ;;; A few words
@@ -51,5 +53,82 @@ test "whatever fails, the index is the old one or the new one" with scenarios {
     write_file("older", "a EY1")
     expect run_command("pack older -o index").exit_code == 0
     check_all_or_nothing("pack words -o index")
+  })
+}
+
+const more_words = """
+  APPLIED  AH0 P L AY1 D
+  BED  B EH1 D
+  RIDE  R AY1 D
+  SEED  S IY1 D
+  THE  DH AH0
+  WRITER  R AY1 T ER0
+  """
+
+fn with_index(scene: fn()) {
+  with_tool(() => {
+    write_file("words", "{words}\n{more_words}")
+    write_file("kin", "T D\nAY IY\n")
+    expect run_command("pack words -o index").exit_code == 0
+    scene()
+  })
+}
+
+fn listed(lines: [Text]) -> CommandResult { CommandResult { stdout: lines.join("\n") + "\n" } }
+
+fn no_rhymes(message: Str) -> CommandResult { CommandResult { ..trouble(message), exit_code: 1 } }
+
+test "find lists perfect rhymes, and then near ones with the fewest swaps first" with scenarios {
+  with_index(() => {
+    perfect: List<Text> = ["perfect\tbite\tB AY1 T", "perfect\tlight\tL AY1 T"]
+    expect run_command("find index Night /") == listed(perfect)
+    expect run_command("find index night 1 -f kin")
+      == listed(perfect + ["near\tride\tR AY1 D", "near\tread\tR IY1 D", "near\tseed\tS IY1 D"])
+    expect run_command("find index night x/ --families kin")
+      == listed(["perfect\tdelight\tD IH0 L AY1 T", "near\tapplied\tAH0 P L AY1 D"])
+  })
+}
+
+test "a word rhymes by each of its pronunciations, but never with itself" with scenarios {
+  with_index(() => {
+    write_file("kin", "EH IY")
+    expect run_command("find index read / -f kin")
+      == listed(["perfect\tbed\tB EH1 D", "perfect\tseed\tS IY1 D"])
+  })
+}
+
+test "find says why it has nothing to list" with scenarios {
+  with_index(() => {
+    expect run_command("find index night xx/") == no_rhymes(`no rhyme for "night" fits xx/`)
+    expect run_command("find index writer x/")
+      == no_rhymes(`to rhyme with "writer", the pattern has to end in /x`)
+    expect run_command("find index the /")
+      == no_rhymes(`"the" has no stressed vowel, so nothing rhymes with it`)
+  })
+}
+
+test "find warns of a family's sound that the dictionary doesn't have" with scenarios {
+  with_index(() => {
+    write_file("kin", "T d AY1")
+    expect run_command("find index night x/ -f kin") == CommandResult {
+      stdout: "perfect\tdelight\tD IH0 L AY1 T\n",
+      stderr: "rhyme: kin: the dictionary has no sound named d or AY1\n",
+    }
+  })
+}
+
+test "find refuses what it can't use" with scenarios {
+  with_index(() => {
+    expect run_command("find index zippo /") == trouble(`"zippo" isn't in the dictionary`)
+    expect run_command("find index night da-DUM")
+      == trouble("a pattern has / or 1 for each strong syllable, and x or 0 for each weak one")
+    expect run_command("find index night / -f gone") == trouble("gone: no such file or folder")
+    expect run_command("find words night /")
+      == trouble("this isn't an index that this version of `rhyme pack` wrote")
+
+    file = read_file_bytes("index") else panic("the index was packed")
+    write_file("index", file[..file.size / 2])
+    expect run_command("find index night /")
+      == trouble("the index is damaged, so pack the dictionary again")
   })
 }

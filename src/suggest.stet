@@ -17,6 +17,11 @@ pub data Request {
 // A perfect rhyme swaps no sounds.
 pub data Suggestion { word: Str, sounds: List<Sound>, swaps: Size }
 
+pub fn Suggestion.line(self) -> Text {
+  grade = if @swaps == 0 { "perfect" } else { "near" }
+  "{grade}\t{@word}\t{@sounds.map(heard => heard.text()).join(" ")}"
+}
+
 pub fn list(packed: Index, request: Request, edit effort: Effort) -> List<Suggestion> {
   from packed
 
@@ -84,6 +89,23 @@ fn rank(take found: List<Suggestion>) -> List<Suggestion> {
   }
 
   ranked
+}
+
+// Explains an empty list. Often the pattern is at fault, since a rhyme has the beats of the tail.
+pub fn why_none(request: Request) -> Text {
+  word = "\"{request.spelling}\""
+  endings =
+    request.pronunciations.filter_map(given => rhythm.of(given[try rhyme.tail_start(given)..]))
+  if endings.is_empty() {
+    return "{word} has no stressed vowel, so nothing rhymes with it"
+  }
+
+  if endings.any(ending => request.beats.ends_with(ending)) {
+    return "no rhyme for {word} fits {rhythm.show(request.beats)}"
+  }
+
+  shown = Set.of(endings.map(ending => rhythm.show(ending))).keys()
+  "to rhyme with {word}, the pattern has to end in {shown.join(" or ")}"
 }
 
 // One and the same pronunciation fits the rhythm, and is the kind of rhyme that it's said to be.

@@ -22,6 +22,11 @@ printf 'NIGHT  N AY1 T\nDELIGHT  D IH0 L AY1 T\nAPPLIED  AH0 P L AY1 D\n' > word
 expect_exit 0 pack words -o index
 expect_text out '3 words'
 
+printf 'T D\n' > families
+expect_exit 0 find index night x/ -f families
+printf 'perfect\tdelight\tD IH0 L AY1 T\nnear\tapplied\tAH0 P L AY1 D\n' | diff - out
+expect_exit 1 find index night /x/
+
 # A link is another name for the dictionary, so it can't be the index.
 ln -s words link
 expect_exit 2 pack words -o link
