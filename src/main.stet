@@ -23,11 +23,15 @@ data PackOptions {
 
 data FindOptions {
   families: cli.File?,  // list near rhymes too, using these sound families
+  sounds: Text?,        // say the word this way, as in "Z IH1 P OW0", in place of the dictionary's
 }
 
 Command is cli.Cli
 PackOptions is cli.Cli { out as "-o --out INDEX" }
-FindOptions is cli.Cli { families as "-f --families FILE" }
+
+FindOptions is cli.Cli {
+  families as "-f --families FILE", sounds as "-s --sounds SOUNDS"
+}
 
 // Why a command couldn't do its job, in words for the user.
 data Trouble { message: Text }
@@ -63,7 +67,7 @@ fn find(file: [u8], word: Str, pattern: Str, options: FindOptions) -> u8 {
   spelling = dictionary.spelling(word)
   request = Request {
     spelling,
-    pronunciations: pronunciations(packed, spelling),
+    pronunciations: pronunciations(packed, spelling, options.sounds),
     beats,
     families: read_families(options.families, packed),
   }
@@ -79,13 +83,25 @@ fn find(file: [u8], word: Str, pattern: Str, options: FindOptions) -> u8 {
   0
 }
 
-fn pronunciations(packed: Index, spelling: Str) -> List<List<Sound>> {
+fn pronunciations(packed: Index, spelling: Str, sounds: Str?) -> List<List<Sound>> {
+  if sounds is some(written) { return [read_sounds(written, packed)] }
   found = packed.pronunciations(spelling)
   if found.is_empty() {
-    fail Trouble { message: "\"{spelling}\" isn't in the dictionary" }
+    fail Trouble { message: "\"{spelling}\" isn't in the dictionary, so give its --sounds" }
   }
 
   found
+}
+
+// A mistyped sound is refused, since it would differ from every other and so make false rhymes.
+fn read_sounds(written: Str, packed: Index) -> List<Sound> {
+  if written.is_blank() { fail Trouble { message: "--sounds is empty" } }
+  written.words().map(each => {
+    if sound.parse(each) is some(heard) and heard.is_in(packed.alphabet) { return heard }
+    fail Trouble {
+      message: "--sounds: the dictionary has no sound {each} (a vowel needs 0, 1 or 2 after it)",
+    }
+  })
 }
 
 fn read_families(file: cli.File?, packed: Index) -> Families {

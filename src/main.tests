@@ -119,7 +119,8 @@ test "find warns of a family's sound that the dictionary doesn't have" with scen
 
 test "find refuses what it can't use" with scenarios {
   with_index(() => {
-    expect run_command("find index zippo /") == trouble(`"zippo" isn't in the dictionary`)
+    expect run_command("find index zippo /")
+      == trouble(`"zippo" isn't in the dictionary, so give its --sounds`)
     expect run_command("find index night da-DUM")
       == trouble("a pattern has / or 1 for each strong syllable, and x or 0 for each weak one")
     expect run_command("find index night / -f gone") == trouble("gone: no such file or folder")
@@ -130,5 +131,24 @@ test "find refuses what it can't use" with scenarios {
     write_file("index", file[..file.size / 2])
     expect run_command("find index night /")
       == trouble("the index is damaged, so pack the dictionary again")
+  })
+}
+
+test "--sounds says a new name, or picks one way to say a word" with scenarios {
+  with_index(() => {
+    expect run_command(`find index Brite / --sounds "B R AY2 T"`)
+      == listed(["perfect\tbite\tB AY1 T", "perfect\tlight\tL AY1 T", "perfect\tnight\tN AY1 T"])
+    expect run_command(`find index read / -s "R EH1 D"`) == listed(["perfect\tbed\tB EH1 D"])
+  })
+}
+
+test "--sounds has to use the dictionary's sounds" with scenarios {
+  with_index(() => {
+    expect run_command(`find index x / -s " "`) == trouble("--sounds is empty")
+    for wrong in ["r", "AY", "AY3", "T1"] {
+      expect run_command("find index x / -s \"{wrong} AY1 T\"") == trouble(
+        "--sounds: the dictionary has no sound {wrong} (a vowel needs 0, 1 or 2 after it)"
+      )
+    }
   })
 }

@@ -26,6 +26,11 @@ pub fn parse(written: Str) -> Sound? {
   Sound { name, kind }
 }
 
+// A vowel counts as being in an alphabet that has it with any stress.
+pub fn Sound.is_in(self, alphabet: [Sound]) -> Bool {
+  alphabet.any(known => known.name == @name and (known.kind == :consonant) == (@kind == :consonant))
+}
+
 test "a sound is a name, with a stress mark if it's a vowel" {
   expect parse("NG") == Sound { name: "NG", kind: :consonant }
   expect parse("AH0") == Sound { name: "AH", kind: :unstressed }
