@@ -24,6 +24,7 @@ data PackOptions {
 data FindOptions {
   families: cli.File?,  // list near rhymes too, using these sound families
   sounds: Text?,        // say the word this way, as in "Z IH1 P OW0", in place of the dictionary's
+  stats: Bool,          // say how much of the tree was searched
 }
 
 Command is cli.Cli
@@ -74,6 +75,12 @@ fn find(file: [u8], word: Str, pattern: Str, options: FindOptions) -> u8 {
 
   var effort = Effort {}
   suggestions = suggest.list(packed, request, edit effort)
+  if options.stats {
+    warn(
+      "nodes visited: {effort.visited} of {packed.tree.node_count()}, branches skipped: {effort.skipped}"
+    )
+  }
+
   if suggestions.is_empty() {
     warn(suggest.why_none(request))
     return 1

@@ -152,3 +152,11 @@ test "--sounds has to use the dictionary's sounds" with scenarios {
     }
   })
 }
+
+test "--stats says how much was searched" with scenarios {
+  with_index(() => {
+    // The root's mask shows that no word has three syllables.
+    expect run_command("find index night xx/ --stats").stderr
+      .starts_with("rhyme: nodes visited: 1 of 26, branches skipped: 1\n")
+  })
+}
