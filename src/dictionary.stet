@@ -37,8 +37,11 @@ pub Invalid is Shown {
 
 const control_characters = ascii_set_where(c => (c < ' ' and c != '\t') or c == 0x7f)
 
-// The form in which a word is stored, looked up and listed.
-pub fn spelling(word: Str) -> Text { unicode.name_key(word) }
+// The form in which a word is stored, looked up and listed. Case folding wouldn't do, since it
+// respells words such as "Straße".
+pub fn spelling(word: Str) -> Text {
+  if word.is_ascii() { word.lower_ascii() } else { unicode.nfc(unicode.lower(word)) }
+}
 
 pub fn parse(text: Str) -> Dictionary fails Invalid {
   var dictionary = Dictionary {}, known = Map<Text, Label>()

@@ -40,3 +40,8 @@ test "a file may be in UTF-8 or Latin-1" {
   expect decode(['D', 0xc9, 'J', 0xc0]) == "DÉJÀ"
   expect entries_of("DÉJÀ D EY2 ZH AA1") == ["déjà: D EY2 ZH AA1"]
 }
+
+test "a word is put in lower case, and otherwise keeps its spelling" {
+  expect spelling("Straße") == "straße" and spelling("ΛΟΓΟΣ") == "λογος"
+  expect spelling("CAFE\u{301}") == "caf\u{e9}"
+}
