@@ -84,10 +84,17 @@ fn without_number(word: Str) -> Str {
   if stem.is_empty() or number.parse_digits(10) is none { word } else { stem }
 }
 
-// Older releases of CMUdict are in Latin-1, so that's assumed of a file that isn't UTF-8.
-pub fn decode(take file: List<u8>) -> Text {
+// Older releases of CMUdict are in Latin-1, so that's assumed of any line that isn't UTF-8.
+pub fn decode(file: [u8]) -> Text {
   if file.utf8() is some(text) { return text }
   var text = ""
-  for byte in file { text.push_char(Char(byte)) }
+  for line in file.split_inclusive('\n') {
+    if line.utf8() is some(valid) {
+      text.add(valid)
+    } else {
+      for byte in line { text.push_char(Char(byte)) }
+    }
+  }
+
   text
 }

@@ -36,8 +36,9 @@ test "a dictionary without stress marks is refused" {
 }
 
 test "a file may be in UTF-8 or Latin-1" {
-  expect decode(copy "DÉJÀ".bytes) == "DÉJÀ"
+  expect decode("DÉJÀ") == "DÉJÀ"
   expect decode(['D', 0xc9, 'J', 0xc0]) == "DÉJÀ"
+  expect decode(concat([[0xc9, '\n'], "É"])) == "É\nÉ"  // A UTF-8 line was added to an old file.
   expect entries_of("DÉJÀ D EY2 ZH AA1") == ["déjà: D EY2 ZH AA1"]
 }
 
