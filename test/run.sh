@@ -27,6 +27,15 @@ expect_exit 0 find index night x/ -f families
 printf 'perfect\tdelight\tD IH0 L AY1 T\nnear\tapplied\tAH0 P L AY1 D\n' | diff - out
 expect_exit 1 find index night /x/
 
+# The examples in README.md.
+examples=$(dirname "$0")/../examples
+expect_exit 0 pack "$examples/jingle.dict" -o jingle.index
+expect_exit 0 find jingle.index bright x/ -f "$examples/english.families"
+test "$(cut -f2 out | paste -sd ' ' -)" = 'delight excite invite polite tonight alike inside'
+expect_exit 0 find jingle.index Zippo /x --sounds 'Z IH1 P OW0' -f "$examples/english.families"
+test "$(cut -f2 out | paste -sd ' ' -)" = 'hippo ditto veto'
+test ! -s err
+
 # A link is another name for the dictionary, so it can't be the index.
 ln -s words link
 expect_exit 2 pack words -o link
