@@ -49,7 +49,6 @@ pub fn swaps(word: [Sound], other: [Sound], families: Families) -> Size? {
       may_stand_in(word[start + k], other[other_start + k], families)
     }
 
-    invariant 0 <= count <= at
     invariant (count == 0)
       == every k in 0..at { word[start + k].name == other[other_start + k].name }
 

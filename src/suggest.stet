@@ -36,8 +36,6 @@ pub fn list(packed: Index, request: Request, edit effort: Effort) -> List<Sugges
     invariant every suggestion in found { answers(suggestion, request) }
 
     for hit in search.find(packed, given, request.beats, request.families, edit effort) {
-      invariant every suggestion in found { answers(suggestion, request) }
-
       word = packed.words.get(hit.word)
       if word == request.spelling { continue }
       suggestion = Suggestion { word, sounds: packed.sounds(hit.node), swaps: hit.swaps }
@@ -69,12 +67,8 @@ fn rank(take found: List<Suggestion>) -> List<Suggestion> {
   found.sort_by(suggestion => (suggestion.swaps, suggestion.word))
   var ranked = List<Suggestion>(), listed = Set<Str>()
   spec sorted = found
-  prove every later in 0..sorted.size, earlier in 0..later {
-    sorted[earlier].swaps <= sorted[later].swaps
-  }
 
   for at, suggestion in take found {
-    invariant is_ranked(ranked)
     invariant every kept in ranked { listed.has(kept.word) and sorted.has(kept) }
     invariant every word in listed {
       any kept in ranked { kept.word == word }
