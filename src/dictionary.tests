@@ -18,7 +18,7 @@ test "comments, blank lines, CR LF and a byte-order mark are passed over" {
 }
 
 test "a word may be made of punctuation" {
-  word = each("#hash", ";semi", "(paren", ")paren", "(2)", "a(b)", "a()")
+  word = each("#hash", ";semi", "(paren", ")paren", "(2)", "a(b)", "a()", "a2)")
   expect entries_of("{word} EY1") == ["{word}: EY1"]
 }
 

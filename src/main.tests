@@ -33,6 +33,10 @@ test "pack saves nothing if it can't read the dictionary" with scenarios {
     write_file("bad", "a EY1\nb\n")
     expect run_command("pack bad -o index")
       == trouble("bad: line 2: expected a word, and then its sounds")
+    write_file("flat", "cat K AE T\n")
+    expect run_command("pack flat -o index")
+      == trouble("flat: no word has a stressed vowel, such as AE1")
+    expect run_command("pack words").exit_code == 2
     expect run_command("pack gone -o index") == trouble("gone: no such file or folder")
     expect read_file("index") is none
   })
