@@ -19,3 +19,19 @@
 4. Perfect rhymes come before near ones, and no word appears twice.
 5. No word that rhymes and fits is missed. Skipping a branch never hides one.
 6. A damaged index is refused, and packing never overwrites my dictionary.
+
+## Other rules
+- A word that has several pronunciations rhymes by any of them, and is never suggested for itself.
+- A word that has the same sounds from just before the last stressed vowel onward, as "knight" has
+  for "night", is neither a perfect rhyme nor a near one.
+- A word with no stressed vowel rhymes with nothing.
+- Rhymes with the same number of swaps are listed in the order of their spelling's bytes.
+- Words are looked up and listed in lower case, and can't contain spaces.
+- A sound may be in several families, which doesn't relate their other members. A family never
+  swaps a vowel for a consonant, or a stressed vowel for an unstressed one.
+- A sound that the dictionary doesn't have gets a warning in the families, and is refused in
+  `--sounds`.
+- In a dictionary, `(2)` after a word marks another pronunciation, and a repeated one is kept once.
+  A comment is a line that begins with `;;;` or `# `, or the rest of a line from a `#` after the word.
+- A dictionary's line that isn't UTF-8 is read as Latin-1.
+- One bad line, or having no stressed vowel at all, refuses the whole dictionary, and saves nothing.
