@@ -3,46 +3,50 @@
 //
 //   M N NG  # nasals
 //   IH IY
-import ./sound { Sound }
+import ./alphabet { Alphabet }
+import ./sound { Name }
 
-pub type Families { pub readonly members: List<List<Text>> }
+pub type Families {
+  lines_by_name: List<List<Size>>,
+  // The names that aren't in the alphabet. They're harmless, but are likely to be typos.
+  pub readonly strangers: Set<Text>,
+}
 
-pub fn empty() -> Families { Families { members: [] } }
-
-pub fn parse(text: Str) -> Families {
-  var members = List<List<Text>>()
-  for line in text.trim_prefix("\u{feff}").lines() {
-    names = line.words().list()
-    end = names.find_where(name => name.starts_with("#")) else names.size
-    if end > 0 { members.push(names[..end].map(name => copy name)) }
+pub fn parse(text: Str, known: Alphabet) -> Families {
+  var lines_by_name = List.filled(known.names.size, List<Size>()), strangers = Set<Text>()
+  for at, line in text.trim_prefix("\u{feff}").lines() {
+    for member in line.words() {
+      if member.starts_with("#") { break }
+      if known.find_name(member) is some(name) {
+        if lines_by_name[name].last() != at { lines_by_name[name].push(at) }
+      } else {
+        strangers.add(member)
+      }
+    }
   }
 
-  Families { members }
+  Families { lines_by_name, strangers }
 }
+
+// Returns the families that a sound is in, by the numbers of their lines.
+pub fn Families.of(self, name: Name) -> [Size] { @lines_by_name[name] }
 
 // A sound may be in several families, but that doesn't relate their other members.
-pub fn Families.relate(self, a: Str, b: Str) -> Bool {
-  @members.any(family => family.has(a) and family.has(b))
-}
-
-// Lists the names that aren't in an alphabet. They're harmless, but are likely to be typos.
-pub fn Families.strangers(self, alphabet: [Sound]) -> List<Text> {
-  known = Set.of(alphabet.map(sound => sound.name))
-  Set.of(@members.flatten().filter(name => not known.has(name))).keys()
-}
+pub fn Families.relate(self, a: Name, b: Name) -> Bool { @of(a).any(family => @of(b).has(family)) }
 
 test "each line is a family, and comments and blank lines are passed over" {
-  expect parse("\u{feff}# stops\r\nP T\tK # voiceless\r\n\r\nT D").members
-    == [["P", "T", "K"], ["T", "D"]]
+  known = alphabet.of(["P", "T", "K", "D", "stops", "voiceless"])
+  expect parse("\u{feff}# stops\r\nP T\tK # voiceless\r\n\r\nT D", known)
+    == Families { lines_by_name: [[1], [1, 3], [1], [3], [], []], strangers: Set() }
 }
 
 test "sounds are related only within one family" {
-  families = parse("P T K\nT D")
-  expect families.relate("P", "K") and families.relate("D", "T")
-  expect not families.relate("P", "D") and not families.relate("P", "M")
+  families = parse("P T K\nT D", alphabet.of(["P", "T", "K", "D", "M"]))
+  (p, t, k, d, m) = (Name(0), Name(1), Name(2), Name(3), Name(4))
+  expect families.relate(p, k) and families.relate(d, t)
+  expect not families.relate(p, d) and not families.relate(p, m)
 }
 
 test "names that the dictionary doesn't have are found" {
-  alphabet = [Sound { name: "M", kind: :consonant }, Sound { name: "AY", kind: :primary }]
-  expect parse("M n\nAY AY1 n").strangers(alphabet) == ["n", "AY1"]
+  expect parse("M n\nAY AY1 n", alphabet.of(["M", "AY1"])).strangers.keys() == ["n", "AY1"]
 }

@@ -10,6 +10,7 @@
 //   4 bytes   the CRC-32C of all that
 import crc
 import cursor { Cursor }
+import ./alphabet { Alphabet }
 import ./dictionary { Dictionary }
 import ./packed/damage { Damaged }
 import ./packed/groups { Groups }
@@ -60,7 +61,7 @@ pub fn pack(source: Dictionary, large_branch: Size = tree.large_branch) -> List<
 }
 
 pub type Index {
-  pub readonly alphabet: List<Sound>,
+  pub readonly alphabet: Alphabet,
   pub readonly words: Strings,
   pub readonly tree: Tree,
   entries: Groups,
@@ -80,21 +81,20 @@ pub fn open(file: [u8]) -> Index {
 
 fn read(edit input: Cursor) -> Index {
   written = strings.read(edit input)
-  alphabet =
-    List.filled_by(written.count(), at => sound.parse(written.get(at)) else fail Damaged {})
+  known = alphabet.of(List.filled_by(written.count(), at => written.get(at)))
   words = strings.read(edit input)
-  endings = tree.read(edit input, alphabet.size, words.count())
+  endings = tree.read(edit input, known.sounds.size, words.count())
   entries = groups.read(edit input)
   if entries.count() != words.count() { fail Damaged {} }
   entry_nodes = numbers.read(edit input, entries.item_count(), endings.node_count())
-  Index { alphabet, words, tree: endings, entries, entry_nodes }
+  Index { alphabet: known, words, tree: endings, entries, entry_nodes }
 }
 
 pub fn Index.pronunciation_count(self) -> Size { @entries.item_count() }
 
 // Returns the ending that a node stands for, first sound first.
 pub fn Index.sounds(self, node: Node) -> List<Sound> {
-  @tree.ending(node).map(label => @alphabet[label])
+  @tree.ending(node).map(label => @alphabet.sounds[label])
 }
 
 // Returns each way to say a word, which is none at all if it isn't in the dictionary.

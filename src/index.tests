@@ -1,7 +1,8 @@
 const sample = "READ R IY1 D\nred R EH1 D\nREAD(2) R EH1 D\nRead(3) R IY1 D\nhmm HH M\n"
 
 fn said(file: [u8], word: Str) -> List<Text> {
-  open(file).pronunciations(word).map(sounds => sounds.map(each => "{each}").join(" ")).sorted()
+  packed = open(file)
+  packed.pronunciations(word).map(sounds => packed.alphabet.show(sounds)).sorted()
 }
 
 test "a word's pronunciations are read back, each one once" {

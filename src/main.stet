@@ -86,7 +86,7 @@ fn find(file: [u8], word: Str, pattern: Str, options: FindOptions) -> u8 {
     return 1
   }
 
-  for suggestion in suggestions { Console.print(suggestion.line()) }
+  for suggestion in suggestions { Console.print(suggestion.line(packed.alphabet)) }
   0
 }
 
@@ -104,19 +104,17 @@ fn pronunciations(packed: Index, spelling: Str, sounds: Str?) -> List<List<Sound
 fn read_sounds(written: Str, packed: Index) -> List<Sound> {
   if written.is_blank() { fail Trouble { message: "--sounds is empty" } }
   written.words().map(each => {
-    if sound.parse(each) is some(heard) and heard.is_in(packed.alphabet) { return heard }
-    fail Trouble {
+    packed.alphabet.find(each) else fail Trouble {
       message: "--sounds: the dictionary has no sound {each} (a vowel needs 0, 1 or 2 after it)",
     }
   })
 }
 
 fn read_families(file: cli.File?, packed: Index) -> Families {
-  named = file else return families.empty()
-  kin = families.parse(io.read_text(named.path()))
-  strangers = kin.strangers(packed.alphabet)
-  if not strangers.is_empty() {
-    warn("{named.text()}: the dictionary has no sound named {strangers.join(" or ")}")
+  named = file else return families.parse("", packed.alphabet)
+  kin = families.parse(io.read_text(named.path()), packed.alphabet)
+  if not kin.strangers.is_empty() {
+    warn("{named.text()}: the dictionary has no sound named {kin.strangers.keys().join(" or ")}")
   }
 
   kin

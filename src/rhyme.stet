@@ -2,7 +2,7 @@
 //
 // A pronunciation's tail is its sounds from the last stressed vowel onward.
 import ./families { Families }
-import ./sound { Sound }
+import ./sound { Name, Sound }
 
 // Returns where the tail starts, or none if no vowel is stressed.
 pub fn tail_start(sounds: [Sound]) -> Size? {
@@ -27,7 +27,7 @@ pub fn likeness(a: Sound, b: Sound, families: Families) -> Likeness {
 }
 
 // Returns the name of the sound just before a position, if there is one.
-pub fn name_before(sounds: [Sound], at: Size) -> Str? {
+pub fn name_before(sounds: [Sound], at: Size) -> Name? {
   if at == 0 { none } else { sounds[at - 1].name }
 }
 
@@ -78,8 +78,7 @@ pub spec fn have_same_role(a: Sound, b: Sound) -> Bool {
 
 pub spec fn may_stand_in(a: Sound, b: Sound, families: Families) -> Bool {
   have_same_role(a, b)
-    and (a.name == b.name
-      or families.members.any(family => family.has(a.name) and family.has(b.name)))
+    and (a.name == b.name or families.of(a.name).any(family => families.of(b.name).has(family)))
 }
 
 // Whether the tails start at i and j, and are as long as each other.

@@ -1,7 +1,14 @@
-fn sounds_of(written: Str) -> List<Sound> { written.words().filter_map(each => sound.parse(each)) }
+import ./alphabet
+
+const english = "AA1 AE1 AH0 AY1 B D DH ER0 EY1 F HH IH0 IY0 K L M N P R S T V"
+
+fn sounds_of(written: Str) -> List<Sound> {
+  known = alphabet.of(english.words().list())
+  written.words().map(each => known.find(each) else panic("a test's sounds are listed above"))
+}
 
 fn swaps_between(word: Str, other: Str) -> Size? {
-  kin = families.parse("T D\nD B\nAY EY\nAH IH\nER R")
+  kin = families.parse("T D\nD B\nAY EY\nAH IH\nER R", alphabet.of(english.words().list()))
   result = swaps(sounds_of(word), sounds_of(other), kin)
   expect swaps(sounds_of(other), sounds_of(word), kin) == result
   result

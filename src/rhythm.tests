@@ -1,3 +1,5 @@
+import ./alphabet
+
 test "a pattern is written with slashes and crosses, or with digits" {
   expect parse(each("x//", "011", "x1/")) == [Beat.weak, :strong, :strong]
   expect parse(each("", "x /", "2", "X/")) is none
@@ -5,7 +7,7 @@ test "a pattern is written with slashes and crosses, or with digits" {
 }
 
 test "each vowel is a syllable, and secondary stress is strong" {
-  sounds = "D AY1 N AH0 M AY2 T".words().filter_map(written => sound.parse(written))
+  sounds = alphabet.of("D AY1 N AH0 M AY2 T".words().list()).sounds
   expect show(of(sounds)) == "/x/"
 }
 

@@ -45,7 +45,7 @@ pub fn find(
 
     (first, end) = packed.tree.children(node)
     for child in first..end {
-      heard = packed.alphabet[packed.tree.label(child)]
+      heard = packed.alphabet.sounds[packed.tree.label(child)]
       if must_differ and name_before == heard.name { continue }
 
       var next = Step { node: child, depth: depth + 1, swaps, beats_left }

@@ -16,7 +16,13 @@ fn search(given: Str, pattern: Str, large_branch: Size) -> (List<Text>, Effort) 
   packed = index.open(file)
   beats = rhythm.parse(pattern) else panic("a test's pattern is valid")
   var effort = Effort {}
-  hits = find(packed, packed.pronunciations(given)[0], beats, families.parse("T D"), edit effort)
+  hits = find(
+    packed,
+    packed.pronunciations(given)[0],
+    beats,
+    families.parse("T D", packed.alphabet),
+    edit effort,
+  )
   (hits.map(hit => "{packed.words.get(hit.word)} {hit.swaps}").sorted(), effort)
 }
 

@@ -11,31 +11,31 @@ pub table Kind | mark: Str | beat: Beat? {
 }
 
 // The name leaves out the stress mark, so AY1 and AY2 are both named AY.
-pub data Sound { name: Str, kind: Kind }
+pub data Written { name: Str, kind: Kind }
 
-pub Sound is Shown {
+// The number that a dictionary's alphabet gives to a name. It's quicker to compare than the text.
+pub type Name = u32
+
+pub data Sound { name: Name, kind: Kind }
+
+pub Written is Shown {
   fn text(self) -> Text { "{@name}{@kind.mark}" }
 }
 
 // Reads a sound such as "K" or "AE1". Returns none if it has no name, or an unknown stress mark.
-pub fn parse(written: Str) -> Sound? {
+pub fn parse(written: Str) -> Written? {
   kind = Kind.all.first_where(each => each != :consonant and written.ends_with(each.mark))
     else Kind.consonant
   name = written.trim_suffix(kind.mark)
   if (try name.bytes.last()).is_digit() { return none }
-  Sound { name, kind }
-}
-
-// A vowel counts as being in an alphabet that has it with any stress.
-pub fn Sound.is_in(self, alphabet: [Sound]) -> Bool {
-  alphabet.any(known => known.name == @name and (known.kind == :consonant) == (@kind == :consonant))
+  Written { name, kind }
 }
 
 test "a sound is a name, with a stress mark if it's a vowel" {
-  expect parse("NG") == Sound { name: "NG", kind: :consonant }
-  expect parse("AH0") == Sound { name: "AH", kind: :unstressed }
-  expect parse("AY1") == Sound { name: "AY", kind: :primary }
-  expect parse("aɪ2") == Sound { name: "aɪ", kind: :secondary }
+  expect parse("NG") == Written { name: "NG", kind: :consonant }
+  expect parse("AH0") == Written { name: "AH", kind: :unstressed }
+  expect parse("AY1") == Written { name: "AY", kind: :primary }
+  expect parse("aɪ2") == Written { name: "aɪ", kind: :secondary }
   expect parse(each("", "1", "AY3", "AY11")) is none
 }
 

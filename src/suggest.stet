@@ -1,5 +1,6 @@
 // Turns the search's hits into the list that the user sees. The search only proposes: each hit is
 // read back from the tree and checked against the rules, before it's listed.
+import ./alphabet { Alphabet }
 import ./families { Families }
 import ./index { Index }
 import ./rhyme
@@ -17,9 +18,9 @@ pub data Request {
 // A perfect rhyme swaps no sounds.
 pub data Suggestion { word: Str, sounds: List<Sound>, swaps: Size }
 
-pub fn Suggestion.line(self) -> Text {
+pub fn Suggestion.line(self, known: Alphabet) -> Text {
   grade = if @swaps == 0 { "perfect" } else { "near" }
-  "{grade}\t{@word}\t{@sounds.map(heard => heard.text()).join(" ")}"
+  "{grade}\t{@word}\t{known.show(@sounds)}"
 }
 
 pub fn list(packed: Index, request: Request, edit effort: Effort) -> List<Suggestion> {

@@ -56,7 +56,7 @@ fn compare(packed: Index, lines: [Line], word: Str, pattern: Str, kin: [List<Tex
     spelling: word,
     pronunciations: packed.pronunciations(word),
     beats,
-    families: families.parse(kin.map(family => family.join(" ")).join("\n")),
+    families: families.parse(kin.map(family => family.join(" ")).join("\n"), packed.alphabet),
   }
 
   var effort = Effort {}
@@ -70,7 +70,7 @@ fn compare(packed: Index, lines: [Line], word: Str, pattern: Str, kin: [List<Tex
 
   expect listed.map(each => (Int(each.swaps), copy each.word)) == best
   for each in listed {
-    expect hits.has((each.swaps, each.word, each.sounds.map(heard => "{heard}").join(" ")))
+    expect hits.has((each.swaps, each.word, packed.alphabet.show(each.sounds)))
   }
 
   listed.size
@@ -157,7 +157,7 @@ fn search_all(file: [u8], lines: [Line]) {
       spelling: "",
       pronunciations,
       beats,
-      families: families.parse("T D N\nA E"),
+      families: families.parse("T D N\nA E", packed.alphabet),
     }
 
     _ = list(packed, request, edit effort)
