@@ -6,6 +6,17 @@ pub type Alphabet {
   pub readonly sounds: List<Sound>,  // By label.
   pub readonly names: List<Str>,
   numbers: Map<Str, Name>,
+  short_texts: List<u64>,  // For each name with each kind, or 0 if it's too long.
+}
+
+// Packs up to seven bytes into a number, with their count in the top byte.
+fn short_text(name: Str, kind: Kind) -> u64 {
+  size = name.size + kind.mark.size
+  if size > 6 { return 0 }
+  name.bytes.load_le64_padded()
+    | (kind.mark.bytes.load_le64_padded() << (8 * name.size))
+    | (u64(' ') << (8 * size))
+    | (u64(size + 1) << 56)
 }
 
 // Takes each label's sound, as an index has it.
@@ -18,7 +29,12 @@ pub fn of(written: [Str]) -> Alphabet {
     sounds.push(Sound { name, kind: parsed.kind })
   }
 
-  Alphabet { sounds, names, numbers }
+  short_texts = List.filled_by(
+    names.size * Kind.all.size,
+    at => short_text(names[at / Kind.all.size], Kind.all[at % Kind.all.size]),
+  )
+
+  Alphabet { sounds, names, numbers, short_texts }
 }
 
 pub fn Alphabet.find_name(self, name: Str) -> Name? { @numbers.get(name) }
@@ -35,8 +51,30 @@ pub fn Alphabet.find(self, written: Str) -> Sound? {
   Sound { name, kind: parsed.kind }
 }
 
+// Writes each sound with a space after it.
+pub fn Alphabet.write(self, edit out: List<u8>, sounds: [Sound]) {
+  for each in sounds {
+    short = @short_texts[Int(each.name) * Kind.all.size + Int(each.kind)]
+    if short == 0 {
+      out.extend("{@names[each.name]}{each.kind.mark} ")
+    } else {
+      end = out.size + Int(short >> 56)
+      out.put_le64(short)
+      out.truncate(end)
+    }
+  }
+}
+
 pub fn Alphabet.show(self, sounds: [Sound]) -> Text {
-  sounds.map(each => "{@names[each.name]}{each.kind.mark}").join(" ")
+  var out = List<u8>()
+  @write(edit out, sounds)
+  out.trim_end().utf8_lossy()
+}
+
+test "sounds are shown as they were written, however long" {
+  written = "abcde1 abcdef abcdef2 abcdefg abcdefghijk0 aɪ1"
+  known = of(written.words().list())
+  expect known.show(known.sounds) == written
 }
 
 test "a vowel is found with any stress, but never as a consonant" {

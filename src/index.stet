@@ -11,6 +11,7 @@
 import crc
 import cursor { Cursor }
 import ./alphabet { Alphabet }
+import ./branch { Branch }
 import ./dictionary { Dictionary }
 import ./packed/damage { Damaged }
 import ./packed/groups { Groups }
@@ -91,6 +92,8 @@ fn read(edit input: Cursor) -> Index {
 }
 
 pub fn Index.pronunciation_count(self) -> Size { @entries.item_count() }
+
+pub fn Index.walk(self, enter: fn(Branch) -> Bool) { @tree.walk(enter) }
 
 // Returns the ending that a node stands for, first sound first.
 pub fn Index.sounds(self, node: Node) -> List<Sound> {

@@ -68,6 +68,7 @@ fn find(file: [u8], word: Str, pattern: Str, options: FindOptions) -> u8 {
   spelling = dictionary.spelling(word)
   request = Request {
     spelling,
+    word: packed.words.find(spelling),
     pronunciations: pronunciations(packed, spelling, options.sounds),
     beats,
     families: read_families(options.families, packed),
@@ -86,7 +87,7 @@ fn find(file: [u8], word: Str, pattern: Str, options: FindOptions) -> u8 {
     return 1
   }
 
-  for suggestion in suggestions { Console.print(suggestion.line(packed.alphabet)) }
+  suggestions.write(lines => Stdout.write(lines))
   0
 }
 

@@ -21,12 +21,26 @@ pub fn show(beats: [Beat]) -> Text {
 
 pub fn of(sounds: [Sound]) -> List<Beat> { sounds.filter_map(sound => sound.kind.beat) }
 
+pub fn fits(sounds: [Sound], beats: [Beat]) -> Bool {
+  tested claim result == (sounds.filter_map(sound => sound.kind.beat) == beats)
+
+  var count = 0
+  for sound in sounds {
+    beat = sound.kind.beat else continue
+    if count == beats.size or beats[count] != beat { return false }
+    count += 1
+  }
+
+  count == beats.size
+}
+
 // A set of rhythms. Each rhythm of n syllables, up to four, has its own bit among the 2^n that
 // start at bit 2^n. All the longer ones share bit 0, so a mask may seem to have one of those and
 // not.
 pub data Mask { bits: u32 }
 
 pub const no_rhythms = Mask { bits: 0 }
+pub const all_rhythms = Mask { bits: u32.max_value() }
 
 // Returns the set that has just this rhythm.
 pub fn mask(beats: [Beat]) -> Mask { Mask { bits: u32(1) << position(beats) } }

@@ -1,70 +1,71 @@
 // Walks the tree from the last sound back, to find the words that rhyme and fit a rhythm.
+import ./branch { Branch }
 import ./families { Families }
 import ./index { Index }
 import ./rhyme
 import ./rhythm
 import ./sound { Beat, Sound }
-import ./tree { Node }
-
-// A word that fits, the node of the pronunciation that does, and how many sounds that swaps.
-pub data Hit { word: Size, node: Node, swaps: Size }
 
 // How many nodes were visited, and at how many of those a mask ruled out the whole branch.
 pub data Effort { visited: Int = 0, skipped: Int = 0 }
 
-// A node that's still to be visited. Its ending has `depth` sounds, and fills all of the rhythm but
-// its first `beats_left` syllables.
-data Step { node: Node, depth: Size, swaps: Size, beats_left: Size }
+// A node on the way down from the root. Its ending begins with `heard`, and fills all of the rhythm
+// but its first `beats_left` syllables.
+data Step { heard: Sound, swaps: Size, beats_left: Size }
 
+// Calls `found` with each node whose entries fit, its sounds, and how many of those are swapped.
 pub fn find(
   packed: Index,
   given: [Sound],
   beats: [Beat],
   kin: Families,
   edit effort: Effort,
-) -> List<Hit> {
-  start = rhyme.tail_start(given) else return []
+  found: fn(Branch, [Sound], Size),
+) {
+  start = rhyme.tail_start(given) else return
   tail_size = given.size - start
   name_before = rhyme.name_before(given, start)
+  wanted = List.filled_by(beats.size + 1, left => rhythm.mask(beats[..left]))
 
-  var hits = List<Hit>()
-  var steps: List<Step> = [Step { node: tree.root, depth: 0, swaps: 0, beats_left: beats.size }]
-  while steps.pop() is some(step) {
-    Step { node, depth, swaps, beats_left } = step
-    effort.visited += 1
-    if not packed.tree.may_have(node, rhythm.mask(beats[..beats_left])) {
-      effort.skipped += 1
-      continue
-    }
+  root = Step { heard: given[start], swaps: 0, beats_left: beats.size }
+  var path = List<Step>(), sounds = List<Sound>()
+  packed.walk(node => {
+    depth = node.depth
+    var step = root
+    if depth > 0 {
+      heard = packed.alphabet.sounds[node.label]
+      step = Step { ..path[depth - 1], heard }
 
-    // After the very same tail, what comes next has to differ, whether it's a sound or nothing.
-    must_differ = depth == tail_size and swaps == 0
-    if depth >= tail_size and beats_left == 0 and not (must_differ and name_before is none) {
-      packed.tree.each_word(node, word => hits.push(Hit { word, node, swaps }))
-    }
-
-    (first, end) = packed.tree.children(node)
-    for child in first..end {
-      heard = packed.alphabet.sounds[packed.tree.label(child)]
-      if must_differ and name_before == heard.name { continue }
-
-      var next = Step { node: child, depth: depth + 1, swaps, beats_left }
+      // After the very same tail, what comes next has to differ, whether it's a sound or nothing.
+      if depth == tail_size + 1 and step.swaps == 0 and name_before == heard.name { return false }
       if heard.kind.beat is some(beat) {
-        if beats[..beats_left].last() != beat { continue }
-        next.beats_left -= 1
+        if beats[..step.beats_left].last() != beat { return false }
+        step.beats_left -= 1
       }
 
-      if depth < tail_size {
-        match rhyme.likeness(given[given.size - 1 - depth], heard, kin) {
+      if depth <= tail_size {
+        match rhyme.likeness(given[given.size - depth], heard, kin) {
           :same => {}
-          :related => next.swaps += 1
-          :unlike => continue
+          :related => step.swaps += 1
+          :unlike => return false
         }
       }
-
-      steps.push(next)
     }
-  }
 
-  hits
+    effort.visited += 1
+    if not node.rhythms.overlaps(wanted[step.beats_left]) {
+      effort.skipped += 1
+      return false
+    }
+
+    if depth == path.size { path.push(step) } else { path[depth] = step }
+    if (node.entry_count > 0) & (step.beats_left == 0) & (depth >= tail_size) {
+      if depth == tail_size and step.swaps == 0 and name_before is none { return true }
+      sounds.clear()
+      for above in reverse path[1..depth + 1] { sounds.push(above.heard) }
+      found(node, sounds, step.swaps)
+    }
+
+    true
+  })
 }

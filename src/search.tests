@@ -16,14 +16,15 @@ fn search(given: Str, pattern: Str, large_branch: Size) -> (List<Text>, Effort) 
   packed = index.open(file)
   beats = rhythm.parse(pattern) else panic("a test's pattern is valid")
   var effort = Effort {}
-  hits = find(
-    packed,
-    packed.pronunciations(given)[0],
-    beats,
-    families.parse("T D", packed.alphabet),
-    edit effort,
-  )
-  (hits.map(hit => "{packed.words.get(hit.word)} {hit.swaps}").sorted(), effort)
+  var hits = List<Text>()
+  kin = families.parse("T D", packed.alphabet)
+  find(packed, packed.pronunciations(given)[0], beats, kin, edit effort, (node, _, swaps) => {
+    for at in 0..node.entry_count {
+      hits.push("{packed.words.get(packed.tree.word_of(node.first_entry + at))} {swaps}")
+    }
+  })
+
+  (hits.sorted(), effort)
 }
 
 test "a walk finds the same words, however many branches have masks" {

@@ -1,6 +1,5 @@
-// Turns the search's hits into the list that the user sees. The search only proposes: each hit is
-// read back from the tree and checked against the rules, before it's listed.
-import ./alphabet { Alphabet }
+// Turns the search's hits into the list that the user sees. The search only proposes: each hit's
+// pronunciation is checked against the rules, before it's listed.
 import ./families { Families }
 import ./index { Index }
 import ./rhyme
@@ -10,80 +9,108 @@ import ./sound { Beat, Sound }
 
 pub data Request {
   spelling: Str,
+  word: Size?,                        // Its number, if it's in the dictionary.
   pronunciations: List<List<Sound>>,  // A rhyme for any of these will do.
   beats: [Beat],
   families: Families,
 }
 
-// A perfect rhyme swaps no sounds.
-pub data Suggestion { word: Str, sounds: List<Sound>, swaps: Size }
+// A part of a list's text.
+data Span { start: Size = 0, end: Size = 0 }
 
-pub fn Suggestion.line(self, known: Alphabet) -> Text {
-  grade = if @swaps == 0 { "perfect" } else { "near" }
-  "{grade}\t{@word}\t{known.show(@sounds)}"
-}
+// Words are numbered in the order of their spelling. A perfect rhyme swaps no sounds.
+data Suggestion { word: Size, swaps: Size, said: Span, spelled: Span = Span {} }
 
-pub fn list(packed: Index, request: Request, edit effort: Effort) -> List<Suggestion> {
-  from packed
+pub type Suggestions { ranked: List<Suggestion>, text: List<u8> }
 
-  claim if succeeds {
-    every suggestion in result { answers(suggestion, request) }
-  }
+pub fn list(packed: Index, request: Request, edit effort: Effort) -> Suggestions {
+  tested claim if succeeds { is_ranked(result.ranked) }
 
-  claim if succeeds { is_ranked(result) }
-
-  var found = List<Suggestion>()
+  var found = List<Suggestion>(), text = List<u8>()
   for given in request.pronunciations {
-    invariant every suggestion in found { answers(suggestion, request) }
-
-    for hit in search.find(packed, given, request.beats, request.families, edit effort) {
-      word = packed.words.get(hit.word)
-      if word == request.spelling { continue }
-      suggestion = Suggestion { word, sounds: packed.sounds(hit.node), swaps: hit.swaps }
-      check(suggestion, given, request)
-      found.push(suggestion)
-    }
+    search.find(
+      packed,
+      given,
+      request.beats,
+      request.families,
+      edit effort,
+      (node, sounds, swaps) => {
+        check(sounds, swaps, given, request)
+        start = text.size
+        packed.alphabet.write(edit text, sounds)
+        said = Span { start, end: text.size - 1 }
+        for at in 0..node.entry_count {
+          found.push(Suggestion { word: node.first_entry + at, swaps, said })
+        }
+      },
+    )
   }
 
-  rank(found)
+  for edit each in found { each.word = packed.tree.word_of(each.word) }
+  found.retain(each => each.word != request.word)
+  var ranked = closest(found)
+  for edit each in ranked {
+    start = text.size
+    text.extend(packed.words.get(each.word))
+    each.spelled = Span { start, end: text.size }
+  }
+
+  ranked.sort_by_int(each => each.swaps)
+  Suggestions { ranked, text }
 }
 
-fn check(suggestion: Suggestion, given: [Sound], request: Request) {
-  claim rhymes_and_fits(suggestion, given, request)
+fn check(sounds: [Sound], swaps: Size, given: [Sound], request: Request) {
+  tested claim rhymes_and_fits(sounds, swaps, given, request)
 
-  if rhythm.of(suggestion.sounds) != request.beats
-      or rhyme.swaps(given, suggestion.sounds, request.families) != suggestion.swaps {
+  if not rhythm.fits(sounds, request.beats)
+      or rhyme.swaps(given, sounds, request.families) != swaps {
     panic("the search proposed a word that doesn't rhyme or doesn't fit")
   }
 }
 
-// Keeps each word's closest rhyme. The fewest swaps come first, and ties are in order of spelling.
-fn rank(take found: List<Suggestion>) -> List<Suggestion> {
-  claim is_ranked(result)
-  claim every kept in result { (old found).has(kept) }
-  claim every each in old found {
+// Keeps the first of each word's closest rhymes, in order of spelling.
+fn closest(take found: List<Suggestion>) -> List<Suggestion> {
+  tested claim every kept in result { (old found).has(kept) }
+  tested claim every each in old found {
     any kept in result { kept.word == each.word and kept.swaps <= each.swaps }
   }
 
-  found.sort_by(suggestion => (suggestion.swaps, suggestion.word))
-  var ranked = List<Suggestion>(), listed = Set<Str>()
-  spec sorted = found
-
-  for at, suggestion in take found {
-    invariant every kept in ranked { listed.has(kept.word) and sorted.has(kept) }
-    invariant every word in listed {
-      any kept in ranked { kept.word == word }
+  found.sort_by_int(each => each.word)
+  var count = 0
+  for at in 0..found.size {
+    if count == 0 or found[count - 1].word != found[at].word {
+      found[count] = found[at]
+      count += 1
+    } else if found[at].swaps < found[count - 1].swaps {
+      found[count - 1] = found[at]
     }
-
-    invariant every kept in ranked, later in at..sorted.size { kept.swaps <= sorted[later].swaps }
-    invariant every each in sorted[..at] {
-      any kept in ranked { kept.word == each.word and kept.swaps <= each.swaps }
-    }
-
-    if listed.add(suggestion.word) { ranked.push(suggestion) }
   }
 
-  ranked
+  found.truncate(count)
+  found
+}
+
+pub fn Suggestions.is_empty(self) -> Bool { @ranked.is_empty() }
+
+const batch_bytes = 16 * 1024
+
+// Passes the list's lines to `print`, a batch at a time.
+pub fn Suggestions.write(self, print: fn([u8])) {
+  var batch = List<u8>()
+  for each in @ranked {
+    if batch.size >= batch_bytes {
+      print(batch)
+      batch.clear()
+    }
+
+    if each.swaps == 0 { batch.extend("perfect\t") } else { batch.extend("near\t") }
+    batch.extend(@text[each.spelled.start..each.spelled.end])
+    batch.push('\t')
+    batch.extend(@text[each.said.start..each.said.end])
+    batch.push('\n')
+  }
+
+  print(batch)
 }
 
 // Explains an empty list. Often the pattern is at fault, since a rhyme has the beats of the tail.
@@ -104,18 +131,13 @@ pub fn why_none(request: Request) -> Text {
 }
 
 // One and the same pronunciation fits the rhythm, and is the kind of rhyme that it's said to be.
-spec fn rhymes_and_fits(suggestion: Suggestion, given: [Sound], request: Request) -> Bool {
-  suggestion.sounds.filter_map(sound => sound.kind.beat) == request.beats
-    and if suggestion.swaps == 0 {
-      rhyme.is_perfect(given, suggestion.sounds)
+spec fn rhymes_and_fits(sounds: [Sound], swaps: Size, given: [Sound], request: Request) -> Bool {
+  sounds.filter_map(sound => sound.kind.beat) == request.beats
+    and if swaps == 0 {
+      rhyme.is_perfect(given, sounds)
     } else {
-      rhyme.is_near(given, suggestion.sounds, request.families)
+      rhyme.is_near(given, sounds, request.families)
     }
-}
-
-spec fn answers(suggestion: Suggestion, request: Request) -> Bool {
-  suggestion.word != request.spelling
-    and any given in request.pronunciations { rhymes_and_fits(suggestion, given, request) }
 }
 
 // Perfect rhymes come before near ones, and no word appears twice.

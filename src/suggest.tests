@@ -49,18 +49,24 @@ fn plain_hits(
   hits.sorted()
 }
 
+fn Suggestions.part(self, span: Span) -> Text { @text[span.start..span.end].utf8_lossy() }
+
 // Expects the program's list to be the model's, and returns its size.
 fn compare(packed: Index, lines: [Line], word: Str, pattern: Str, kin: [List<Text>]) -> Int {
   beats = rhythm.parse(pattern) else panic("a test's pattern is valid")
   request = Request {
     spelling: word,
+    word: packed.words.find(word),
     pronunciations: packed.pronunciations(word),
     beats,
     families: families.parse(kin.map(family => family.join(" ")).join("\n"), packed.alphabet),
   }
 
   var effort = Effort {}
-  listed = list(packed, request, edit effort)
+  suggestions = list(packed, request, edit effort)
+  listed = suggestions.ranked.map(
+    each => (Int(each.swaps), suggestions.part(each.spelled), suggestions.part(each.said))
+  )
 
   hits = plain_hits(lines, word, pattern, kin)
   var best = List<(Int, Text)>()
@@ -68,10 +74,8 @@ fn compare(packed: Index, lines: [Line], word: Str, pattern: Str, kin: [List<Tex
     if not best.any(each => each.1 == other) { best.push((swaps, other)) }
   }
 
-  expect listed.map(each => (Int(each.swaps), copy each.word)) == best
-  for each in listed {
-    expect hits.has((each.swaps, each.word, packed.alphabet.show(each.sounds)))
-  }
+  expect listed.map(each => (each.0, each.1)) == best
+  for each in listed { expect hits.has(each) }
 
   listed.size
 }
@@ -155,6 +159,7 @@ fn search_all(file: [u8], lines: [Line]) {
   for beats in [[Beat.strong].list(), [:weak, :strong], [:strong, :weak]] {
     request = Request {
       spelling: "",
+      word: none,
       pronunciations,
       beats,
       families: families.parse("T D N\nA E", packed.alphabet),

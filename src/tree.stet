@@ -11,6 +11,7 @@
 //   bits      whether each node's branch is large
 //   4 bytes   for each large branch, the mask of the rhythms that come before its ending
 import cursor { Cursor }
+import ./branch { Branch }
 import ./dictionary { Label }
 import ./packed/bits { Bits }
 import ./packed/damage { Damaged }
@@ -185,14 +186,29 @@ pub fn Tree.ending(self, node: Node) -> List<Size> {
   labels
 }
 
-// Calls `visit` with each word whose whole pronunciation is this node's ending.
-pub fn Tree.each_word(self, node: Node, visit: fn(Size)) {
-  (start, end) = @word_groups.items(node)
-  for at in start..end { visit(@words.get(at)) }
+// Calls `enter` with the root, and with the children of each node for which it returns true.
+pub fn Tree.walk(self, enter: fn(Branch) -> Bool) {
+  var waiting: List<(Node, Size)> = [(root, 0)]
+  while waiting.pop() is some((node, depth)) {
+    if not enter(@branch(node, depth)) { continue }
+    (first, end) = @children(node)
+    for child in first..end { waiting.push((child, depth + 1)) }
+  }
 }
 
-// Returns false only if no word beneath a node has one of these rhythms before that node's ending.
-pub fn Tree.may_have(self, node: Node, wanted: Mask) -> Bool {
-  not @is_large.get(node)
-    or Mask { bits: @masks.load_le32(4 * @is_large.rank(node)) }.overlaps(wanted)
+fn Tree.branch(self, node: Node, depth: Size) -> Branch {
+  (first_entry, end) = @word_groups.items(node)
+  Branch {
+    depth,
+    label: if node == root { 0 } else { @label(node) },
+    first_entry,
+    entry_count: end - first_entry,
+    rhythms: if @is_large.get(node) {
+      Mask { bits: @masks.load_le32(4 * @is_large.rank(node)) }
+    } else {
+      rhythm.all_rhythms
+    },
+  }
 }
+
+pub fn Tree.word_of(self, entry: Size) -> Size { @words.get(entry) }

@@ -21,9 +21,12 @@ fn read_all(bytes: [u8], word_count: Size) -> Tree {
 }
 
 fn Tree.words_at(self, node: Node) -> List<Size> {
-  var words = List<Size>()
-  @each_word(node, word => words.push(word))
-  words
+  branch = @branch(node, 0)
+  List.filled_by(branch.entry_count, at => @word_of(branch.first_entry + at))
+}
+
+fn Tree.may_have(self, node: Node, wanted: Mask) -> Bool {
+  @branch(node, 0).rhythms.overlaps(wanted)
 }
 
 test "words share the nodes of their endings" {
