@@ -35,7 +35,7 @@ pub Invalid is Shown {
   }
 }
 
-const control_characters = ascii_set_where(c => (c < ' ' and c != '\t') or c == 0x7f)
+pub const control_characters = ascii_set_where(c => (c < ' ' and c != '\t') or c == 0x7f)
 
 // The form in which a word is stored, looked up and listed. Case folding wouldn't do, since it
 // respells words such as "Straße".
@@ -82,6 +82,13 @@ fn Dictionary.add_line(edit self, line: Str, edit known: Map<Text, Label>) fails
 fn without_number(word: Str) -> Str {
   (stem, some(number)) = (word.strip_suffix(")") else return word).cut_last('(') else return word
   if stem.is_empty() or number.parse_digits(10) is none { word } else { stem }
+}
+
+// Measures a word without its number.
+pub fn stem_size(word: [u8]) -> Size {
+  (stem, some(number)) =
+    (word.strip_suffix(")") else return word.size).cut_last('(') else return word.size
+  if stem.is_empty() or number.parse_digits(10) is none { word.size } else { stem.size }
 }
 
 // Older releases of CMUdict are in Latin-1, so that's assumed of any line that isn't UTF-8.

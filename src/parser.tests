@@ -1,0 +1,95 @@
+import random
+
+type Outcome = read(alphabet: List<Text>, entries: List<(Text, List<Label>)>) | refused(Invalid)
+
+fn plain_outcome(file: [u8]) -> Outcome {
+  plain = dictionary.parse(dictionary.decode(file)) catch e { return :refused(e) }
+  :read(
+    plain.alphabet,
+    plain.entries.map(entry => (entry.word, copy plain.labels[entry.start..entry.end])),
+  )
+}
+
+fn parse_in_pieces(file: [u8], lines_each: Size) -> Records {
+  var parser = Parser.new(0)
+  for lines in file.split_inclusive('\n').chunks(lines_each) { parser.add_lines(concat(lines)) }
+  parser.finish()
+}
+
+fn outcome(file: [u8], lines_each: Size) -> Outcome {
+  parsed = parse_in_pieces(file, lines_each) catch e { return :refused(e) }
+  :read(parsed.alphabet, parsed.words.map(start => {
+    (word, _) = parsed.pool[Size(start)..].cut(0)
+    var labels = List<Label>()
+    records.read_labels(parsed.pool, Size(start) + word.size + 1, edit labels)
+    (word.utf8_lossy(), labels.reversed())
+  }))
+}
+
+// Enough to make its sounds known before a line, and to let the vector code reach one before it.
+const ordinary = "CAT  K AE1 T aɪ2 Seven77S Eight888E\n".repeat(5)
+
+test "a line with any byte in any place is read as the plain parser reads it" {
+  line = "Ab(2) K\tAE1 \r\n"
+  for at in 0..line.size {
+    for byte in "\u{0}\t\n\u{b}\r !#();@AZ[a1\u{7f}é".bytes {
+      var changed = copy line.bytes
+      changed[at] = byte
+      file = concat([ordinary, changed, ordinary])
+      expect outcome(file, 100) == plain_outcome(file)
+    }
+  }
+}
+
+test "words, sounds and lines of any length are read as the plain parser reads them" {
+  for size in 1..70 {
+    long = "W".repeat(size)
+    for line in [
+      "{long} K\n",
+      "{long}É K\r\n",
+      "{long}(12) T\r\n",
+      "a {long}\n",
+      "a{" K".repeat(size)}\n",
+    ] {
+      file = ordinary + line + line + ordinary
+      expect outcome(file, 100) == plain_outcome(file)
+    }
+  }
+}
+
+const some_words: List<Text> = [
+  "a",
+  "READ(2)",
+  "(2)",
+  "a(b)",
+  "#",
+  "#a",
+  ";;;",
+  ";a",
+  " b",
+  "DÉJÀ",
+  "\u{feff}c",
+]
+
+const some_ends: List<Text> = ["\n", "\n", "\r\n", " \n", " # K\n", "\n\n", "\t#\n"]
+
+test "generated files are read as the plain parser reads them" (seed: u64, tail: List<u8>) {
+  var rng = random.new(seed), file = List<u8>()
+  kinds = [3, 40, 900][rng.below(3)]
+  for _ in 0..rng.below(150) {
+    file.extend(some_words[rng.below(some_words.size)])
+    for _ in 0..=rng.below(6) {
+      file.extend(" S{rng.below(kinds)}s{["", "1"][rng.below(2)]}")
+    }
+
+    file.extend(some_ends[rng.below(some_ends.size)])
+  }
+
+  if rng.below(3) == 0 { file.extend(tail) }
+  expect outcome(file, 1 + rng.below(200)) == plain_outcome(file)
+}
+
+test "a file's last line, and a mark before Latin-1, are read as the plain parser reads them" {
+  file = each(concat(["a EY1\r"]), concat(["a EY1\r\r\n"]), concat(["\u{feff}a", [0xc9], " EY1"]))
+  expect outcome(file, 1) == plain_outcome(file)
+}
