@@ -81,6 +81,12 @@ inline fn sort_numbers(edit items: [u64]) {
 
 const block = 32
 
+// Starts to fetch the bytes around a place, which may be in two lines of the cache.
+pub inline fn fetch(pool: [u8], place: Size) {
+  pool.prefetch(place - 8)
+  pool.prefetch(place + block - 1)
+}
+
 // Measures the string at `place`, and how much of it also begins the string at `other`.
 pub inline fn measure(pool: [u8], place: Size, other: Size) -> (Size, Size) {
   ours = pool[place..place + block]

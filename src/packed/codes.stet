@@ -28,6 +28,9 @@ pub inline fn Slot.symbol(self) -> Size { Size(@bits >> length_bits) }
 
 pub inline fn Slot.length(self) -> Width { Int(@bits) % (1 << length_bits) }
 
+// Counting the symbols of more entries than this hardly improves the codes.
+pub const sample_size = 16_000
+
 pub type Counts { cells: List<u32>, seen: List<List<u16>> }
 
 pub fn Counts.new() -> Counts {

@@ -49,6 +49,14 @@ pub fn Writer.finish(take self) -> List<u8> {
   bytes
 }
 
+// Moves a position in a file past a stream of this many bits, and returns the bit after its last.
+pub fn pass(edit at: Size, bits: Size, file_size: Size) -> Size {
+  end = at + bits.ceil_div(8)
+  if end + slack > file_size { fail Damaged {} }
+  at = end + slack
+  8 * end
+}
+
 pub data Reader { bytes: [u8], at: Size }
 
 // Returns the next 57 bits or more, at the top of a word.
