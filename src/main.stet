@@ -4,7 +4,7 @@ import io
 import system
 import ./dictionary
 import ./families { Families }
-import ./index { Index }
+import ./v1/index { Index }
 import ./packed/damage { Damaged }
 import ./rhythm
 import ./search { Effort }

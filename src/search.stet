@@ -1,7 +1,7 @@
 // Walks the tree from the last sound back, to find the words that rhyme and fit a rhythm.
 import ./branch { Branch }
 import ./families { Families }
-import ./index { Index }
+import ./v1/index { Index }
 import ./rhyme
 import ./rhythm
 import ./sound { Beat, Sound }

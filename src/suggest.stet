@@ -1,7 +1,7 @@
 // Turns the search's hits into the list that the user sees. The search only proposes: each hit's
 // pronunciation is checked against the rules, before it's listed.
 import ./families { Families }
-import ./index { Index }
+import ./v1/index { Index }
 import ./rhyme
 import ./rhythm
 import ./search { Effort }

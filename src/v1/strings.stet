@@ -1,7 +1,7 @@
 // A list of strings that's read in place. It's written as the groups that divide their bytes, and
 // then those bytes.
 import cursor { Cursor }
-import ./damage { Damaged }
+import /src/packed/damage { Damaged }
 import ./groups { Groups }
 
 pub fn write(edit out: List<u8>, strings: [Str]) {

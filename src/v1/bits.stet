@@ -5,7 +5,7 @@
 // first and padded with zeros.
 import cursor { Cursor }
 import leb128
-import ./damage { Damaged }
+import /src/packed/damage { Damaged }
 
 const block_words = 8
 const block_bits = 64 * block_words

@@ -11,14 +11,14 @@
 //   bits      whether each node's branch is large
 //   4 bytes   for each large branch, the mask of the rhythms that come before its ending
 import cursor { Cursor }
-import ./branch { Branch }
-import ./dictionary { Label }
-import ./packed/bits { Bits }
-import ./packed/damage { Damaged }
-import ./packed/groups { Groups }
-import ./packed/numbers { Numbers }
-import ./rhythm { Mask }
-import ./sound { Beat }
+import /src/branch { Branch }
+import /src/dictionary { Label }
+import ./bits { Bits }
+import /src/packed/damage { Damaged }
+import ./groups { Groups }
+import /src/packed/numbers { Numbers }
+import /src/rhythm { Mask }
+import /src/sound { Beat }
 
 pub type Node = Size
 

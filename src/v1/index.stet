@@ -10,14 +10,14 @@
 //   4 bytes   the CRC-32C of all that
 import crc
 import cursor { Cursor }
-import ./alphabet { Alphabet }
-import ./branch { Branch }
-import ./dictionary { Dictionary }
-import ./packed/damage { Damaged }
-import ./packed/groups { Groups }
-import ./packed/numbers { Numbers }
-import ./packed/strings { Strings }
-import ./sound { Sound }
+import /src/alphabet { Alphabet }
+import /src/branch { Branch }
+import /src/dictionary { Dictionary }
+import /src/packed/damage { Damaged }
+import ./groups { Groups }
+import /src/packed/numbers { Numbers }
+import ./strings { Strings }
+import /src/sound { Sound }
 import ./tree { Node, Tree }
 
 const signature = "RHYMES\u{0}\u{1}"

@@ -3,7 +3,7 @@
 // each of its items, and then a zero.
 import cursor { Cursor }
 import ./bits { Bits }
-import ./damage { Damaged }
+import /src/packed/damage { Damaged }
 
 pub fn write(edit out: List<u8>, sizes: [Size]) {
   var builder = bits.Builder.new()
