@@ -8,6 +8,7 @@ pub data Branch {
   // An entry is one way to say one word. These are the ones that are complete at this node.
   first_entry: Size,
   entry_count: Size,
+  entries_end: Size,  // No entry from this one on is beneath it.
   // The rhythms that may come before this node's ending. For a small branch, that's all of them.
   rhythms: Mask,
 }

@@ -1,5 +1,5 @@
 // Patterns of strong and weak syllables, and the masks that summarize sets of them.
-import ./sound { Beat, Sound }
+import ./sound { Beat, Kind, Sound }
 
 table beat_of(mark: u8) -> Beat? {
   '/' or '1' => :strong
@@ -62,15 +62,17 @@ pub fn Mask.union(self, other: Mask) -> Mask { Mask { bits: @bits | other.bits }
 
 pub fn Mask.overlaps(self, other: Mask) -> Bool { @bits & other.bits != 0 }
 
-// Adds a syllable to the end of every rhythm in the set. Those of one length all move together.
-pub fn Mask.followed_by(self, beat: Beat) -> Mask {
-  steps = if beat == :strong { 2 } else { 1 }
+// Adds a sound to the end of every rhythm in the set. Those of one length all move together, by one
+// step for a weak syllable, two for a strong one, and none for a consonant.
+pub inline fn Mask.followed_by(self, kind: Kind) -> Mask {
+  steps = min(Int(kind), 2)
+  long = @bits & 0xffff_0001
   Mask {
     bits: ((@bits & 0x0002) << steps)
       | ((@bits & 0x000c) << (2 * steps))
       | ((@bits & 0x00f0) << (4 * steps))
       | ((@bits & 0xff00) << (8 * steps))
-      | u32(@bits & 0xffff_0001 != 0),
+      | min(long, (0 -% u32(steps == 0)) | 1),
   }
 }
 
@@ -81,8 +83,9 @@ pub proof fn union_keeps_rhythms(a: Mask, b: Mask, wanted: Mask) {
   claim a.union(b).overlaps(wanted) == (a.overlaps(wanted) or b.overlaps(wanted))
 }
 
-pub proof fn syllable_keeps_rhythms(set: Mask, beats: [Beat], last: Beat, longer: [Beat]) {
-  require longer == beats + [last], set.overlaps(mask(beats))
+pub proof fn sound_keeps_rhythms(set: Mask, beats: [Beat], last: Kind, longer: [Beat]) {
+  require if last.beat is some(beat) { longer == beats + [beat] } else { longer == beats }
+  require set.overlaps(mask(beats))
 
   claim set.followed_by(last).overlaps(mask(longer))
 }

@@ -29,11 +29,11 @@ test "a mask tells apart all the rhythms of up to four syllables" {
   }
 }
 
-test "adding a syllable to a mask adds it to each rhythm" (rhythms: List<List<Beat>>, last: Beat) {
+test "adding a sound to a mask adds it to each rhythm" (rhythms: List<List<Beat>>, last: Kind) {
   var before = no_rhythms, after = no_rhythms
   for beats in rhythms {
     before = before.union(mask(beats))
-    after = after.union(mask(beats + [last]))
+    after = after.union(mask(beats + [last].filter_map(kind => kind.beat)))
   }
 
   expect before.followed_by(last) == after

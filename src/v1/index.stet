@@ -47,14 +47,14 @@ pub fn pack(source: Dictionary, large_branch: Size = tree.large_branch) -> List<
   }
 
   builder = tree.Builder.new(entries)
-  beats = source.alphabet.map(written => {
-    (sound.parse(written) else panic("a dictionary's sounds were checked")).kind.beat
+  kinds = source.alphabet.map(written => {
+    (sound.parse(written) else panic("a dictionary's sounds were checked")).kind
   })
 
   var out = copy signature.bytes
   strings.write(edit out, source.alphabet.map(written => written[..]))
   strings.write(edit out, words)
-  builder.write(edit out, beats, words.size, large_branch)
+  builder.write(edit out, kinds, words.size, large_branch)
   groups.write(edit out, entry_counts)
   numbers.write(edit out, builder.entry_nodes, builder.node_count())
   out.put_le32(crc.crc32c(0, out))

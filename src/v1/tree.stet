@@ -18,7 +18,7 @@ import /src/packed/damage { Damaged }
 import ./groups { Groups }
 import /src/packed/numbers { Numbers }
 import /src/rhythm { Mask }
-import /src/sound { Beat }
+import /src/sound { Kind }
 
 pub type Node = Size
 
@@ -91,14 +91,13 @@ pub fn Builder.new(entries: [Entry]) -> Builder {
 
 pub fn Builder.node_count(self) -> Size { @drafts.size }
 
-// `beats` has each label's beat, or none for a consonant.
-pub fn Builder.write(self, edit out: List<u8>, beats: [Beat?], word_count: Size, large: Size) {
+pub fn Builder.write(self, edit out: List<u8>, kinds: [Kind], word_count: Size, large: Size) {
   groups.write(edit out, @drafts.map(draft => draft.child_count))
-  numbers.write(edit out, @drafts[1..].map(draft => Size(draft.label)), beats.size)
+  numbers.write(edit out, @drafts[1..].map(draft => Size(draft.label)), kinds.size)
   groups.write(edit out, @drafts.map(draft => draft.word_count))
   numbers.write(edit out, @words, word_count)
 
-  summaries = @summaries(beats)
+  summaries = @summaries(kinds)
   var is_large = bits.Builder.new()
   for summary in summaries { is_large.push(summary.node_count >= large) }
   is_large.write(edit out)
@@ -109,7 +108,7 @@ pub fn Builder.write(self, edit out: List<u8>, beats: [Beat?], word_count: Size,
 
 data Summary { node_count: Size, rhythms: Mask }
 
-fn Builder.summaries(self, beats: [Beat?]) -> List<Summary> {
+fn Builder.summaries(self, kinds: [Kind]) -> List<Summary> {
   var summaries = @drafts.map(draft => Summary {
     node_count: 1,
     rhythms: if draft.word_count > 0 { rhythm.mask([]) } else { rhythm.no_rhythms },
@@ -118,12 +117,7 @@ fn Builder.summaries(self, beats: [Beat?]) -> List<Summary> {
   // A child comes after its parent, so it's finished by the time that it's reached.
   for node in reverse 1..@drafts.size {
     Summary { node_count, rhythms } = summaries[node]
-    added = if beats[@drafts[node].label] is some(beat) {
-      rhythms.followed_by(beat)
-    } else {
-      rhythms
-    }
-
+    added = rhythms.followed_by(kinds[@drafts[node].label])
     edit parent = summaries[@drafts[node].parent]
     parent.node_count += node_count
     parent.rhythms = parent.rhythms.union(added)
@@ -203,6 +197,7 @@ fn Tree.branch(self, node: Node, depth: Size) -> Branch {
     label: if node == root { 0 } else { @label(node) },
     first_entry,
     entry_count: end - first_entry,
+    entries_end: @word_groups.item_count(),
     rhythms: if @is_large.get(node) {
       Mask { bits: @masks.load_le32(4 * @is_large.rank(node)) }
     } else {

@@ -1,7 +1,7 @@
 // With so few labels, endings are often shared.
 type SmallLabel = u32 where it < 3
 
-const beats: List<Beat?> = [none, :weak, :strong]
+const kinds: List<Kind> = [:consonant, :unstressed, :primary]
 
 fn entries_of(spoken: [List<Label>]) -> List<Entry> {
   List.filled_by(spoken.size, word => Entry { word, labels: spoken[word] })
@@ -9,13 +9,13 @@ fn entries_of(spoken: [List<Label>]) -> List<Entry> {
 
 fn packed(spoken: [List<Label>], large: Size) -> List<u8> {
   var out = List<u8>()
-  Builder.new(entries_of(spoken)).write(edit out, beats, spoken.size, large)
+  Builder.new(entries_of(spoken)).write(edit out, kinds, spoken.size, large)
   out
 }
 
 fn read_all(bytes: [u8], word_count: Size) -> Tree {
   var input = cursor.new(bytes)
-  tree = read(edit input, beats.size, word_count)
+  tree = read(edit input, kinds.size, word_count)
   expect input.is_at_end()
   tree
 }
@@ -56,7 +56,7 @@ test "each node agrees with a plain list of pronunciations" (drawn: List<List<Sm
     for word, labels in spoken {
       before = labels.strip_suffix(ending) else continue
       if before.is_empty() { words.push(word) }
-      rhythms = rhythms.union(rhythm.mask(before.filter_map(label => beats[label])))
+      rhythms = rhythms.union(rhythm.mask(before.filter_map(label => kinds[label].beat)))
     }
 
     expect tree.words_at(node) == words
