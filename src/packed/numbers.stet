@@ -36,9 +36,14 @@ pub fn write(edit out: List<u8>, values: [Size], limit: Size) {
 
 pub type Numbers { bytes: [u8], count: Size, limit: Size, width: Width }
 
+pub fn size(count: Size, limit: Size) -> Int { byte_size(count, width_below(limit)) }
+
+pub inline fn of(bytes: [u8], count: Size, limit: Size) -> Numbers {
+  Numbers { bytes, count, limit, width: width_below(limit) }
+}
+
 pub fn read(edit input: Cursor, count: Size, limit: Size) -> Numbers {
-  width = width_below(limit)
-  Numbers { bytes: input.bytes(byte_size(count, width)), count, limit, width }
+  of(input.bytes(size(count, limit)), count, limit)
 }
 
 // A number is checked when it's used, so that opening an index needn't look at them all.
