@@ -19,21 +19,17 @@ fn block_size(count: Size, word_count: Size) -> Size {
   2 * count + numbers.size(count, high_limit(word_count))
 }
 
-fn total_size(count: Size, word_count: Size) -> Size {
+pub fn total_size(count: Size, word_count: Size) -> Size {
   rest = count % block_entries
   count / block_entries * block_size(block_entries, word_count)
     + if rest == 0 { 0 } else { block_size(rest, word_count) }
 }
 
-pub simd fn pack(words: [u64], word_count: Size) -> List<u8> {
-  var out = List<u8>()
-  out.reserve_exact(total_size(words.size, word_count))
+pub simd fn write(edit out: List<u8>, words: [u64], word_count: Size) {
   for block in words.chunks(block_entries) {
     out.put_le16s(block, word => u16.wrap(word))
     numbers.write(edit out, block.map(word => Size(word >> 16)), high_limit(word_count))
   }
-
-  out
 }
 
 // `at` is where they start in the file, and is moved past them.
@@ -108,7 +104,9 @@ test "each entry has its word, and each word finds its entries" {
 
   // Many of these agree in their low bits.
   words = List.filled_by(count, at => u64(((at % 5) * (1 << 16) + at * at % 1500) % word_count))
-  var file = source.of(pack(words, word_count) + [0, 0, 0, 0]), at: Size = 0
+  var bytes = List<u8>()
+  write(edit bytes, words, word_count)
+  var file = source.of(bytes + [0, 0, 0, 0]), at: Size = 0
   entries = read(count, word_count, edit at, file.size)
   expect at == file.size - 4
   for entry, word in words {

@@ -1,10 +1,13 @@
-// The command line. This is the only module that touches files or prints.
+// The command line. This is the only module that saves or prints.
 import cli
 import io
 import system
 import ./dictionary
 import ./families { Families }
-import ./v1/index { Index }
+import ./index { Index }
+import ./packed/source { Source }
+import ./parser { Parser }
+import ./records { Records }
 import ./packed/damage { Damaged }
 import ./rhythm
 import ./search { Effort }
@@ -39,46 +42,91 @@ data Trouble { message: Text }
 
 fn warn(message: Str) { Log.line("rhyme: {system.unquoted_line(message)}") }
 
-fn pack(source: Path, source_name: Str, out: Path) -> u8 {
+fn pack(words: Path, words_name: Str, out: Path) -> u8 {
   // A dictionary is never replaced by its own index.
-  claim before io.save(saved, _) { io.is_same_file(source, saved) returned false }
+  claim before io.save(saved, _) { io.is_same_file(words, saved) returned false }
 
-  text = dictionary.decode(io.read(source))
-  if io.is_same_file(source, out) { fail Trouble { message: "--out is the dictionary itself" } }
-  parsed = dictionary.parse(text) catch e { fail Trouble { message: "{source_name}: {e}" } }
-  file = index.pack(parsed)
-  packed = index.open(file) catch e { panic("a new index can't be opened: {e}") }
-  io.save(out, file)
+  input = io.open(words)
+  if io.is_same_file(words, out) { fail Trouble { message: "--out is the dictionary itself" } }
+  parsed = read_dictionary(words, input) catch dictionary.Invalid(e) {
+    fail Trouble { message: "{words_name}: {e}" }
+  }
+
+  packed = index.pack(parsed)
+  io.save(out, packed.file)
   sizes = [
-    packed.words.count().with_noun("word", "words"),
-    packed.pronunciation_count().with_noun("pronunciation", "pronunciations"),
-    packed.tree.node_count().with_noun("node", "nodes"),
-    file.size.with_noun("byte", "bytes"),
+    packed.word_count.with_noun("word", "words"),
+    packed.entry_count.with_noun("pronunciation", "pronunciations"),
+    packed.node_count.with_noun("node", "nodes"),
+    packed.file.size.with_noun("byte", "bytes"),
   ]
   Console.print(sizes.join(", "))
   0
 }
 
-fn find(file: [u8], word: Str, pattern: Str, options: FindOptions) -> u8 {
+// A pipe is read whole, and so is a file that changed while it was being read in pieces.
+fn read_dictionary(path: Path, input: io.File) -> Records {
+  before = input.stat()
+  if before.kind is not :file { return parser.parse(input.read_all()) }
+  parsed = read_in_pieces(input, Size(before.size)) catch dictionary.Invalid(e) {
+    if input.stat() == before { fail e }
+    return parser.parse(io.read(path))
+  }
+
+  if input.stat() == before { parsed } else { parser.parse(io.read(path)) }
+}
+
+fn read_in_pieces(input: io.File, size: Size) -> Records {
+  var reader = Parser.new(size), buffer = List.filled(min(size + 1, 64 * 1024), u8(0)), at = 0
+  loop {
+    count = input.read_at(at, edit buffer)
+    if count < buffer.size {
+      reader.add_lines(buffer[..count])
+      return reader.finish()
+    }
+
+    if buffer.find_last('\n') is some(last) {
+      reader.add_lines(buffer[..last + 1])
+      at += last + 1
+    } else {
+      buffer.grow_by(count, 0)
+    }
+  }
+}
+
+fn find(path: Path, word: Str, pattern: Str, options: FindOptions) -> u8 {
+  var file = source.open(path)
   beats = rhythm.parse(pattern) else fail Trouble {
     message: "a pattern has / or 1 for each strong syllable, and x or 0 for each weak one",
   }
 
-  packed = index.open(file)
+  head = index.read_head(edit file)
+  packed = index.open(head, file.size)
   spelling = dictionary.spelling(word)
-  request = Request {
+  number = packed.find(edit file, spelling)
+  request = (Request {
     spelling,
-    word: packed.words.find(spelling),
-    pronunciations: pronunciations(packed, spelling, options.sounds),
+    word: number,
+    pronunciations: pronunciations(packed, edit file, spelling, number, options.sounds),
     beats,
     families: read_families(options.families, packed),
+  }) catch failure {
+    file.finish()  // Damage is reported first, since it may be the cause.
+    fail failure
   }
 
   var effort = Effort {}
-  suggestions = suggest.list(packed, request, edit effort)
+  suggestions = suggest.list(packed, edit file, request, edit effort)
+  file.finish()
+
+  strangers = request.families.strangers
+  if options.families is some(named) and not strangers.is_empty() {
+    warn("{named.text()}: the dictionary has no sound named {strangers.keys().join(" or ")}")
+  }
+
   if options.stats {
     warn(
-      "nodes visited: {effort.visited} of {packed.tree.node_count()}, branches skipped: {effort.skipped}"
+      "nodes visited: {effort.visited} of {packed.node_count()}, branches skipped: {effort.skipped}"
     )
   }
 
@@ -91,14 +139,17 @@ fn find(file: [u8], word: Str, pattern: Str, options: FindOptions) -> u8 {
   0
 }
 
-fn pronunciations(packed: Index, spelling: Str, sounds: Str?) -> List<List<Sound>> {
+fn pronunciations(
+  packed: Index,
+  edit file: Source,
+  spelling: Str,
+  number: Size?,
+  sounds: Str?,
+) -> List<List<Sound>> {
   if sounds is some(written) { return [read_sounds(written, packed)] }
-  found = packed.pronunciations(spelling)
-  if found.is_empty() {
-    fail Trouble { message: "\"{spelling}\" isn't in the dictionary, so give its --sounds" }
-  }
-
-  found
+  word = number
+    else fail Trouble { message: "\"{spelling}\" isn't in the dictionary, so give its --sounds" }
+  packed.pronunciations(edit file, word)
 }
 
 // A mistyped sound is refused, since it would differ from every other and so make false rhymes.
@@ -113,20 +164,15 @@ fn read_sounds(written: Str, packed: Index) -> List<Sound> {
 
 fn read_families(file: cli.File?, packed: Index) -> Families {
   named = file else return families.parse("", packed.alphabet)
-  kin = families.parse(io.read_text(named.path()), packed.alphabet)
-  if not kin.strangers.is_empty() {
-    warn("{named.text()}: the dictionary has no sound named {kin.strangers.keys().join(" or ")}")
-  }
-
-  kin
+  families.parse(io.read_text(named.path()), packed.alphabet)
 }
 
 // Returns 0 if all went well, 1 if there are no rhymes to list, and 2 for any trouble.
 fn main() -> u8 {
   command = cli.read<Command>("rhyme") catch e { return cli.report(e) }
   match command {
-    :pack(source, options) => pack(source.path(), source.text(), options.out.path())
-    :find(file, word, pattern, options) => find(io.read(file.path()), word, pattern, options)
+    :pack(words, options) => pack(words.path(), words.text(), options.out.path())
+    :find(file, word, pattern, options) => find(file.path(), word, pattern, options)
   } catch failure {
     warn(match failure {
       Trouble(trouble) => trouble.message

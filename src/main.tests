@@ -24,7 +24,7 @@ fn trouble(message: Str) -> CommandResult {
 test "pack says what it saved" with scenarios {
   with_tool(() => {
     expect run_command("pack words -o index")
-      == CommandResult { stdout: "5 words, 6 pronunciations, 13 nodes, 144 bytes\n" }
+      == CommandResult { stdout: "5 words, 6 pronunciations, 13 nodes, 202 bytes\n" }
   })
 }
 

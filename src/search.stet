@@ -1,7 +1,8 @@
 // Walks the tree from the last sound back, to find the words that rhyme and fit a rhythm.
 import ./branch { Branch }
 import ./families { Families }
-import ./v1/index { Index }
+import ./index { Index }
+import ./packed/source { Source }
 import ./rhyme
 import ./rhythm
 import ./sound { Beat, Sound }
@@ -16,6 +17,7 @@ data Step { heard: Sound, swaps: Size, beats_left: Size }
 // Calls `found` with each node whose entries fit, its sounds, and how many of those are swapped.
 pub fn find(
   packed: Index,
+  edit file: Source,
   given: [Sound],
   beats: [Beat],
   kin: Families,
@@ -29,7 +31,7 @@ pub fn find(
 
   root = Step { heard: given[start], swaps: 0, beats_left: beats.size }
   var path = List<Step>(), sounds = List<Sound>()
-  packed.walk(node => {
+  packed.walk(edit file, node => {
     depth = node.depth
     var step = root
     if depth > 0 {

@@ -1,4 +1,4 @@
-import ./dictionary
+import ./parser
 
 const sample = """
   night N AY1 T
@@ -12,16 +12,24 @@ const sample = """
   """
 
 fn search(given: Str, pattern: Str, large_branch: Size) -> (List<Text>, Effort) {
-  file = index.pack(dictionary.parse(sample), large_branch)
-  packed = index.open(file)
+  var file = source.of(index.pack(parser.parse(sample), large_branch).file)
+  head = index.read_head(edit file)
+  packed = index.open(head, file.size)
   beats = rhythm.parse(pattern) else panic("a test's pattern is valid")
   var effort = Effort {}
-  var hits = List<Text>()
+  var found = List<(Size, Size)>(), speller = packed.speller()
   kin = families.parse("T D", packed.alphabet)
-  find(packed, packed.pronunciations(given)[0], beats, kin, edit effort, (node, _, swaps) => {
-    for at in 0..node.entry_count {
-      hits.push("{packed.words.get(packed.tree.word_of(node.first_entry + at))} {swaps}")
-    }
+  number = packed.find(edit file, given) else panic("a test's word is in the sample")
+  sounds = packed.pronunciations(edit file, number)
+  find(packed, edit file, sounds[0], beats, kin, edit effort, (node, _, swaps) => {
+    for at in 0..node.entry_count { found.push((node.first_entry + at, swaps)) }
+  })
+
+  hits = found.map(((entry, swaps)) => {
+    var letters = List<u8>()
+    word = packed.word_of(edit file, entry)
+    speller.write(edit file, word, edit letters)
+    "{letters.utf8_lossy()} {swaps}"
   })
 
   (hits.sorted(), effort)

@@ -1,7 +1,9 @@
 // Turns the search's hits into the list that the user sees. The search only proposes: each hit's
 // pronunciation is checked against the rules, before it's listed.
 import ./families { Families }
-import ./v1/index { Index }
+import ./index { Index }
+import ./packed/damage { Damaged }
+import ./packed/source { Source }
 import ./rhyme
 import ./rhythm
 import ./search { Effort }
@@ -23,13 +25,19 @@ data Suggestion { word: Size, swaps: Size, said: Span, spelled: Span = Span {} }
 
 pub type Suggestions { ranked: List<Suggestion>, text: List<u8> }
 
-pub fn list(packed: Index, request: Request, edit effort: Effort) -> Suggestions {
+pub fn list(
+  packed: Index,
+  edit file: Source,
+  request: Request,
+  edit effort: Effort,
+) -> Suggestions {
   tested claim if succeeds { is_ranked(result.ranked) }
 
   var found = List<Suggestion>(), text = List<u8>()
   for given in request.pronunciations {
     search.find(
       packed,
+      edit file,
       given,
       request.beats,
       request.families,
@@ -46,15 +54,18 @@ pub fn list(packed: Index, request: Request, edit effort: Effort) -> Suggestions
     )
   }
 
-  for edit each in found { each.word = packed.tree.word_of(each.word) }
+  for edit each in found { each.word = packed.word_of(edit file, each.word) }
   found.retain(each => each.word != request.word)
-  var ranked = closest(found)
+  if found.is_empty() { return Suggestions { ranked: [], text } }
+
+  var ranked = closest(found), speller = packed.speller()
   for edit each in ranked {
     start = text.size
-    text.extend(packed.words.get(each.word))
+    speller.write(edit file, each.word, edit text)
     each.spelled = Span { start, end: text.size }
   }
 
+  if text.utf8() is none { fail Damaged {} }
   ranked.sort_by_int(each => each.swaps)
   Suggestions { ranked, text }
 }

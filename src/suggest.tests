@@ -1,7 +1,8 @@
 import crc
 import random
 import ./dictionary
-import ./packed/damage { Damaged }
+import ./parser
+import ./v1/index as v1
 
 // The plain model. It reads every line of a dictionary as text, and calls nothing of the program's.
 
@@ -51,22 +52,40 @@ fn plain_hits(
 
 fn Suggestions.part(self, span: Span) -> Text { @text[span.start..span.end].utf8_lossy() }
 
-// Expects the program's list to be the model's, and returns its size.
-fn compare(packed: Index, lines: [Line], word: Str, pattern: Str, kin: [List<Text>]) -> Int {
+// A dictionary's index, and the one that the plain packer makes in the first format.
+data Files { current: List<u8>, first: List<u8> }
+
+fn ask(bytes: [u8], spelling: Str, pattern: Str, kin: Str) -> (List<(Int, Text, Text)>, Effort) {
+  var file = source.of(copy bytes), effort = Effort {}
+  head = index.read_head(edit file)
+  packed = index.open(head, file.size)
   beats = rhythm.parse(pattern) else panic("a test's pattern is valid")
+  word = packed.find(edit file, spelling)
   request = Request {
-    spelling: word,
-    word: packed.words.find(word),
-    pronunciations: packed.pronunciations(word),
+    spelling,
+    word,
+    pronunciations: if word is some(number) {
+      packed.pronunciations(edit file, number)
+    } else {
+      []
+    },
     beats,
-    families: families.parse(kin.map(family => family.join(" ")).join("\n"), packed.alphabet),
+    families: families.parse(kin, packed.alphabet),
   }
 
-  var effort = Effort {}
-  suggestions = list(packed, request, edit effort)
-  listed = suggestions.ranked.map(
-    each => (Int(each.swaps), suggestions.part(each.spelled), suggestions.part(each.said))
+  found = list(packed, edit file, request, edit effort)
+  file.finish()
+  (
+    found.ranked.map(each => (Int(each.swaps), found.part(each.spelled), found.part(each.said))),
+    effort,
   )
+}
+
+// Expects the program's list to be the model's, in both formats, and returns its size.
+fn compare(files: Files, lines: [Line], word: Str, pattern: Str, kin: [List<Text>]) -> Int {
+  kin_text = kin.map(family => family.join(" ")).join("\n")
+  (listed, effort) = ask(files.current, word, pattern, kin_text)
+  expect ask(files.first, word, pattern, kin_text) == (listed, effort)
 
   hits = plain_hits(lines, word, pattern, kin)
   var best = List<(Int, Text)>()
@@ -80,9 +99,12 @@ fn compare(packed: Index, lines: [Line], word: Str, pattern: Str, kin: [List<Tex
   listed.size
 }
 
-fn pack_lines(lines: [Line], large_branch: Size) -> List<u8> {
+fn pack_lines(lines: [Line], large_branch: Size) -> Files {
   text = lines.map(line => "{line.word} {line.sounds.join(" ")}\n").join("")
-  index.pack(dictionary.parse(text), large_branch)
+  Files {
+    current: index.pack(parser.parse(text), large_branch).file,
+    first: v1.pack(dictionary.parse(text), large_branch),
+  }
 }
 
 const spoken: List<Text> = ["T", "D", "N", "A0", "A1", "A2", "E0", "E1", "N0"]
@@ -100,12 +122,11 @@ test "suggestions agree with the plain model" (seed: u64) {
   var rng = random.new(seed)
   lines = random_lines(edit rng, 1 + rng.below(80), 2 + rng.below(5))
   kin = all_families.filter(_ => rng.below(2) == 0)
-  file = pack_lines(lines, 1 + rng.below(8))
-  packed = index.open(file)
+  files = pack_lines(lines, 1 + rng.below(8))
   for _ in 0..6 {
     pattern = pattern_of(lines[rng.below(lines.size)])
     if pattern != "" {
-      _ = compare(packed, lines, lines[rng.below(lines.size)].word, pattern, kin)
+      _ = compare(files, lines, lines[rng.below(lines.size)].word, pattern, kin)
     }
   }
 }
@@ -113,14 +134,13 @@ test "suggestions agree with the plain model" (seed: u64) {
 test "long rhythms, which share a bit of each mask, agree with the plain model" {
   var rng = random.new(7), total = 0
   lines = random_lines(edit rng, 600, 12)
-  file = pack_lines(lines, each(1, 16))
-  packed = index.open(file)
+  files = pack_lines(lines, each(1, 16))
   for line in lines.filter(line => pattern_of(line).size >= 5).first_items(40) {
     given = lines.first_where(other => {
       other.word != line.word and plain_swaps(other.sounds, line.sounds, all_families) is not none
     }) else continue
 
-    total += compare(packed, lines, given.word, pattern_of(line), all_families)
+    total += compare(files, lines, given.word, pattern_of(line), all_families)
   }
 
   expect total >= 30
@@ -132,16 +152,17 @@ test "one pronunciation has to both rhyme and fit" {
     Line { word: "odd", sounds: ["R", "E1", "D"] },
     Line { word: "odd", sounds: ["A0", "R", "I1", "D"] },
   ]
-  file = pack_lines(lines, 1)
-  expect compare(index.open(file), lines, "bed", "/", []) == 1
-  expect compare(index.open(file), lines, "bed", "x/", []) == 0
+  files = pack_lines(lines, 1)
+  expect compare(files, lines, "bed", "/", []) == 1
+  expect compare(files, lines, "bed", "x/", []) == 0
 }
 
 // Somebody could mend the checksum of a damaged file. It may then give wrong words, but no panic.
 test "a forged index is either refused or searched" {
   var rng = random.new(3), refused = 0
   lines = random_lines(edit rng, 12, 3)
-  file = pack_lines(lines, 3)
+  files = pack_lines(lines, 3)
+  file = each(files.current, files.first)
   for bit in 64..8 * (file.size - 4) {
     var forged = copy file[..file.size - 4]
     forged[bit / 8] ^= u8(1) << (bit % 8)
@@ -152,19 +173,18 @@ test "a forged index is either refused or searched" {
   expect refused > 0
 }
 
-fn search_all(file: [u8], lines: [Line]) {
-  packed = index.open(file)
-  var effort = Effort {}
-  pronunciations = lines.flat_map(line => packed.pronunciations(line.word))
-  for beats in [[Beat.strong].list(), [:weak, :strong], [:strong, :weak]] {
-    request = Request {
-      spelling: "",
-      word: none,
-      pronunciations,
-      beats,
-      families: families.parse("T D N\nA E", packed.alphabet),
-    }
+fn search_all(bytes: [u8], lines: [Line]) {
+  var file = source.of(copy bytes), effort = Effort {}, pronunciations = List<List<Sound>>()
+  head = index.read_head(edit file)
+  packed = index.open(head, file.size)
+  for line in lines {
+    word = packed.find(edit file, line.word) else continue
+    pronunciations.append(packed.pronunciations(edit file, word))
+  }
 
-    _ = list(packed, request, edit effort)
+  kin = families.parse("T D N\nA E", packed.alphabet)
+  for beats in [[Beat.strong].list(), [:weak, :strong], [:strong, :weak]] {
+    request = Request { spelling: "", word: none, pronunciations, beats, families: kin }
+    _ = list(packed, edit file, request, edit effort)
   }
 }

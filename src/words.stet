@@ -5,7 +5,7 @@
 // symbol before it. The first word of a block shares nothing, so reading can start there. A page of
 // blocks begins with a Guide to them.
 //
-// The index's head has the count of words, the stream's size in bits, how far each page starts from
+// The index's head has the stream's size in bits, how far each page starts from
 // the stream's end, and the codes.
 import cursor { Cursor }
 import hint
@@ -110,7 +110,6 @@ pub simd fn pack(edit items: [u64], edit pool: [u8], keys: Layout, edit head: Li
     pool.store_le64(labels - records.number_size, u64(number))
   }
 
-  leb128.put(edit head, u64(count))
   leb128.put(edit head, u64(out.size))
   numbers.write(edit head, pages.reversed(), out.size + 1)
   encoder.write(edit head)
@@ -152,8 +151,7 @@ pub type Words {
 }
 
 // `at` is where the body starts in the file, and is moved past it.
-pub fn read(edit head: Cursor, edit at: Size, file_size: Size) -> Words {
-  count = head.varint_size()
+pub fn read(edit head: Cursor, count: Size, edit at: Size, file_size: Size) -> Words {
   bits = head.varint_size()
   if count > bits { fail Damaged {} }
   end_bit = stream.pass(edit at, bits, file_size)

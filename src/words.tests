@@ -8,11 +8,11 @@ fn check(words: [Text], absent: [Text]) {
   keys = sorting.layout(pool)
   var items = parsed.words.map(place => keys.item(pool, Size(place)))
   keys.sort(edit items, pool)
-  var file = source.of(pack(edit items, edit pool, keys, edit head).body + [0, 0, 0, 0])
+  packed = pack(edit items, edit pool, keys, edit head)
+  var file = source.of(packed.body + [0, 0, 0, 0])
   var input = cursor.new(head)
-  list = read(edit input, edit at, file.size)
-
   sorted = Set.of(words).keys().sorted()
+  list = read(edit input, packed.count, edit at, file.size)
   expect input.is_at_end() and at == file.size - 4 and list.count == sorted.size
   var speller = list.speller()
   for line, word in words {

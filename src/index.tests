@@ -1,16 +1,37 @@
+import ./dictionary
+import ./parser
+
 const sample = "READ R IY1 D\nred R EH1 D\nREAD(2) R EH1 D\nRead(3) R IY1 D\nhmm HH M\n"
 
-fn said(file: [u8], word: Str) -> List<Text> {
-  packed = open(file)
-  packed.pronunciations(word).map(sounds => packed.alphabet.show(sounds)).sorted()
+type Version = first | current
+
+fn packed_as(version: Version, text: Str) -> List<u8> {
+  match version {
+    :first => v1.pack(dictionary.parse(text))
+    :current => pack(parser.parse(text)).file
+  }
+}
+
+fn said(bytes: [u8], spelling: Str) -> List<Text> {
+  var file = source.of(copy bytes)
+  head = read_head(edit file)
+  packed = open(head, file.size)
+  spoken = if packed.find(edit file, spelling) is some(word) {
+    packed.pronunciations(edit file, word)
+  } else {
+    []
+  }
+
+  file.finish()
+  spoken.map(sounds => packed.alphabet.show(sounds)).sorted()
 }
 
 test "a word's pronunciations are read back, each one once" {
-  file = pack(dictionary.parse(sample))
+  file = packed_as(each(Version.all), sample)
   expect said(file, "read") == ["R EH1 D", "R IY1 D"]
   expect said(file, "red") == ["R EH1 D"] and said(file, "hmm") == ["HH M"]
   expect said(file, each("", "a", "rea", "zoo")).is_empty()
-  expect open(file).words.count() == 3 and open(file).pronunciation_count() == 4
+  expect pack(parser.parse(sample)) is Packed { word_count: 3, entry_count: 4, .. }
 }
 
 type Word = a | ab | b | c
@@ -24,14 +45,14 @@ test "nothing in a dictionary is lost or added" (lines: List<(Word, Spoken, List
     expected.get_or_insert(word, Set()).add(sounds)
   }
 
-  file = pack(dictionary.parse(text))
+  file = packed_as(each(Version.all), text)
   for word in Word.all {
     expect said(file, word.name) == expected.get_or_insert(word, Set()).keys().sorted()
   }
 }
 
 test "any flipped bit is noticed" {
-  var file = pack(dictionary.parse(sample))
+  var file = packed_as(each(Version.all), sample)
   for bit in 0..8 * file.size {
     file[bit / 8] ^= u8(1) << (bit % 8)
     if bit / 8 < signature.size {
@@ -45,7 +66,7 @@ test "any flipped bit is noticed" {
 }
 
 test "a file that's cut short or has more after it is refused, even with a right checksum" {
-  file = pack(dictionary.parse(sample))
+  file = packed_as(each(Version.all), sample)
   longer = file[..file.size - 4] + [0]
   for size in signature.size..file.size {
     expect said(file[..size], "red") fails Damaged {}
