@@ -101,6 +101,11 @@ fn Parser.add_any_line(edit self, whole: Str) fails Mistake {
 inline fn padding(word_size: Size) -> Size { max(records.number_size - 1 - word_size, 0) }
 
 fn Parser.label_of(edit self, written: Str) -> Label fails Mistake {
+  if written.size < 8
+      and find(@slots, key_of(written.bytes.load_le64_padded(), written.size)) is some(byte) {
+    return records.short_label(byte)
+  }
+
   if @known.get(written) is some(label) { return label }
   if sound.parse(written) is none { fail :bad_sound }
   label = Label(@known.size)
@@ -120,6 +125,19 @@ fn Parser.label_of(edit self, written: Str) -> Label fails Mistake {
 inline fn key_of(bytes: u64, size: Int) -> u64 { bytes <<% ((-8 * size) & 63) }
 
 inline fn home(key: u64) -> Int { Int((key *% 0x9e37_79b9_7f4a_7c15) >> 52) }
+
+inline fn find(slots: [u64], key: u64) -> u8? {
+  require slots.size == slot_count
+
+  var slot = home(key)
+  while slots[slot] ^ key > 0xff {
+    hint.cold_path()
+    if slots[slot] == 0 { return none }
+    slot = (slot + 1) % slot_count
+  }
+
+  u8.wrap(slots[slot])
+}
 
 // Returns the start of the first line that it didn't add.
 simd fn add_ordinary_lines(
@@ -192,14 +210,7 @@ inline fn put_labels(line: [u8], sounds: u64, slots: [u64], edit out: [u8]) -> S
   for place in reverse 0..count {
     first = starts.trailing_zeros()
     key = key_of(line.load_le64(first), ends.trailing_zeros() - first)
-    var slot = home(key)
-    while slots[slot] ^ key > 0xff {
-      hint.cold_path()
-      if slots[slot] == 0 { return none }
-      slot = (slot + 1) % slot_count
-    }
-
-    out[place] = u8.wrap(slots[slot])
+    out[place] = try find(slots, key)
     starts = masks.clear_first_set_bit(starts)
     ends = masks.clear_first_set_bit(ends)
   }

@@ -43,9 +43,11 @@ pub const no_rhythms = Mask { bits: 0 }
 pub const all_rhythms = Mask { bits: u32.max_value() }
 
 // Returns the set that has just this rhythm.
-pub fn mask(beats: [Beat]) -> Mask { Mask { bits: u32(1) << position(beats) } }
+pub fn mask(beats: [Beat]) -> Mask { mask_at(position(beats)) }
 
-type Position = Int where 0 <= it < 32
+pub fn mask_at(bit: Position) -> Mask { Mask { bits: u32(1) << bit } }
+
+pub type Position = Int where 0 <= it < 32
 
 fn position(beats: [Beat]) -> Position {
   match beats {
@@ -56,6 +58,18 @@ fn position(beats: [Beat]) -> Position {
     [a, b, c, d] => 16 + Int(a) + 2 * Int(b) + 4 * Int(c) + 8 * Int(d)
     else => 0
   }
+}
+
+// The position of the rhythm that has no syllables.
+pub const empty: Position = 1
+
+const positions_after = List.filled_by(32 * Kind.all.size, at => {
+  u8(mask_at(at / Kind.all.size).followed_by(Kind.all[at % Kind.all.size]).bits.trailing_zeros())
+})
+
+// Does what `followed_by` does, for a set of just one rhythm.
+pub inline fn position_after(bit: Position, kind: Kind) -> Position {
+  positions_after[bit * Kind.all.size + Int(kind)]
 }
 
 pub fn Mask.union(self, other: Mask) -> Mask { Mask { bits: @bits | other.bits } }

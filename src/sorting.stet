@@ -10,7 +10,7 @@ import sorted/numbers
 // How many items ahead to fetch a string from memory.
 pub const lookahead = 24
 
-pub type Layout { key_size: Int where 1 <= it <= 7, place_mask: u64 }
+pub type Layout { key_size: Int where 1 <= it <= 7, place_mask: u64 where it < 1 << 56 }
 
 pub fn layout(pool: [u8]) -> Layout {
   key_size = (64 - (pool.size | 1).bit_width()) / 8

@@ -11,29 +11,41 @@ import ./records
 import ./sorting { Layout }
 
 // The totals for some sibling branches, with the rhythms that come before their parent's ending.
-data Totals {
-  nodes: Size = 0,
-  entries: Size = 0,
-  bits: Size = 0,
-  rhythms: Mask = rhythm.no_rhythms,
+data Totals { nodes: Int = 0, entries: Int = 0, bits: Int = 0, rhythms: Mask = rhythm.no_rhythms }
+
+inline fn Totals.add(edit self, more: Totals) {
+  @nodes += more.nodes
+  @entries += more.entries
+  @bits += more.bits
+  @rhythms = @rhythms.union(more.rhythms)
 }
 
-data Draft { context: Context, symbol: Size, entry_count: Size, below: Totals }
+data Draft {
+  context: Context,
+  symbol: Size,
+  entry_count: Size,
+  is_large: Bool = false,
+  below: Totals = Totals {},
+}
 
 type Builder {
-  sounds: [Sound],
+  kinds: List<Kind>,  // By label, with one more for the root.
   large: Size,
-  labels: List<Label>,    // Those of the pronunciation in hand.
+  labels: List<Label>,    // Those of the pronunciation in hand, after some of the root's.
   written: List<Totals>,  // By depth, the children so far of the nodes that it shares.
+  last_shared: Size = 0,  // How many nodes the last one left unwritten.
 }
 
 const vector_labels = 32
 
+// Enough that every node has a whole history.
+const root_labels = 4
+
 fn Builder.new(sounds: [Sound], large: Size) -> Builder {
   Builder {
-    sounds,
+    kinds: sounds.map(each => each.kind) + [Kind.consonant],
     large,
-    labels: List.filled(vector_labels, 0),
+    labels: List.filled(root_labels + vector_labels, Label(sounds.size)),
     written: List.filled(vector_labels, Totals {}),
   }
 }
@@ -42,33 +54,44 @@ fn Builder.new(sounds: [Sound], large: Size) -> Builder {
 // on.
 inline fn Builder.read(edit self, pool: [u8], place: Size, before: Size) -> (Size, Size, Bool) {
   (size, shared) = sorting.measure(pool, place, before)
-  if size >= vector_labels or @sounds.size > records.short_labels {
+  if size >= vector_labels or @kinds.size > records.short_labels {
     return @read_long(pool, place, before)
   }
 
   bytes = pool[place..place + vector_labels]
-  edit labels = @labels[..vector_labels]
+  edit labels = @labels[root_labels..root_labels + vector_labels]
   for k in 0..vector_labels { labels[k] = records.short_label(bytes[k]) }
   (size, shared, pool[before + shared] != 0)
 }
 
 fn Builder.read_long(edit self, pool: [u8], place: Size, before: Size) -> (Size, Size, Bool) {
   hint.no_inline()
-  var others = List<Label>()
+  var ours = List<Label>(), others = List<Label>()
+  records.read_labels(pool, place, edit ours)
   records.read_labels(pool, before, edit others)
-  records.read_labels(pool, place, edit @labels)
-  (size, shared) = (@labels.size, @labels.common_prefix(others).size)
-  @labels.grow_to(vector_labels, 0)
-  @written.grow_to(size + 1, Totals {})
-  (size, shared, others.size > shared)
+  @labels.grow_to(root_labels + ours.size, 0)
+  @labels[root_labels..root_labels + ours.size].copy_from(ours)
+  @written.grow_to(ours.size + 1, Totals {})
+  shared = ours.common_prefix(others).size
+  (ours.size, shared, others.size > shared)
 }
 
-inline fn Builder.kind_at(self, depth: Int) -> Int {
-  Int(@sounds[@labels[max(depth - 1, 0)]].kind) * Int(depth > 0)
-}
+// Returns the kind of the sound at an index, or of the root before the first.
+inline fn Builder.kind(self, at: Int) -> Kind { @kinds[@labels[root_labels + at]] }
 
-inline fn Builder.flags(self, below: Totals) -> Size {
-  has_children * Int(below.nodes > 0) + is_large * Int(below.nodes + 1 >= @large)
+inline fn Builder.draft(
+  self,
+  context: Context,
+  unflagged: Size,
+  entry_count: Size,
+  below: Totals,
+) -> Draft {
+  is_big = below.nodes >= @large - 1
+  symbol = unflagged
+    + min(entry_count, many)
+    + has_children * Int(below.nodes > 0)
+    + is_large * Int(is_big)
+  Draft { context, symbol, entry_count, is_large: is_big, below }
 }
 
 // `put` writes a node, and returns how many bits that took.
@@ -78,38 +101,60 @@ inline fn Builder.add(
   place: Size,
   before: Size,
   entries: Size,
-  put: fn(Draft) -> Size,
+  put: fn(Draft) -> Int,
 ) {
   (size, shared, follows_sibling) = @read(pool, place, before)
-  var history = @kind_at(size - 1) + 4 * @kind_at(size - 2) + 16 * @kind_at(size - 3)
-  var below = @written[size], entry_count = entries
-  below.rhythms = below.rhythms.union(rhythm.mask([]))
-  for above in reverse shared..size {
-    label = @labels[above]
-    siblings = @written[above]
-    @written[above + 1] = Totals {}
-    bits = put(Draft {
-      context: context_of(history, (above == shared) & follows_sibling),
-      symbol: (Int(label) << flag_bits)
-        + min(entry_count, many)
-        + @flags(below)
-        + has_next_sibling * Int(siblings.nodes > 0),
-      entry_count,
-      below,
-    })
+  var history: History = Int(@kind(size - 2)) + 4 * Int(@kind(size - 3)) + 16 * Int(@kind(size - 4))
+  var entry_count = entries
 
-    below = Totals {
-      nodes: siblings.nodes + below.nodes + 1,
-      entries: siblings.entries + below.entries + entry_count,
-      bits: siblings.bits + below.bits + bits,
-      rhythms: siblings.rhythms.union(below.rhythms.followed_by(@sounds[label].kind)),
+  // Most nodes lead to nothing but this pronunciation, and have no totals to look up.
+  fork = max(max(shared, @last_shared), size + 1 - max(@large, 1))
+  @last_shared = shared
+  if fork < size {
+    var flags = min(entries, many)
+    var bits = 0
+    var beats = rhythm.position_after(rhythm.empty, @kind(size - 1))
+    labels = @labels[fork..root_labels + size]
+    for at in reverse 1..size - fork {
+      symbol = (Int(labels[root_labels + at]) << flag_bits) + flags
+      bits += put(Draft { context: context_of(history, false), symbol, entry_count })
+      (entry_count, flags) = (0, has_children)
+      beats = rhythm.position_after(beats, Kind.all[history % 4])
+      history = (history >> 2) + 16 * Int(@kinds[labels[at]])
     }
 
+    edit siblings = @written[fork]
+    bits += put(Draft {
+      context: context_of(history, (fork == shared) & follows_sibling),
+      symbol: (Int(labels[root_labels]) << flag_bits)
+        + flags
+        + has_next_sibling * Int(siblings.nodes > 0),
+      entry_count,
+    })
+
+    siblings.add(Totals { nodes: size - fork, entries, bits, rhythms: rhythm.mask_at(beats) })
     entry_count = 0
-    history = (history >> 2) + 16 * @kind_at(above - 3)
+    history = (history >> 2) + 16 * Int(@kinds[labels[0]])
   }
 
-  @written[shared] = below
+  for at in reverse shared..fork {
+    var below = replace(edit @written[at + 1], Totals {})
+    if entry_count > 0 { below.rhythms = below.rhythms.union(rhythm.mask([])) }
+    context = context_of(history, (at == shared) & follows_sibling)
+    unflagged =
+      (Int(@labels[root_labels + at]) << flag_bits) + has_next_sibling * Int(@written[at].nodes > 0)
+    bits = put(@draft(context, unflagged, entry_count, below))
+    whole = Totals {
+      nodes: below.nodes + 1,
+      entries: below.entries + entry_count,
+      bits: below.bits + bits,
+      rhythms: below.rhythms.followed_by(@kind(at)),
+    }
+
+    @written[at].add(whole)
+    entry_count = 0
+    history = (history >> 2) + 16 * Int(@kind(at - 4))
+  }
 }
 
 // The first string comes after an empty one, which is in the pool's slack.
@@ -125,9 +170,11 @@ simd fn sample(
   large: Size,
 ) -> codes.Counts {
   run = 128
-  var counts = codes.Counts.new(), start = 0
+  var counts = codes.Counts.new(), builder = Builder.new(sounds, large), start = 0
   while start < sorted.size {
-    var builder = Builder.new(sounds, large), entries = 0
+    builder.written.fill(Totals {})
+    builder.last_shared = 0
+    var entries = 0
     for item in sorted[start..].first_items(run) { sorting.fetch(pool, keys.place(item)) }
     for at in reverse start..min(start + run, sorted.size) {
       entries += 1
@@ -184,21 +231,16 @@ pub simd fn pack(
       put_node(edit out, edit encoder, edit masks, node)
     })
 
+    out.flush()
     first_entry -= entries
     entries = 0
   }
 
   below = builder.written[0]
-  root = Draft {
-    context: context_of(0, false),
-    symbol: builder.flags(below),
-    entry_count: 0,
-    below,
-  }
-
+  root = builder.draft(context_of(0, false), 0, 0, below)
   _ = put_node(edit out, edit encoder, edit masks, root)
 
-  for count in [below.nodes + 1, out.size, masks.size] { leb128.put(edit head, u64(count)) }
+  for count in [below.nodes + 1, out.size(), masks.size] { leb128.put(edit head, u64(count)) }
   for mask, _ in masks { head.put_le32(mask) }
   encoder.write(edit head)
   Packed { body: out.finish(), node_count: below.nodes + 1, entry_count: items.size - first_entry }
@@ -223,9 +265,23 @@ inline fn put_node(
   edit encoder: codes.Encoder,
   edit masks: Map<u32, Size>,
   node: Draft,
-) -> Size {
-  start = out.size
-  if node.symbol & is_large != 0 {
+) -> Int {
+  if not node.is_large and node.entry_count < many {
+    return encoder.put(edit out, node.context, node.symbol)
+  }
+
+  put_long_node(edit out, edit encoder, edit masks, node)
+}
+
+fn put_long_node(
+  edit out: Writer,
+  edit encoder: codes.Encoder,
+  edit masks: Map<u32, Size>,
+  node: Draft,
+) -> Int {
+  hint.no_inline()
+  start = out.size()
+  if node.is_large {
     out.put_number(node.below.entries, entries_order)
     out.put_number(node.below.bits, bits_order)
     out.put_number(masks.get_or_insert(node.below.rhythms.bits, masks.size), mask_order)
@@ -233,5 +289,5 @@ inline fn put_node(
 
   if node.entry_count >= many { out.put_number(node.entry_count - many, 0) }
   encoder.put(edit out, node.context, node.symbol)
-  out.size - start
+  out.size() - start
 }

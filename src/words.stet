@@ -41,7 +41,9 @@ inline fn context_after(symbol: Size) -> Context { symbol % codes.max_contexts }
 
 // Gives a word's symbols, last first.
 inline fn each_symbol(unshared: [u8], next_shares: Size, put: fn(Context, Size)) {
-  var symbol = first_ending + next_shares * codes.max_contexts
+  require next_shares <= max_shared
+
+  var symbol: Size = first_ending + next_shares * codes.max_contexts
   for letter in reverse unshared {
     before = symbol_of[letter]
     put(context_after(before), symbol)
@@ -89,19 +91,19 @@ pub simd fn pack(edit items: [u64], edit pool: [u8], keys: Layout, edit head: Li
     number = Size(left - 1)
     if not sorting.is_repeat(items[at]) {
       shared = if number % block_words == 0 { 0 } else { min(same, max_shared) }
-      each_symbol(
-        pool[place + shared..place + size],
-        next_shares,
-        (context, symbol) => encoder.put(edit out, context, symbol),
-      )
+      each_symbol(pool[place + shared..place + size], next_shares, (context, symbol) => {
+        encoder.put(edit out, context, symbol)
+      })
+
+      out.flush()
       next_shares = shared
       left -= 1
 
-      if number % block_words == 0 { blocks.push(out.size - pages[pages.size - 1]) }
+      if number % block_words == 0 { blocks.push(out.size() - pages[pages.size - 1]) }
       if number % page_words == 0 {
         put_guide(edit out, blocks)
         blocks.clear()
-        pages.push(out.size)
+        pages.push(out.size())
       }
     }
 
@@ -110,8 +112,8 @@ pub simd fn pack(edit items: [u64], edit pool: [u8], keys: Layout, edit head: Li
     pool.store_le64(labels - records.number_size, u64(number))
   }
 
-  leb128.put(edit head, u64(out.size))
-  numbers.write(edit head, pages.reversed(), out.size + 1)
+  leb128.put(edit head, u64(out.size()))
+  numbers.write(edit head, pages.reversed(), out.size() + 1)
   encoder.write(edit head)
   Packed { body: out.finish(), count }
 }
@@ -222,25 +224,45 @@ pub simd fn Speller.go_to(edit self, edit file: Source, number: Size, is_rising:
     (@next, @next_shares) = (block_start, 0)
   }
 
-  // This has no branch on whether a symbol is a letter, since that can't be predicted.
-  var left = number + 1 - @next, size = 0, next_size = @next_shares
-  var context: Context = 0
-  while left > 0 {
-    symbol = @decoder.get(edit input, context)
-    context = context_after(symbol)
-    size = next_size
-    if size >= @letters.size {
+  (size, next_shares) =
+    read_words(@decoder, edit input, number + 1 - @next, @next_shares, edit @letters)
+  (@size, @next, @next_bit, @next_shares) = (size, number + 1, 8 * first + input.at, next_shares)
+}
+
+// Reads words over the top of `letters`. Returns the last one's size, and what the next one shares.
+inline fn read_words(
+  decoder: Decoder,
+  edit input: Reader,
+  count: Size,
+  shared: Size,
+  edit letters: List<u8>,
+) -> (Int, Int) {
+  var left: Int = count, size: Int = shared, context: Context = 0, bits = input.peek()
+  loop {
+    // The next look in the table only has to wait for a shift, and not for this load.
+    here = input.peek()
+    slot = decoder.slot(context, bits)
+    bits = here <<% slot.length()
+    input.at += slot.length()
+    var symbol = slot.symbol()
+    if symbol == codes.escape {
       hint.cold_path()
-      @letters.grow_by(size, 0)
+      symbol = input.get(symbol_width)
+      bits = input.peek()
     }
 
-    @letters[size] = letter_of[symbol % first_ending]
-    is_ending = Int(symbol >= first_ending)
-    next_size = size
-      + 1
-      + ((symbol / codes.max_contexts - first_ending / codes.max_contexts - size - 1) & -is_ending)
-    left -= is_ending
-  }
+    if size >= letters.size {
+      hint.cold_path()
+      letters.grow_by(size, 0)
+    }
 
-  (@size, @next, @next_bit, @next_shares) = (size, number + 1, 8 * first + input.at, next_size)
+    // This has no branch on whether a symbol is a letter, since that can't be predicted.
+    letters[size] = letter_of[symbol % first_ending]
+    is_ending = symbol >= first_ending
+    next_shares = symbol / codes.max_contexts - first_ending / codes.max_contexts
+    left -= Int(is_ending)
+    if left == 0 { return (size, next_shares) }
+    size += 1 + ((next_shares - size - 1) & -Int(is_ending))
+    context = context_after(symbol)
+  }
 }

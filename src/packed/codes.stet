@@ -31,46 +31,54 @@ pub inline fn Slot.length(self) -> Width { Int(@bits) % (1 << length_bits) }
 // Counting the symbols of more entries than this hardly improves the codes.
 pub const sample_size = 16_000
 
-pub type Counts { cells: List<u32>, seen: List<List<u16>> }
+// A context's cells are a little more than a power of two apart, to spread them over the cache.
+const row_cells = symbol_limit + 96
+
+pub type Counts { cells: List<u16> = [], seen: List<List<u16>> = [] }
 
 pub fn Counts.new() -> Counts {
-  Counts { cells: List.filled(symbol_limit * max_contexts, 0), seen: [] }
+  var counts = Counts {}
+  counts.cells.reserve_exact(max_contexts * row_cells)
+  counts
 }
 
+// A sample is too small for a count to reach its ceiling, unless the symbol is very common anyway.
 pub inline fn Counts.add(edit self, context: Context, symbol: Size) {
   if symbol >= symbol_limit { return }
-  cell = symbol * max_contexts + context
-  if @cells[cell] == 0 {
+  if context >= @seen.size {
     @seen.grow_to(context + 1, [])
-    @seen[context].push(u16(symbol))
+    @cells.grow_to(@seen.size * row_cells, 0)
   }
 
-  @cells[cell] += 1
+  edit count = @cells[context * row_cells + symbol]
+  if count == 0 { @seen[context].push(u16(symbol)) }
+  count = count.saturating_add(1)
 }
 
 // Each cell is a code above its length, or 0 for none. A context with no codes escapes for free.
-pub type Encoder { cells: List<u32>, slots: List<List<Slot>>, symbol_width: Width }
+pub type Encoder {
+  cells: List<u16>,
+  slots: List<List<Slot>>,
+  context_count: Int,
+  symbol_width: Width,
+}
 
 pub fn Counts.into_encoder(take self, symbol_width: Width) -> Encoder {
   var cells = take @cells, slots = List<List<Slot>>()
   for context, seen in @seen {
-    chosen = choose(seen.map(symbol => Tally {
-      symbol,
-      count: replace(edit cells[Int(symbol) * max_contexts + context], 0),
-    }))
-
+    edit row = cells.chunk(context, row_cells)
+    chosen = choose(seen.map(symbol => Tally { symbol, count: replace(edit row[symbol], 0) }))
     var first = 0
     for slot in chosen {
       spare = max_length - slot.length()
-      cells[slot.symbol() * max_contexts + context] =
-        u32(((first >> spare) << length_bits) | slot.length())
+      row[slot.symbol()] = u16(((first >> spare) << length_bits) | slot.length())
       first += 1 << spare
     }
 
     slots.push(chosen)
   }
 
-  Encoder { cells, slots, symbol_width }
+  Encoder { cells, context_count: slots.size, slots, symbol_width }
 }
 
 data Tally { symbol: u16, count: Int }
@@ -119,22 +127,38 @@ fn code_lengths(counts: [Int]) -> List<u16> {
   lengths
 }
 
-pub inline fn Encoder.put(edit self, edit out: Writer, context: Context, symbol: Size) {
-  var cell = if symbol < symbol_limit { @cells[symbol * max_contexts + context] } else { 0 }
-  if cell == 0 {
-    hint.cold_path()
-    if context >= @slots.size { @slots.grow_to(context + 1, []) }
-    out.put(u64(symbol), @symbol_width)
-    cell = @cells[escape * max_contexts + context]
+// Returns how many bits the symbol took.
+pub inline fn Encoder.put(
+  edit self,
+  edit out: Writer,
+  context: Context,
+  symbol: Size,
+) -> ignorable Int {
+  if symbol < symbol_limit
+      and @cells.get(context * row_cells + symbol) is some(cell)
+      and cell != 0 {
+    length = Int(cell) % (1 << length_bits)
+    out.put_short(cell >> length_bits, length)
+    return length
   }
 
-  out.put(u64(cell >> length_bits), Int(cell) % (1 << length_bits))
+  hint.cold_path()
+  @put_escaped(edit out, context, symbol)
+}
+
+fn Encoder.put_escaped(edit self, edit out: Writer, context: Context, symbol: Size) -> Int {
+  hint.no_inline()
+  @context_count = max(@context_count, context + 1)
+  cell = @cells.get(context * row_cells + escape) else 0
+  width = Int(cell) % (1 << length_bits) + @symbol_width
+  out.put((u64(cell >> length_bits) << @symbol_width) | u64(symbol), width)
+  width
 }
 
 // Call this after the last `put`, which may have used a context that the sample didn't.
 pub fn Encoder.write(self, edit out: List<u8>) {
-  leb128.put(edit out, u64(@slots.size))
-  for slots in @slots {
+  leb128.put(edit out, u64(@context_count))
+  for slots in @slots + List.filled(@context_count - @slots.size, List<Slot>()) {
     leb128.put(edit out, u64(slots.size))
     out.put_le16s(slots, slot => slot.bits)
   }
@@ -151,30 +175,38 @@ pub fn read(edit input: Cursor) -> Saved {
   Saved { contexts }
 }
 
-pub type Decoder { slots: List<Slot>, symbol_width: Width }
+pub type Decoder { slots: List<u16>, symbol_width: Width }
 
-pub fn Saved.decoder(self, symbol_width: Width) -> Decoder {
-  var slots = List.filled(@contexts.size << max_length, Slot { bits: 0 })
+// Most codes fill at most this many slots, so that many are always written, with no loop to
+// predict.
+const usual_slots = 32
+
+pub simd fn Saved.decoder(self, symbol_width: Width) -> Decoder {
+  var slots = List.filled((@contexts.size << max_length) + usual_slots, u16(0))
   for context, saved in @contexts {
-    var first = context << max_length
-    for at in 0..saved.size by 2 {
-      slot = Slot { bits: saved.load_le16(at) }
-      end = first + ((1 << max_length) >> slot.length())
-      if not 1 <= slot.length() <= max_length or end > (context + 1) << max_length {
-        fail Damaged {}
-      }
-
-      slots[first..end].fill(slot)
-      first = end
+    edit row = slots[context << max_length..][..(1 << max_length) + usual_slots]
+    var first = 0
+    for at in 0..saved.size / 2 {
+      slot = Slot { bits: saved.load_le16(2 * at) }
+      count = (1 << max_length) >> slot.length()
+      if not 1 <= slot.length() <= max_length or first + count > 1 << max_length { fail Damaged {} }
+      edit usual = row[first..first + usual_slots]
+      for k in 0..usual_slots { usual[k] = slot.bits }
+      if count > usual_slots { row[first..first + count].fill(slot.bits) }
+      first += count
     }
+
+    row[first..first + usual_slots].fill(0)
   }
 
+  slots.truncate(@contexts.size << max_length)
   Decoder { slots, symbol_width }
 }
 
 // Finds the code at the top of some bits.
 pub inline fn Decoder.slot(self, context: Context, bits: u64) -> Slot {
-  @slots.get((context << max_length) | Int(bits >> (64 - max_length))) else fail Damaged {}
+  row = @slots.slice(context << max_length, (context + 1) << max_length) else fail Damaged {}
+  Slot { bits: row[Int(bits >> (64 - max_length))] }
 }
 
 pub inline fn Decoder.get(self, edit input: Reader, context: Context) -> Size {

@@ -6,7 +6,7 @@ fn round_trip(symbols: [(Context, Size)], sample_size: Size) -> Size {
   for (context, symbol) in reverse symbols { encoder.put(edit writer, context, symbol) }
   encoder.write(edit saved)
 
-  size = writer.size
+  size = writer.size()
   bytes = writer.finish()
   var input = cursor.new(saved), reader = Reader { bytes, at: (-size) & 7 }
   decoder = read(edit input).decoder(20)

@@ -4,12 +4,21 @@ import hint
 import ./damage { Damaged }
 
 // A value and its offset within a byte have to fit in one load.
-pub type Width = Int where 0 <= it <= 56
+pub const max_width = 56
+pub type Width = Int where 0 <= it <= max_width
 
 // A stream ends with this many bytes of zeros, so that a load at its last bit stays inside it.
 pub const slack = 8
 
-pub type Writer { reversed: List<u8> = [], pub readonly size: Size = 0, pending: u64 = 0 }
+// `pending` has the bits that go in front of the first `byte_count` bytes.
+pub type Writer {
+  reversed: List<u8> = [],
+  byte_count: Size = slack,
+  pending: u64 = 0,
+  pending_width: Int where 0 <= it < 64 = 0,
+}
+
+pub inline fn Writer.size(self) -> Size { 8 * (@byte_count - slack) + @pending_width }
 
 pub fn Writer.new(expected_bytes: Size = 0) -> Writer {
   var writer = Writer {}
@@ -18,13 +27,33 @@ pub fn Writer.new(expected_bytes: Size = 0) -> Writer {
 }
 
 // Puts a value in front of all that's been written. It has to fit in the width.
-pub inline fn Writer.put(edit self, value: u64, width: Width) {
-  at = slack + @size / 8
-  if at + 8 > @reversed.size { @grow() }
-  joined = @pending | (value << (@size % 8))
-  @reversed.store_le64(at, joined)
-  @pending = joined >> ((@size % 8 + width) & ~7)
-  @size += width
+pub fn Writer.put(edit self, value: u64, width: Width) {
+  require value < 1 << max_width
+
+  @flush()
+  @pending |= value << (@pending_width % 8)
+  @pending_width += width
+}
+
+// This is quicker than `put`, especially if `flush` is called after every few.
+pub inline fn Writer.put_short(edit self, value: u16, width: Int) {
+  require 0 <= width < 16
+
+  if @pending_width > 48 {
+    hint.cold_path()
+    @put(value, width)
+  } else {
+    @pending |= u64(value) << @pending_width
+    @pending_width += width
+  }
+}
+
+pub inline fn Writer.flush(edit self) {
+  if @byte_count + 8 > @reversed.size { @grow() }
+  @reversed.store_le64(@byte_count, @pending)
+  @byte_count += @pending_width / 8
+  @pending >>= @pending_width & ~7
+  @pending_width %= 8
 }
 
 fn Writer.grow(edit self) {
@@ -40,13 +69,11 @@ pub fn Writer.put_number(edit self, number: Size, order: Width) {
 }
 
 // The stream's first bit comes after as many zeros as it takes to fill a byte.
-pub fn Writer.finish(take self) -> List<u8> {
-  byte_size = slack + @size.ceil_div(8)
-  var bytes = take @reversed
-  bytes.grow_to(byte_size, 0)
-  bytes.truncate(byte_size)
-  bytes.reverse()
-  bytes
+pub fn Writer.finish(edit self) -> List<u8> {
+  @flush()
+  @reversed.truncate(@byte_count + @pending_width.ceil_div(8))
+  @reversed.reverse()
+  @reversed.take()
 }
 
 // Moves a position in a file past a stream of this many bits, and returns the bit after its last.
@@ -88,7 +115,7 @@ test "values and numbers are read back, last written first" (drawn: List<(u64, W
     writer.put(seed % (u64(1) << width), width)
   }
 
-  at = (-writer.size) & 7
+  at = (-writer.size()) & 7
   bytes = writer.finish()
   var reader = Reader { bytes, at }
   for (seed, width, number) in drawn {
