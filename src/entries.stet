@@ -74,10 +74,13 @@ pub simd fn Entries.of_word(self, edit file: Source, word: Size) -> List<Size> {
     block = @block(number)
     file.sweep(block.start, block.size)
     bytes = file.loaded(block.start)
-    if block.count == block_entries and not has_low(bytes[..2 * block_entries], low) { continue }
-    for at in 0..block.count {
-      if bytes.load_le16(2 * at) == low and @get(bytes, block, at) == word {
-        found.push(number * block_entries + at)
+    if block.count == block_entries and not has_low(bytes, block_entries / lanes, low) { continue }
+    for row in 0..block.count by lanes {
+      if row + lanes <= block.count and not has_low(bytes[2 * row..], 1, low) { continue }
+      for at in row..min(row + lanes, block.count) {
+        if bytes.load_le16(2 * at) == low and @get(bytes, block, at) == word {
+          found.push(number * block_entries + at)
+        }
       }
     }
   }
@@ -85,11 +88,10 @@ pub simd fn Entries.of_word(self, edit file: Source, word: Size) -> List<Size> {
   found
 }
 
-inline fn has_low(lows: [u8], wanted: u16) -> Bool {
-  require lows.size == 2 * block_entries
-
+inline fn has_low(bytes: [u8], rows: Size, wanted: u16) -> Bool {
+  lows = bytes[..2 * rows * lanes]
   var least = [u16.max_value(); lanes]
-  for row in 0..block_entries / lanes {
+  for row in 0..rows {
     for k in 0..lanes {
       least[k] = min(least[k], lows.load_le16(2 * (row * lanes + k)) ^ wanted)
     }

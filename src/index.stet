@@ -195,7 +195,7 @@ pub fn Speller.write(edit self, edit file: Source, word: Size, edit out: List<u8
   match edit self {
     :current(speller) => {
       speller.go_to(edit file, word, true)
-      out.extend(speller.word())
+      speller.write(edit out)
     }
     :first(first) => out.extend(first.words.get(word))
   }

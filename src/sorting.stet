@@ -49,12 +49,15 @@ pub simd fn Layout.sort(self, edit items: [u64], pool: [u8]) {
     }
 
     first = items[at]
-    var run_end = at + 1
-    while run_end < end and items[run_end] ^ first <= @place_mask { run_end += 1 }
-    if run_end == at + 1 {
+    if at + 1 == end or items[at + 1] ^ first > @place_mask {
       items[at] = first & @place_mask
       at += 1
-    } else if (first >> (64 - 8 * @key_size)) & 0xff == 0 {
+      continue
+    }
+
+    var run_end = at + 2
+    while run_end < end and items[run_end] ^ first <= @place_mask { run_end += 1 }
+    if (first >> (64 - 8 * @key_size)) & 0xff == 0 {
       for edit item in items[at..run_end] { item = (item & @place_mask) | repeat_mark }
       items[at] = first & @place_mask
       at = run_end

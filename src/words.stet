@@ -182,7 +182,7 @@ pub fn Words.find(self, edit file: Source, wanted: [u8]) -> Size? {
 pub type Speller {
   words: read Words,
   decoder: Decoder,
-  letters: List<u8>,
+  symbols: List<u8>,
   size: Size = 0,
   // The next word's number, its first bit in the file, and how many letters it shares.
   next: Size = 0,
@@ -194,11 +194,15 @@ pub fn Words.speller(self) -> Speller {
   Speller {
     words: self,
     decoder: @codes.decoder(symbol_width),
-    letters: List.filled(max_shared + 1, 0),
+    symbols: List.filled(2 * max_shared, 0),
   }
 }
 
-pub fn Speller.word(self) -> [u8] { @letters[..@size] }
+pub fn Speller.write(self, edit out: List<u8>) {
+  for symbol in @symbols[..@size] { out.push(letter_of[symbol]) }
+}
+
+fn Speller.word(self) -> List<u8> { @symbols[..@size].map(symbol => letter_of[symbol]) }
 
 // If the caller's numbers only rise, the file can be checked on the way.
 pub simd fn Speller.go_to(edit self, edit file: Source, number: Size, is_rising: Bool) {
@@ -225,44 +229,51 @@ pub simd fn Speller.go_to(edit self, edit file: Source, number: Size, is_rising:
   }
 
   (size, next_shares) =
-    read_words(@decoder, edit input, number + 1 - @next, @next_shares, edit @letters)
+    read_words(@decoder, edit input, number + 1 - @next, @next_shares, edit @symbols)
   (@size, @next, @next_bit, @next_shares) = (size, number + 1, 8 * first + input.at, next_shares)
 }
 
-// Reads words over the top of `letters`. Returns the last one's size, and what the next one shares.
+const codes_per_peek = stream.max_width / codes.max_length
+
+// Reads words over the top of `symbols`. Returns the last one's size, and what the next one shares.
 inline fn read_words(
   decoder: Decoder,
   edit input: Reader,
   count: Size,
   shared: Size,
-  edit letters: List<u8>,
+  edit symbols: List<u8>,
 ) -> (Int, Int) {
-  var left: Int = count, size: Int = shared, context: Context = 0, bits = input.peek()
+  var left: Int = count, size: Int = shared, context: Context = 0
   loop {
-    // The next look in the table only has to wait for a shift, and not for this load.
-    here = input.peek()
-    slot = decoder.slot(context, bits)
-    bits = here <<% slot.length()
-    input.at += slot.length()
-    var symbol = slot.symbol()
-    if symbol == codes.escape {
-      hint.cold_path()
-      symbol = input.get(symbol_width)
-      bits = input.peek()
+    if max(size, max_shared) + codes_per_peek > symbols.size { symbols.grow_by(symbols.size, 0) }
+    edit out = symbols[..]
+    var bits = input.peek(), used = 0
+    for _ in 0..codes_per_peek {
+      slot = decoder.slot(context, bits)
+      bits = bits <<% slot.length()
+      used += slot.length()
+      var symbol = slot.symbol()
+      if symbol == codes.escape {
+        hint.cold_path()
+        input.at += used
+        symbol = input.get(symbol_width)
+        (bits, used) = (input.peek(), 0)
+      }
+
+      // This has no branch on whether a symbol is a letter, since that can't be predicted.
+      out[size] = u8.wrap(symbol)
+      next_shares = symbol / codes.max_contexts - first_ending / codes.max_contexts
+      if_letter = next_shares >> 63
+      left += ~if_letter
+      if left == 0 {
+        input.at += used
+        return (size, next_shares)
+      }
+
+      size = ((size + 1) & if_letter) | (next_shares & ~if_letter)
+      context = context_after(symbol)
     }
 
-    if size >= letters.size {
-      hint.cold_path()
-      letters.grow_by(size, 0)
-    }
-
-    // This has no branch on whether a symbol is a letter, since that can't be predicted.
-    letters[size] = letter_of[symbol % first_ending]
-    is_ending = symbol >= first_ending
-    next_shares = symbol / codes.max_contexts - first_ending / codes.max_contexts
-    left -= Int(is_ending)
-    if left == 0 { return (size, next_shares) }
-    size += 1 + ((next_shares - size - 1) & -Int(is_ending))
-    context = context_after(symbol)
+    input.at += used
   }
 }

@@ -15,7 +15,7 @@ pub const max_contexts = 64
 pub type Context = Int where 0 <= it < max_contexts
 
 pub const escape = 0
-const max_length = 8
+pub const max_length = 8
 const length_bits = 4
 
 // Only symbols below this get codes.
@@ -205,8 +205,9 @@ pub simd fn Saved.decoder(self, symbol_width: Width) -> Decoder {
 
 // Finds the code at the top of some bits.
 pub inline fn Decoder.slot(self, context: Context, bits: u64) -> Slot {
-  row = @slots.slice(context << max_length, (context + 1) << max_length) else fail Damaged {}
-  Slot { bits: row[Int(bits >> (64 - max_length))] }
+  Slot {
+    bits: @slots.get((context << max_length) + Int(bits >> (64 - max_length))) else fail Damaged {},
+  }
 }
 
 pub inline fn Decoder.get(self, edit input: Reader, context: Context) -> Size {

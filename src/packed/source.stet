@@ -18,7 +18,9 @@ data Opened { file: io.File, stat: io.Stat }
 pub type Source {
   opened: Opened?,  // There's none if the window has the whole file.
   pub readonly size: Size,
-  sweep_bytes: Size,
+  // How much is read at a time.
+  sweep_bytes: Size = 0,
+  load_bytes: Size = 0,
   // The window has the file's bytes from start up to end.
   window: List<u8>,
   start: Size = 0,
@@ -30,17 +32,27 @@ pub type Source {
 
 pub fn of(take bytes: List<u8>) -> Source {
   size = bytes.size
-  Source { opened: none, size, sweep_bytes: size, window: bytes, end: size }
+  Source { opened: none, size, window: bytes, end: size }
 }
 
-pub fn open(path: Path, sweep_bytes: Size = 32 * 1024) -> Source {
-  require sweep_bytes >= alignment
+pub fn open(path: Path, least_sweep: Size = 32 * 1024) -> Source {
+  require least_sweep >= alignment
 
   file = io.open(path)
   stat = file.stat()
   if stat.kind is not :file or stat.size == 0 { return of(file.read_all()) }  // Such as a pipe.
   size = Size(stat.size)
-  Source { opened: Opened { file, stat }, size, sweep_bytes, window: [], end: 0 }
+
+  // A larger window takes fewer reads to sweep with, but more page faults to set up.
+  sweep_bytes = if size > 128 * least_sweep { 2 * least_sweep } else { least_sweep }
+  Source {
+    opened: Opened { file, stat },
+    size,
+    sweep_bytes,
+    load_bytes: least_sweep / 8,
+    window: [],
+    end: 0,
+  }
 }
 
 // Returns the bytes from a position that was just loaded, as far as the window goes.
@@ -48,7 +60,7 @@ pub fn Source.loaded(self, at: Size) -> [u8] { @window[at - @start..@end - @star
 
 // Moves the window, if need be, to have these bytes.
 pub inline fn Source.load(edit self, at: Size, count: Size) {
-  if at < @start or at + count > @end { @fill(at, at + count, @sweep_bytes / 8) }
+  if at < @start or at + count > @end { @fill(at, at + count, @load_bytes) }
 }
 
 // Does what `load` does, but first sums all that comes before. That saves reading bytes twice, for

@@ -64,8 +64,9 @@ fn Writer.grow(edit self) {
 // Puts a number of any size, in Exp-Golomb code. One below 2^order takes order + 1 bits.
 pub fn Writer.put_number(edit self, number: Size, order: Width) {
   value = u64(number) + (u64(1) << order)
-  @put(value, value.bit_width())
-  @put(0, value.bit_width() - order - 1)
+  width = 2 * value.bit_width() - order - 1
+  @put(value, min(width, max_width))
+  if width > max_width { @put(0, width - max_width) }
 }
 
 // The stream's first bit comes after as many zeros as it takes to fill a byte.
