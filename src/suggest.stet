@@ -17,11 +17,9 @@ pub data Request {
   families: Families,
 }
 
-// A part of a list's text.
-data Span { start: Size = 0, end: Size = 0 }
-
-// Words are numbered in the order of their spelling. A perfect rhyme swaps no sounds.
-data Suggestion { word: Size, swaps: Size, said: Span, spelled: Span = Span {} }
+// Words are numbered in the order of their spelling. A perfect rhyme swaps no sounds. `said` and
+// `spelled` are where its fields start in the list's text, which has them as they're printed.
+data Suggestion { word: Size, swaps: Size, said: Size, spelled: Size = 0 }
 
 pub type Suggestions { ranked: List<Suggestion>, text: List<u8> }
 
@@ -44,9 +42,9 @@ pub fn list(
       edit effort,
       (node, sounds, swaps) => {
         check(sounds, swaps, given, request)
-        start = text.size
+        said = text.size
         packed.alphabet.write(edit text, sounds)
-        said = Span { start, end: text.size - 1 }
+        text[text.size - 1] = '\n'
         for at in 0..node.entry_count {
           found.push(Suggestion { word: node.first_entry + at, swaps, said })
         }
@@ -60,9 +58,9 @@ pub fn list(
 
   var ranked = closest(found), speller = packed.speller()
   for edit each in ranked {
-    start = text.size
+    each.spelled = text.size
     speller.write(edit file, each.word, edit text)
-    each.spelled = Span { start, end: text.size }
+    text.push('\t')
   }
 
   if text.utf8() is none { fail Damaged {} }
@@ -103,6 +101,10 @@ fn closest(take found: List<Suggestion>) -> List<Suggestion> {
 
 pub fn Suggestions.is_empty(self) -> Bool { @ranked.is_empty() }
 
+inline fn Suggestions.field(self, start: Size, last: u8) -> [u8] {
+  @text[start..start + @text[start..].find_or_end(last) + 1]
+}
+
 const batch_bytes = 16 * 1024
 
 // Passes the list's lines to `print`, a batch at a time.
@@ -115,10 +117,8 @@ pub fn Suggestions.write(self, print: fn([u8])) {
     }
 
     if each.swaps == 0 { batch.extend("perfect\t") } else { batch.extend("near\t") }
-    batch.extend(@text[each.spelled.start..each.spelled.end])
-    batch.push('\t')
-    batch.extend(@text[each.said.start..each.said.end])
-    batch.push('\n')
+    batch.extend(@field(each.spelled, '\t'))
+    batch.extend(@field(each.said, '\n'))
   }
 
   print(batch)

@@ -50,7 +50,9 @@ fn plain_hits(
   hits.sorted()
 }
 
-fn Suggestions.part(self, span: Span) -> Text { @text[span.start..span.end].utf8_lossy() }
+fn Suggestions.part(self, start: Size, last: u8) -> Text {
+  @field(start, last).trim_end().utf8_lossy()
+}
 
 // A dictionary's index, and the one that the plain packer makes in the first format.
 data Files { current: List<u8>, first: List<u8> }
@@ -76,7 +78,9 @@ fn ask(bytes: [u8], spelling: Str, pattern: Str, kin: Str) -> (List<(Int, Text, 
   found = list(packed, edit file, request, edit effort)
   file.finish()
   (
-    found.ranked.map(each => (Int(each.swaps), found.part(each.spelled), found.part(each.said))),
+    found.ranked.map(
+      each => (Int(each.swaps), found.part(each.spelled, '\t'), found.part(each.said, '\n'))
+    ),
     effort,
   )
 }
