@@ -1,8 +1,13 @@
-fn entries_of(text: Str) -> List<Text> {
-  dictionary = parse(text)
-  dictionary.entries.map(entry => {
-    sounds = dictionary.labels[entry.start..entry.end].map(label => dictionary.alphabet[label])
-    "{entry.word}: {sounds.join(" ")}"
+import ./parser { parse }
+import ./records
+
+fn entries_of(file: [u8]) -> List<Text> {
+  parsed = parse(file)
+  parsed.words.map(start => {
+    (word, _) = parsed.pool[Size(start)..].cut(0)
+    var labels = List<Label>()
+    records.read_labels(parsed.pool, Size(start) + word.size + 1, edit labels)
+    "{word.utf8_lossy()}: {labels.reversed().map(label => parsed.alphabet[label]).join(" ")}"
   })
 }
 
@@ -38,7 +43,9 @@ test "a dictionary without stress marks is refused" {
 test "a file may be in UTF-8 or Latin-1" {
   expect decode("DÉJÀ") == "DÉJÀ"
   expect decode(['D', 0xc9, 'J', 0xc0]) == "DÉJÀ"
-  expect decode(concat([[0xc9, '\n'], "É"])) == "É\nÉ"  // A UTF-8 line was added to an old file.
+
+  // A UTF-8 line was added to an old file.
+  expect entries_of(concat([[0xc9], " EY1\nÉ EY1"])) == ["é: EY1", "é: EY1"]
   expect entries_of("DÉJÀ D EY2 ZH AA1") == ["déjà: D EY2 ZH AA1"]
 }
 

@@ -1,5 +1,6 @@
-import ./dictionary
 import ./parser
+import ./plain_parser
+import ./v1/packer
 
 const sample = "READ R IY1 D\nred R EH1 D\nREAD(2) R EH1 D\nRead(3) R IY1 D\nhmm HH M\n"
 
@@ -7,7 +8,7 @@ type Version = first | current
 
 fn packed_as(version: Version, text: Str) -> List<u8> {
   match version {
-    :first => v1.pack(dictionary.parse(text))
+    :first => packer.pack(plain_parser.parse(text))
     :current => pack(parser.parse(text)).file
   }
 }

@@ -1,9 +1,10 @@
 import random
+import ./plain_parser
 
 type Outcome = read(alphabet: List<Text>, entries: List<(Text, List<Label>)>) | refused(Invalid)
 
 fn plain_outcome(file: [u8]) -> Outcome {
-  plain = dictionary.parse(dictionary.decode(file)) catch e { return :refused(e) }
+  plain = plain_parser.parse(plain_parser.decode(file)) catch e { return :refused(e) }
   :read(
     plain.alphabet,
     plain.entries.map(entry => (entry.word, copy plain.labels[entry.start..entry.end])),

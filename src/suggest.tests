@@ -1,8 +1,8 @@
 import crc
 import random
-import ./dictionary
 import ./parser
-import ./v1/index as v1
+import ./plain_parser
+import ./v1/packer
 
 // The plain model. It reads every line of a dictionary as text, and calls nothing of the program's.
 
@@ -107,7 +107,7 @@ fn pack_lines(lines: [Line], large_branch: Size) -> Files {
   text = lines.map(line => "{line.word} {line.sounds.join(" ")}\n").join("")
   Files {
     current: index.pack(parser.parse(text), large_branch).file,
-    first: v1.pack(dictionary.parse(text), large_branch),
+    first: packer.pack(plain_parser.parse(text), large_branch),
   }
 }
 

@@ -4,26 +4,10 @@
 // It's written as its size in bits, a varint, and then as 64-bit little-endian words, lowest bit
 // first and padded with zeros.
 import cursor { Cursor }
-import leb128
 import /src/packed/damage { Damaged }
 
 const block_words = 8
 const block_bits = 64 * block_words
-
-pub type Builder { words: List<u64> = [], pub readonly size: Size = 0 }
-
-pub fn Builder.new() -> Builder { Builder {} }
-
-pub fn Builder.push(edit self, bit: Bool) {
-  if @size % 64 == 0 { @words.push(0) }
-  @words[@size / 64] |= u64(bit) << (@size % 64)
-  @size += 1
-}
-
-pub fn Builder.write(self, edit out: List<u8>) {
-  leb128.put(edit out, u64(@size))
-  out.put_le64s(@words, word => word)
-}
 
 pub type Bits {
   bytes: [u8],

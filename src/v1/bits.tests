@@ -1,5 +1,7 @@
+import ./packer
+
 fn written(values: [Bool]) -> List<u8> {
-  var builder = Builder.new(), out = List<u8>()
+  var builder = packer.BitRow.new(), out = List<u8>()
   for value in values { builder.push(value) }
   builder.write(edit out)
   out

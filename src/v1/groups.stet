@@ -5,16 +5,6 @@ import cursor { Cursor }
 import ./bits { Bits }
 import /src/packed/damage { Damaged }
 
-pub fn write(edit out: List<u8>, sizes: [Size]) {
-  var builder = bits.Builder.new()
-  for size in sizes {
-    for _ in 0..size { builder.push(true) }
-    builder.push(false)
-  }
-
-  builder.write(edit out)
-}
-
 pub type Groups { row: Bits }
 
 pub fn read(edit input: Cursor) -> Groups {

@@ -1,6 +1,8 @@
+import ./packer
+
 fn check(sizes: [Size]) {
   var bytes = List<u8>()
-  write(edit bytes, sizes)
+  packer.write_groups(edit bytes, sizes)
   var input = cursor.new(bytes), first = 0
   groups = read(edit input)
   for group, size in sizes {

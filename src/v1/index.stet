@@ -7,49 +7,15 @@
 //   groups    each word's pronunciations
 //   numbers   the node of each of those
 //   4 bytes   the CRC-32C of all that
-import crc
 import cursor { Cursor }
 import /src/alphabet { Alphabet }
-import /src/dictionary { Dictionary }
 import /src/packed/damage { Damaged }
 import ./groups { Groups }
 import /src/packed/numbers { Numbers }
 import ./strings { Strings }
-import /src/sound
-import ./tree { Node, Tree }
+import ./tree { Tree }
 
 pub const signature = "RHYMES\u{0}\u{1}"
-
-pub fn pack(source: Dictionary, large_branch: Size = tree.large_branch) -> List<u8> {
-  var spoken = source.entries.map(entry => (entry.word[..], source.labels[entry.start..entry.end]))
-  spoken.sort()
-  spoken.dedup()
-
-  var words = List<Str>(), entry_counts = List<Size>(), entries = List<tree.Entry>()
-  for (word, labels) in spoken {
-    if words.last() != word {
-      words.push(word)
-      entry_counts.push(0)
-    }
-
-    entry_counts[words.size - 1] += 1
-    entries.push(tree.Entry { word: words.size - 1, labels })
-  }
-
-  builder = tree.Builder.new(entries)
-  kinds = source.alphabet.map(written => {
-    (sound.parse(written) else panic("a dictionary's sounds were checked")).kind
-  })
-
-  var out = copy signature.bytes
-  strings.write(edit out, source.alphabet.map(written => written[..]))
-  strings.write(edit out, words)
-  builder.write(edit out, kinds, words.size, large_branch)
-  groups.write(edit out, entry_counts)
-  numbers.write(edit out, builder.entry_nodes, builder.node_count())
-  out.put_le32(crc.crc32c(0, out))
-  out
-}
 
 pub type Index {
   pub readonly words: Strings,

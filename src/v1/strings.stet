@@ -4,11 +4,6 @@ import cursor { Cursor }
 import /src/packed/damage { Damaged }
 import ./groups { Groups }
 
-pub fn write(edit out: List<u8>, strings: [Str]) {
-  groups.write(edit out, strings.map(string => string.size))
-  for string in strings { out.extend(string) }
-}
-
 pub type Strings { bounds: Groups, bytes: [u8] }
 
 pub fn read(edit input: Cursor) -> Strings {
@@ -34,15 +29,4 @@ pub fn Strings.find(self, wanted: Str) -> Size? {
   }
 
   none
-}
-
-test "strings are read back, and found if they're there" (drawn: List<Text>, other: Text) {
-  sorted = Set.of(drawn).keys().sorted()
-  var bytes = List<u8>()
-  write(edit bytes, sorted.map(text => text[..]))
-  var input = cursor.new(bytes)
-  strings = read(edit input)
-  expect input.is_at_end() and strings.count() == sorted.size
-  expect strings.find(other) == sorted.find(other)
-  for at, text in sorted { expect strings.get(at) == text and strings.find(text) == at }
 }

@@ -1,3 +1,7 @@
+import /src/dictionary { Label }
+import /src/sound { Kind }
+import ./packer { Builder, Entry }
+
 // With so few labels, endings are often shared.
 type SmallLabel = u32 where it < 3
 

@@ -1,0 +1,70 @@
+// The plain parser, which the tests compare the fast one with.
+import ./dictionary { Invalid, Label, Mistake, spelling }
+import ./sound
+
+// One way to say a word. Its sounds are the labels from start up to end.
+pub data Entry { word: Text, start: Size, end: Size }
+
+pub type Dictionary {
+  pub readonly alphabet: List<Text> = [],  // Each distinct sound, as it's written.
+  pub readonly labels: List<Label> = [],
+  pub readonly entries: List<Entry> = [],
+}
+
+const control_characters = ascii_set_where(c => (c < ' ' and c != '\t') or c == 0x7f)
+
+pub fn parse(text: Str) -> Dictionary fails Invalid {
+  var dictionary = Dictionary {}, known = Map<Text, Label>()
+  for at, line in text.trim_prefix("\u{feff}").lines() {
+    dictionary.add_line(line, edit known) catch mistake { fail Invalid.line(at + 1, mistake) }
+  }
+
+  if not dictionary.alphabet.any(written => sound.parse(written)?.kind.beat == :strong) {
+    fail Invalid.no_stress_marks
+  }
+
+  dictionary
+}
+
+fn Dictionary.add_line(edit self, line: Str, edit known: Map<Text, Label>) fails Mistake {
+  if line.find_in(control_characters) is not none { fail :control_character }
+  var fields = line.words()
+  word = fields.next() else return
+
+  // CMUdict has words such as #HASH-MARK and ;SEMI-COLON, so only these begin a comment.
+  if word == "#" or word.starts_with(";;;") { return }
+
+  start = @labels.size
+  while fields.next() is some(written) {
+    if written.starts_with("#") { break }
+    @labels.push(known.get_or_insert_by(written, () => {
+      if sound.parse(written) is none { fail Mistake.bad_sound }
+      @alphabet.push(written)
+      Label(@alphabet.size - 1)
+    }))
+  }
+
+  if @labels.size == start { fail :no_sounds }
+  @entries.push(Entry { word: spelling(without_number(word)), start, end: @labels.size })
+}
+
+// A word's later pronunciations are numbered, as in READ(2).
+fn without_number(word: Str) -> Str {
+  (stem, some(number)) = (word.strip_suffix(")") else return word).cut_last('(') else return word
+  if stem.is_empty() or number.parse_digits(10) is none { word } else { stem }
+}
+
+// Older releases of CMUdict are in Latin-1, so that's assumed of any line that isn't UTF-8.
+pub fn decode(file: [u8]) -> Text {
+  if file.utf8() is some(text) { return text }
+  var text = ""
+  for line in file.split_inclusive('\n') {
+    if line.utf8() is some(valid) {
+      text.add(valid)
+    } else {
+      for byte in line { text.push_char(Char(byte)) }
+    }
+  }
+
+  text
+}
