@@ -47,6 +47,7 @@ fn pack(words: Path, words_name: Str, out: Path) -> u8 {
   claim before io.save(saved, _) { io.is_same_file(words, saved) returned false }
 
   input = io.open(words)
+  if input.stat().kind is :folder { fail input.error(:is_folder) }
   if io.is_same_file(words, out) { fail Trouble { message: "--out is the dictionary itself" } }
   parsed = read_dictionary(words, input) catch dictionary.Invalid(e) {
     fail Trouble { message: "{words_name}: {e}" }

@@ -1,4 +1,5 @@
 // These tests run the real main on a simulated machine.
+import codec
 import server/scenarios {
   CommandResult, check_all_or_nothing, read_file, read_file_bytes, run_command, write_file,
 }
@@ -135,6 +136,38 @@ test "find refuses what it can't use" with scenarios {
     write_file("index", file[..file.size / 2])
     expect run_command("find index night /")
       == trouble("the index is damaged, so pack the dictionary again")
+  })
+}
+
+test "an index that the first release wrote is still searched" with scenarios {
+  with_tool(() => {
+    saved = "UkhZTUVTAAEWXV0XAAAAAABOQVkxVERJSDBMQUgwUBZ/fx8AAAAAAGFwcGxpZWRkZWxpZ2h0bmlnaHQXq6UK"
+      + "AAAAAABagpafAQAAAAAAAAAPICgAAAAAAAAGAAAAAAAAAAwAAAAAAAAAAAYVAAAAAAAAAKsFAAAAAAAAAKttEsg="
+    write_file("index", codec.from_base64(saved) else panic("it's Base64"))
+    write_file("kin", "T D")
+    expect run_command("find index night x/ -f kin")
+      == listed(["perfect\tdelight\tD IH0 L AY1 T", "near\tapplied\tAH0 P L AY1 D"])
+  })
+}
+
+test "damage anywhere is all that find reports" with scenarios {
+  with_index(() => {
+    write_file("kin", "T D stranger")
+    request = each("night / -f kin --stats", "zippo /", "the /", "x / -s QQ", "night / -f gone")
+    file = read_file_bytes("index") else panic("the index was packed")
+    for at in 8..file.size by 7 {
+      write_file("index", concat([file[..at], [~file[at]], file[at + 1..]]))
+      expect run_command("find index {request}")
+        == trouble("the index is damaged, so pack the dictionary again")
+    }
+  })
+}
+
+test "a mistake has its line's number, however many pieces the file is read in" with scenarios {
+  with_tool(() => {
+    write_file("bad", "a{" EY1".repeat(20_000)}\n{"cat K AE1 T\n".repeat(12_000)}b\n")
+    expect run_command("pack bad -o index")
+      == trouble("bad: line 12002: expected a word, and then its sounds")
   })
 }
 

@@ -150,6 +150,22 @@ test "long rhythms, which share a bit of each mask, agree with the plain model" 
   expect total >= 30
 }
 
+test "an alphabet may be too large for codes, or for labels of one byte" {
+  var rng = random.new(5), total = 0
+  filler = Line {
+    word: "many",
+    sounds: List.filled_by(each(123, 244, 245, 246, 250), at => "S{at}s"),
+  }
+
+  lines = [filler] + random_lines(edit rng, 120, 4)
+  files = pack_lines(lines, 4)
+  for line in lines.filter(line => pattern_of(line) != "").first_items(20) {
+    total += compare(files, lines, line.word, pattern_of(line), all_families)
+  }
+
+  expect total >= 20
+}
+
 test "one pronunciation has to both rhyme and fit" {
   lines = [
     Line { word: "bed", sounds: ["B", "E1", "D"] },

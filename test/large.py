@@ -126,3 +126,15 @@ check(entries, [
     (word, rng.choice(["", "", "x", "/", "/x", "x/x"]) + ("".join(map(mark, split(sounds)[1])) or "/"))
     for word, sounds in rng.sample(entries, 60)
 ])
+
+# A search needs very little of the index, but damage to any part of it is refused.
+with open("index", "rb") as file:
+    sound = file.read()
+for word, _ in rng.sample(entries, 200):
+    at = 8 + int((len(sound) - 8) * rng.random() ** 3)
+    with open("damaged", "wb") as file:
+        file.write(sound[:at] + bytes([sound[at] ^ rng.randrange(1, 256)]) + sound[at + 1:])
+    done = subprocess.run([os.environ["PROGRAM"], "find", "damaged", word, "/x", "-f", "families"],
+                          capture_output=True, text=True)
+    assert (done.returncode, done.stdout) == (2, ""), at
+    assert done.stderr == "rhyme: the index is damaged, so pack the dictionary again\n", at

@@ -27,6 +27,12 @@ expect_exit 0 find index night x/ -f families
 printf 'perfect\tdelight\tD IH0 L AY1 T\nnear\tapplied\tAH0 P L AY1 D\n' | diff - out
 expect_exit 1 find index night /x/
 
+# Either file may be a pipe.
+cat words | expect_exit 0 pack /dev/stdin -o piped
+cmp index piped
+cat index | expect_exit 0 find /dev/stdin night x/
+expect_text out delight
+
 # The examples in README.md.
 examples=$(dirname "$0")/../examples
 expect_exit 0 pack "$examples/jingle.dict" -o jingle.index
@@ -35,6 +41,9 @@ test "$(cut -f2 out | paste -sd ' ' -)" = 'delight excite invite polite tonight 
 expect_exit 0 find jingle.index Zippo /x --sounds 'Z IH1 P OW0' -f "$examples/english.families"
 test "$(cut -f2 out | paste -sd ' ' -)" = 'hippo ditto veto'
 test ! -s err
+
+expect_exit 2 pack . -o .
+expect_text err "it's a folder"
 
 # A link is another name for the dictionary, so it can't be the index.
 ln -s words link
