@@ -22,10 +22,13 @@ pub fn show(beats: [Beat]) -> Text {
 pub fn of(sounds: [Sound]) -> List<Beat> { sounds.filter_map(sound => sound.kind.beat) }
 
 pub fn fits(sounds: [Sound], beats: [Beat]) -> Bool {
-  tested claim result == (sounds.filter_map(sound => sound.kind.beat) == beats)
+  claim result == (sounds.filter_map(sound => sound.kind.beat) == beats)
 
   var count = 0
-  for sound in sounds {
+  for at, sound in sounds {
+    invariant 0 <= count <= beats.size
+      and sounds[..at].filter_map(each => each.kind.beat) == beats[..count]
+
     beat = sound.kind.beat else continue
     if count == beats.size or beats[count] != beat { return false }
     count += 1
@@ -90,7 +93,7 @@ pub inline fn Mask.followed_by(self, kind: Kind) -> Mask {
   }
 }
 
-// These three are the steps by which a branch's mask is built, and none of them loses a rhythm.
+// These are the steps by which a branch's mask is built, and none of them loses a rhythm.
 pub proof fn mask_has_its_rhythm(beats: [Beat]) { claim mask(beats).overlaps(mask(beats)) }
 
 pub proof fn union_keeps_rhythms(a: Mask, b: Mask, wanted: Mask) {
@@ -101,5 +104,12 @@ pub proof fn sound_keeps_rhythms(set: Mask, beats: [Beat], last: Kind, longer: [
   require if last.beat is some(beat) { longer == beats + [beat] } else { longer == beats }
   require set.overlaps(mask(beats))
 
-  claim set.followed_by(last).overlaps(mask(longer))
+  claim set.followed_by(last).overlaps(mask(longer)) by {
+    cases last
+    cases min(beats.size, 5)
+  }
+}
+
+pub proof fn one_rhythm_moves_as_a_set_does(bit: Position, kind: Kind) {
+  claim mask_at(position_after(bit, kind)) == mask_at(bit).followed_by(kind)
 }

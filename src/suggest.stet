@@ -1,5 +1,6 @@
 // Turns the search's hits into the list that the user sees. The search only proposes: each hit's
 // pronunciation is checked against the rules, before it's listed.
+import ./branch { Branch }
 import ./families { Families }
 import ./index { Index }
 import ./packed/damage { Damaged }
@@ -19,7 +20,13 @@ pub data Request {
 
 // Words are numbered in the order of their spelling. A perfect rhyme swaps no sounds. `said` and
 // `spelled` are where its fields start in the list's text, which has them as they're printed.
-data Suggestion { word: Size, swaps: Size, said: Size, spelled: Size = 0 }
+data Suggestion {
+  word: Size,
+  sounds: ProofOnly<List<Sound>>,
+  swaps: Size,
+  said: Size,
+  spelled: Size = 0,
+}
 
 pub type Suggestions { ranked: List<Suggestion>, text: List<u8> }
 
@@ -29,10 +36,11 @@ pub fn list(
   request: Request,
   edit effort: Effort,
 ) -> Suggestions {
-  tested claim if succeeds { is_ranked(result.ranked) }
+  claim if succeeds { all_answer(result.ranked, request) }
+  claim if succeeds { is_ranked(result.ranked) }
 
-  var found = List<Suggestion>(), text = List<u8>()
-  for given in request.pronunciations {
+  var hits = Hits { request }, text = List<u8>()
+  for way, given in request.pronunciations {
     search.find(
       packed,
       edit file,
@@ -41,35 +49,85 @@ pub fn list(
       request.families,
       edit effort,
       (node, sounds, swaps) => {
-        check(sounds, swaps, given, request)
-        said = text.size
+        hits.add(way, node, sounds, swaps, text.size)
         packed.alphabet.write(edit text, sounds)
         text[text.size - 1] = '\n'
-        for at in 0..node.entry_count {
-          found.push(Suggestion { word: node.first_entry + at, swaps, said })
-        }
       },
     )
   }
 
-  for edit each in found { each.word = packed.word_of(edit file, each.word) }
-  found.retain(each => each.word != request.word)
-  if found.is_empty() { return Suggestions { ranked: [], text } }
+  var ranked = closest(look_up_words(take hits.found, packed, edit file, request))
+  spell(edit ranked, packed, edit file, edit text)
+  Suggestions { ranked: rank(ranked), text }
+}
 
-  var ranked = closest(found), speller = packed.speller()
-  for edit each in ranked {
-    each.spelled = text.size
-    speller.write(edit file, each.word, edit text)
+// What the searches found. Each `word` is an entry's number for now, so that the file's window can
+// stay on the tree.
+type Hits { request: read Request, found: List<Suggestion> = [] }
+  claim every each in @found { answers(each, @request) }
+
+fn Hits.add(edit self, way: Size, node: Branch, sounds: [Sound], swaps: Size, said: Size) {
+  check(sounds, swaps, @request.pronunciations[way], @request)
+  for at in 0..node.entry_count {
+    @found.push(Suggestion { word: node.first_entry + at, sounds: proof_only(sounds), swaps, said })
+  }
+}
+
+// Looks up each entry's word, and drops the word that's being rhymed.
+fn look_up_words(
+  take found: List<Suggestion>,
+  packed: Index,
+  edit file: Source,
+  request: Request,
+) -> List<Suggestion> {
+  proved require every each in found { answers(each, request) }
+
+  claim if succeeds { all_answer(result, request) }
+
+  var count = 0
+  for at in 0..found.size {
+    invariant every each in found { answers(each, request) }
+    invariant 0 <= count <= at and every k in 0..count { found[k].word != request.word }
+
+    word = packed.word_of(edit file, found[at].word)
+    if word == request.word { continue }
+    found[count] = Suggestion { ..found[at], word }
+    count += 1
+  }
+
+  found.truncate(count)
+  found
+}
+
+fn spell(edit found: List<Suggestion>, packed: Index, edit file: Source, edit text: List<u8>) {
+  claim found.size == (old found).size
+  claim every at in 0..found.size {
+    found[at] == Suggestion { ..(old found)[at], spelled: found[at].spelled }
+  }
+
+  if found.is_empty() { return }
+  var speller = packed.speller()
+  for at in 0..found.size {
+    found[at].spelled = text.size
+    speller.write(edit file, found[at].word, edit text)
     text.push('\t')
   }
 
   if text.utf8() is none { fail Damaged {} }
-  ranked.sort_by_int(each => each.swaps)
-  Suggestions { ranked, text }
+}
+
+// The fewest swaps come first, and ties stay in order of spelling.
+fn rank(take found: List<Suggestion>) -> List<Suggestion> {
+  claim if has_rising_words(old found) { is_ranked(result) }
+  claim is_permutation(result, old found)
+  claim every each in result { (old found).has(each) }
+
+  found.sort_by_int(each => each.swaps)
+  found
 }
 
 fn check(sounds: [Sound], swaps: Size, given: [Sound], request: Request) {
-  tested claim rhymes_and_fits(sounds, swaps, given, request)
+  claim rhymes_and_fits(sounds, swaps, given, request)
 
   if not rhythm.fits(sounds, request.beats)
       or rhyme.swaps(given, sounds, request.families) != swaps {
@@ -79,14 +137,28 @@ fn check(sounds: [Sound], swaps: Size, given: [Sound], request: Request) {
 
 // Keeps the first of each word's closest rhymes, in order of spelling.
 fn closest(take found: List<Suggestion>) -> List<Suggestion> {
-  tested claim every kept in result { (old found).has(kept) }
-  tested claim every each in old found {
+  claim has_rising_words(result)
+  claim every kept in result { (old found).has(kept) }
+  claim every each in old found {
     any kept in result { kept.word == each.word and kept.swaps <= each.swaps }
   }
 
   found.sort_by_int(each => each.word)
+  spec sorted = found
+
   var count = 0
   for at in 0..found.size {
+    invariant 0 <= count <= at and found.size == sorted.size
+    invariant every k in at..found.size { found[k] == sorted[k] }
+    invariant every k in 0..count { sorted.has(found[k]) }
+    invariant every k in 0..count, earlier in 0..k { found[earlier].word < found[k].word }
+    invariant every k in 0..count, later in at..found.size { found[k].word <= sorted[later].word }
+    invariant every done in 0..at {
+      any k in 0..count {
+        found[k].word == sorted[done].word and found[k].swaps <= sorted[done].swaps
+      }
+    }
+
     if count == 0 or found[count - 1].word != found[at].word {
       found[count] = found[at]
       count += 1
@@ -143,12 +215,30 @@ pub fn why_none(request: Request) -> Text {
 
 // One and the same pronunciation fits the rhythm, and is the kind of rhyme that it's said to be.
 spec fn rhymes_and_fits(sounds: [Sound], swaps: Size, given: [Sound], request: Request) -> Bool {
+  opaque
+
   sounds.filter_map(sound => sound.kind.beat) == request.beats
     and if swaps == 0 {
       rhyme.is_perfect(given, sounds)
     } else {
       rhyme.is_near(given, sounds, request.families)
     }
+}
+
+spec fn answers(suggestion: Suggestion, request: Request) -> Bool {
+  any given in request.pronunciations {
+    rhymes_and_fits(suggestion.sounds, suggestion.swaps, given, request)
+  }
+}
+
+spec fn all_answer(suggestions: [Suggestion], request: Request) -> Bool {
+  every each in suggestions { each.word != request.word and answers(each, request) }
+}
+
+spec fn has_rising_words(suggestions: [Suggestion]) -> Bool {
+  every later in 0..suggestions.size, earlier in 0..later {
+    suggestions[earlier].word < suggestions[later].word
+  }
 }
 
 // Perfect rhymes come before near ones, and no word appears twice.
