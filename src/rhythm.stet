@@ -104,10 +104,7 @@ pub proof fn sound_keeps_rhythms(set: Mask, beats: [Beat], last: Kind, longer: [
   require if last.beat is some(beat) { longer == beats + [beat] } else { longer == beats }
   require set.overlaps(mask(beats))
 
-  claim set.followed_by(last).overlaps(mask(longer)) by {
-    cases last
-    cases min(beats.size, 5)
-  }
+  claim set.followed_by(last).overlaps(mask(longer)) by { cases last }
 }
 
 pub proof fn one_rhythm_moves_as_a_set_does(bit: Position, kind: Kind) {

@@ -56,15 +56,24 @@ pub fn list(
     )
   }
 
-  var ranked = closest(look_up_words(take hits.found, packed, edit file, request))
-  spell(edit ranked, packed, edit file, edit text)
-  Suggestions { ranked: rank(ranked), text }
+  found = look_up_words(take hits.found, packed, edit file, request)
+  spec all = found
+  var kept = closest(found)
+  spec unspelled = kept
+  spell(edit kept, packed, edit file, edit text)
+  spec spelled = kept
+  ranked = rank(kept)
+
+  proof still_answer(unspelled, all, request)
+  proof still_answer(spelled, unspelled, request)
+  proof still_answer(ranked, spelled, request)
+  Suggestions { ranked, text }
 }
 
 // What the searches found. Each `word` is an entry's number for now, so that the file's window can
 // stay on the tree.
 type Hits { request: read Request, found: List<Suggestion> = [] }
-  claim every each in @found { answers(each, @request) }
+  claim every each in @found { answers(each.sounds, each.swaps, @request) }
 
 fn Hits.add(edit self, way: Size, node: Branch, sounds: [Sound], swaps: Size, said: Size) {
   check(sounds, swaps, @request.pronunciations[way], @request)
@@ -80,13 +89,13 @@ fn look_up_words(
   edit file: Source,
   request: Request,
 ) -> List<Suggestion> {
-  proved require every each in found { answers(each, request) }
+  proved require every each in found { answers(each.sounds, each.swaps, request) }
 
   claim if succeeds { all_answer(result, request) }
 
   var count = 0
   for at in 0..found.size {
-    invariant every each in found { answers(each, request) }
+    invariant every each in found { answers(each.sounds, each.swaps, request) }
     invariant 0 <= count <= at and every k in 0..count { found[k].word != request.word }
 
     word = packed.word_of(edit file, found[at].word)
@@ -100,14 +109,14 @@ fn look_up_words(
 }
 
 fn spell(edit found: List<Suggestion>, packed: Index, edit file: Source, edit text: List<u8>) {
-  claim found.size == (old found).size
-  claim every at in 0..found.size {
-    found[at] == Suggestion { ..(old found)[at], spelled: found[at].spelled }
-  }
+  claim found.size == (old found).size and are_among(found, old found)
+  claim every at in 0..found.size { is_same_rhyme(found[at], (old found)[at]) }
 
   if found.is_empty() { return }
   var speller = packed.speller()
   for at in 0..found.size {
+    invariant every k in 0..found.size { is_same_rhyme(found[k], (old found)[k]) }
+
     found[at].spelled = text.size
     speller.write(edit file, found[at].word, edit text)
     text.push('\t')
@@ -120,7 +129,7 @@ fn spell(edit found: List<Suggestion>, packed: Index, edit file: Source, edit te
 fn rank(take found: List<Suggestion>) -> List<Suggestion> {
   claim if has_rising_words(old found) { is_ranked(result) }
   claim is_permutation(result, old found)
-  claim every each in result { (old found).has(each) }
+  claim are_among(result, old found)
 
   found.sort_by_int(each => each.swaps)
   found
@@ -138,7 +147,8 @@ fn check(sounds: [Sound], swaps: Size, given: [Sound], request: Request) {
 // Keeps the first of each word's closest rhymes, in order of spelling.
 fn closest(take found: List<Suggestion>) -> List<Suggestion> {
   claim has_rising_words(result)
-  claim every kept in result { (old found).has(kept) }
+  claim are_among(result, old found)
+
   claim every each in old found {
     any kept in result { kept.word == each.word and kept.swaps <= each.swaps }
   }
@@ -148,10 +158,11 @@ fn closest(take found: List<Suggestion>) -> List<Suggestion> {
 
   var count = 0
   for at in 0..found.size {
-    invariant 0 <= count <= at and found.size == sorted.size
-    invariant every k in at..found.size { found[k] == sorted[k] }
-    invariant every k in 0..count { sorted.has(found[k]) }
-    invariant every k in 0..count, earlier in 0..k { found[earlier].word < found[k].word }
+    invariant every k in at..found.size { identical(found[k], sorted[k]) }
+    invariant every k in 0..count {
+      any was in sorted { identical(found[k], was) }
+    }
+
     invariant every k in 0..count, later in at..found.size { found[k].word <= sorted[later].word }
     invariant every done in 0..at {
       any k in 0..count {
@@ -225,14 +236,32 @@ spec fn rhymes_and_fits(sounds: [Sound], swaps: Size, given: [Sound], request: R
     }
 }
 
-spec fn answers(suggestion: Suggestion, request: Request) -> Bool {
-  any given in request.pronunciations {
-    rhymes_and_fits(suggestion.sounds, suggestion.swaps, given, request)
-  }
+spec fn answers(sounds: [Sound], swaps: Size, request: Request) -> Bool {
+  opaque
+
+  any given in request.pronunciations { rhymes_and_fits(sounds, swaps, given, request) }
 }
 
 spec fn all_answer(suggestions: [Suggestion], request: Request) -> Bool {
-  every each in suggestions { each.word != request.word and answers(each, request) }
+  every each in suggestions {
+    each.word != request.word and answers(each.sounds, each.swaps, request)
+  }
+}
+
+spec fn is_same_rhyme(a: Suggestion, b: Suggestion) -> Bool {
+  a.word == b.word and a.swaps == b.swaps and identical(a.sounds, b.sounds)
+}
+
+spec fn are_among(kept: [Suggestion], all: [Suggestion]) -> Bool {
+  every each in kept {
+    any was in all { is_same_rhyme(each, was) }
+  }
+}
+
+proof fn still_answer(kept: [Suggestion], all: [Suggestion], request: Request) {
+  require all_answer(all, request), are_among(kept, all)
+
+  claim all_answer(kept, request)
 }
 
 spec fn has_rising_words(suggestions: [Suggestion]) -> Bool {
