@@ -122,7 +122,7 @@ fn Parser.label_of(edit self, written: Str) -> Label fails Mistake {
 }
 
 // Moves a sound of one to seven bytes to the top of a word, which drops whatever came after it.
-inline fn key_of(bytes: u64, size: Int) -> u64 { bytes <<% ((-8 * size) & 63) }
+inline fn key_of(bytes: u64, size: Int) -> u64 { bytes <<% (64 - 8 * size) }
 
 inline fn home(key: u64) -> Int { Int((key.swap_bytes() *% 0x9e37_79b9_7f4a_7c15) >> 52) }
 

@@ -31,7 +31,7 @@ pub fn Writer.put(edit self, value: u64, width: Width) {
   require value < 1 << max_width
 
   @flush()
-  @pending |= value << (@pending_width % 8)
+  @pending |= value << @pending_width
   @pending_width += width
 }
 
