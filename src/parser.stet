@@ -1,6 +1,5 @@
 // Turns a dictionary's lines into records, a piece of the file at a time. Ordinary lines are split
 // by vector code, which leaves any line that it's unsure of to `add_any_line`.
-import hint
 import masks
 import ./dictionary { Invalid, Label, Mistake }
 import ./records { Records }
@@ -131,7 +130,6 @@ inline fn find(slots: [u64], key: u64) -> u8? {
 
   var slot = home(key)
   while slots[slot] ^ key > 0xff {
-    hint.cold_path()
     if slots[slot] == 0 { return none }
     slot = (slot + 1) % slot_count
   }

@@ -3,7 +3,6 @@
 // An item is one 64-bit number. Its low bits say where its string starts, and the bytes above them
 // hold a few of the string's bytes, so most of the work is a vector sort of plain numbers. Items
 // that tie then get their next few bytes, and are sorted among themselves.
-import hint
 import masks
 import sorted/numbers
 
@@ -100,7 +99,6 @@ pub inline fn measure(pool: [u8], place: Size, other: Size) -> (Size, Size) {
 }
 
 fn measure_long(pool: [u8], place: Size, other: Size) -> (Size, Size) {
-  hint.no_inline()
   (string, _) = pool[place..].cut(0)
   (string.size, string.common_prefix(pool[other..]).size)
 }

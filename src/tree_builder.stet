@@ -3,7 +3,6 @@
 // it.
 part of tree
 
-import hint
 import leb128
 import ./dictionary { Label }
 import ./packed/stream { Writer }
@@ -65,7 +64,6 @@ inline fn Builder.read(edit self, pool: [u8], place: Size, before: Size) -> (Siz
 }
 
 fn Builder.read_long(edit self, pool: [u8], place: Size, before: Size) -> (Size, Size, Bool) {
-  hint.no_inline()
   var ours = List<Label>(), others = List<Label>()
   records.read_labels(pool, place, edit ours)
   records.read_labels(pool, before, edit others)
@@ -279,7 +277,6 @@ fn put_long_node(
   edit masks: Map<u32, Size>,
   node: Draft,
 ) -> Int {
-  hint.no_inline()
   start = out.size()
   if node.is_large {
     out.put_number(node.below.entries, entries_order)

@@ -8,7 +8,6 @@
 // The index's head has the stream's size in bits, how far each page starts from
 // the stream's end, and the codes.
 import cursor { Cursor }
-import hint
 import leb128
 import ./packed/codes { Context, Decoder }
 import ./packed/damage { Damaged }
@@ -254,7 +253,6 @@ inline fn read_words(
       used += slot.length()
       var symbol = slot.symbol()
       if symbol == codes.escape {
-        hint.cold_path()
         input.at += used
         symbol = input.get(symbol_width)
         (bits, used) = (input.peek(), 0)

@@ -6,7 +6,6 @@
 // They're saved as a varint for the number of contexts. Each context is a varint for the number of
 // its codes, and then a 16-bit Slot for each, in the order of the codes.
 import cursor { Cursor }
-import hint
 import leb128
 import ./damage { Damaged }
 import ./stream { Reader, Width, Writer }
@@ -142,12 +141,10 @@ pub inline fn Encoder.put(
     return length
   }
 
-  hint.cold_path()
   @put_escaped(edit out, context, symbol)
 }
 
 fn Encoder.put_escaped(edit self, edit out: Writer, context: Context, symbol: Size) -> Int {
-  hint.no_inline()
   @context_count = max(@context_count, context + 1)
   cell = @cells.get(context * row_cells + escape) else 0
   width = Int(cell) % (1 << length_bits) + @symbol_width

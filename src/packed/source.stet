@@ -4,7 +4,6 @@
 // window that stays in the cache is several times quicker than reading the file into memory. So
 // bytes are used before they're checked, and nothing may be printed until `finish` has returned.
 import crc
-import hint
 import io
 import ./damage { Damaged }
 
@@ -90,7 +89,6 @@ fn Source.sum_through(edit self, at: Size, count: Size) {
 
 // Reads at least the bytes from `first` up to `needed`, and `usual` bytes if that's more.
 fn Source.fill(edit self, first: Size, needed: Int, usual: Size) {
-  hint.no_inline()
   if needed > @size { fail Damaged {} }
   opened = @opened else panic("a window with no file has every byte")
   start = first - first % alignment

@@ -1,6 +1,5 @@
 // A stream of bits, highest first, that's written from its end back to its start. That way a part's
 // size is known by the time that it has to be put in front of the part.
-import hint
 import ./damage { Damaged }
 
 // A value and its offset within a byte have to fit in one load.
@@ -40,7 +39,6 @@ pub inline fn Writer.put_short(edit self, value: u16, width: Int) {
   require 0 <= width < 16
 
   if @pending_width > 48 {
-    hint.cold_path()
     @put(value, width)
   } else {
     @pending |= u64(value) << @pending_width
@@ -56,10 +54,7 @@ pub inline fn Writer.flush(edit self) {
   @pending_width %= 8
 }
 
-fn Writer.grow(edit self) {
-  hint.no_inline()
-  @reversed.grow_by(4096, 0)
-}
+fn Writer.grow(edit self) { @reversed.grow_by(4096, 0) }
 
 // Puts a number of any size, in Exp-Golomb code. One below 2^order takes order + 1 bits.
 pub fn Writer.put_number(edit self, number: Size, order: Width) {
