@@ -35,3 +35,5 @@
   A comment is a line that begins with `;;;` or `# `, or the rest of a line from a `#` after the word.
 - A dictionary's line that isn't UTF-8 is read as Latin-1.
 - One bad line, or having no stressed vowel at all, refuses the whole dictionary, and saves nothing.
+- An index is refused for damage anywhere in it, even in a part that the search doesn't need.
+- An index that's rewritten in place while `find` is reading it is refused. `pack` never does that.
