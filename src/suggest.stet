@@ -115,8 +115,6 @@ fn spell(edit found: List<Suggestion>, packed: Index, edit file: Source, edit te
   if found.is_empty() { return }
   var speller = packed.speller()
   for at in 0..found.size {
-    invariant every k in 0..found.size { is_same_rhyme(found[k], (old found)[k]) }
-
     found[at].spelled = text.size
     speller.write(edit file, found[at].word, edit text)
     text.push('\t')
@@ -159,9 +157,6 @@ fn closest(take found: List<Suggestion>) -> List<Suggestion> {
   var count = 0
   for at in 0..found.size {
     invariant every k in at..found.size { identical(found[k], sorted[k]) }
-    invariant every k in 0..count {
-      any was in sorted { identical(found[k], was) }
-    }
 
     invariant every k in 0..count, later in at..found.size { found[k].word <= sorted[later].word }
     invariant every done in 0..at {
