@@ -96,18 +96,19 @@ pub fn read_head(edit file: Source) -> List<u8> {
 
 pub fn open(head: [u8], file_size: Size) -> Index {
   var input = cursor.new(head)
-  index = read(edit input, file_size) catch cursor.Error(_) { fail Damaged {} }
+  index = read(edit input, head.size, file_size) catch cursor.Error(_) { fail Damaged {} }
   if not input.is_at_end() { fail Damaged {} }
   index
 }
 
-fn read(edit head: Cursor, file_size: Size) -> Index {
+fn read(edit head: Cursor, head_end: Size, file_size: Size) -> Index {
   if head.bytes(signature.size) == v1.signature.bytes {
     (known, first) = v1.read(edit head)
     return Index { alphabet: known, format: :first(first) }
   }
 
-  var at: Size = head_start + Size(head.u64(:little))
+  _ = head.bytes(head_start - signature.size)  // `read_head` has used the size.
+  var at = head_end
   written = head.bytes(head.varint_size()).utf8() else fail Damaged {}
   entry_count = head.varint_size()
   word_count = head.varint_size()
