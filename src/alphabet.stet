@@ -8,6 +8,9 @@ pub type Alphabet {
   numbers: Map<Str, Name>,
   short_texts: List<u64>,  // For each name with each kind, or 0 if it's too long.
 }
+  // Each name has one number, so comparing two numbers is as good as comparing the names.
+  claim every at, name in @names { @numbers.get(name) is some(number) and number == at }
+  claim every name, number in @numbers { @names.get(number) == name }
 
 // Packs up to seven bytes into a number, with their count in the top byte.
 fn short_text(name: Str, kind: Kind) -> u64 {
@@ -21,8 +24,19 @@ fn short_text(name: Str, kind: Kind) -> u64 {
 
 // Takes each label's sound, as an index has it.
 pub fn of(written: [Str]) -> Alphabet {
+  claim if succeeds {
+    result.sounds.size == written.size
+      and every label, each in result.sounds { result.text_of(each) == written[label].bytes }
+  }
+
   var sounds = List<Sound>(), names = List<Str>(), numbers = Map<Str, Name>()
-  for each in written {
+  for done, each in written {
+    invariant sounds.size == done
+    invariant every label, heard in sounds {
+      heard.name < names.size
+        and names[heard.name].bytes + heard.kind.mark.bytes == written[label].bytes
+    }
+
     parsed = sound.parse(each) else fail Damaged {}
     name = copy numbers.get_or_insert(parsed.name, Name(names.size))
     if name == names.size { names.push(parsed.name) }
@@ -37,10 +51,25 @@ pub fn of(written: [Str]) -> Alphabet {
   Alphabet { sounds, names, numbers, short_texts }
 }
 
-pub fn Alphabet.find_name(self, name: Str) -> Name? { @numbers.get(name) }
+pub spec fn Alphabet.name_of(self, name: Name) -> [u8] {
+  if name < @names.size { @names[name].bytes } else { [] }
+}
+
+pub spec fn Alphabet.text_of(self, heard: Sound) -> [u8] {
+  @name_of(heard.name) + heard.kind.mark.bytes
+}
+
+pub fn Alphabet.find_name(self, name: Str) -> Name? {
+  claim if result is some(number) { number < @names.size }
+  claim every at, known in @names { (known == name) == (result is some(number) and number == at) }
+
+  @numbers.get(name)
+}
 
 // A vowel counts as being in an alphabet that has it with any stress.
 pub fn Alphabet.find(self, written: Str) -> Sound? {
+  claim if result is some(found) { @text_of(found) == written.bytes }
+
   parsed = try sound.parse(written)
   name = try @find_name(parsed.name)
   is_consonant = parsed.kind == :consonant

@@ -9,10 +9,20 @@ table beat_of(mark: u8) -> Beat? {
 
 // Reads a pattern such as "x/" or "01". Returns none if it's empty or has any other mark.
 pub fn parse(pattern: Str) -> List<Beat>? {
+  claim (result is not none)
+    == (pattern.size > 0 and every mark in pattern.bytes { mark is '/' | '1' | 'x' | '0' })
+  claim if result is some(beats) { is_pattern_of(pattern, beats) }
+
   if pattern.is_empty() { return none }
   var beats = List<Beat>()
   for mark in pattern.bytes { beats.push(try beat_of(mark)) }
   beats
+}
+
+pub spec fn is_pattern_of(pattern: [u8], beats: [Beat]) -> Bool {
+  beats.size == pattern.size and every at, mark in pattern {
+    if beats[at] == :strong { mark is '/' | '1' } else { mark is 'x' | '0' }
+  }
 }
 
 pub fn show(beats: [Beat]) -> Text {

@@ -24,6 +24,15 @@ pub Written is Shown {
 
 // Reads a sound such as "K" or "AE1". Returns none if it has no name, or an unknown stress mark.
 pub fn parse(written: Str) -> Written? {
+  claim if result is some(parsed) { written.bytes == parsed.name.bytes + parsed.kind.mark.bytes }
+  claim if result is some(parsed) {
+    match written.bytes.last() {
+      some('0') => parsed.kind.beat == :weak
+      some('1') | some('2') => parsed.kind.beat == :strong
+      else => parsed.kind.beat is none
+    }
+  }
+
   kind = Kind.all.first_where(each => each != :consonant and written.ends_with(each.mark))
     else Kind.consonant
   name = written.trim_suffix(kind.mark)
