@@ -7,16 +7,50 @@ import ./alphabet { Alphabet }
 import ./sound { Name }
 
 pub type Families {
+  // The families as they were written, and the alphabet's names by number.
+  pub readonly members: ProofOnly<List<List<List<u8>>>>,
+  pub readonly names: ProofOnly<List<List<u8>>>,
   lines_by_name: List<List<Size>>,
   // The names that aren't in the alphabet. They're harmless, but are likely to be typos.
   pub readonly strangers: Set<Text>,
 }
+  // The table has just the lines that each name is on.
+  claim @lines_by_name.size == @names.size and @members.size <= 1 << 56
+  claim every name in 0..@names.size, line: Size {
+    @lines_by_name[name].has(line) == (line < @members.size and @members[line].has(@names[name]))
+  }
+
+// A family is a line's words, up to any comment.
+pub spec fn members_of(text: Str) -> List<List<List<u8>>> {
+  text.trim_prefix("\u{feff}").lines().map(line => before_comment(line.word_list()))
+}
+
+spec fn before_comment(words: [[u8]]) -> List<List<u8>> {
+  words[..words.find_where(word => word.starts_with("#")) else words.size]
+}
 
 pub fn parse(text: Str, known: Alphabet) -> Families {
+  claim result.members == members_of(text) and result.names == known.names
+
+  written = text.trim_prefix("\u{feff}").lines().map(line => read_family(line))
   var lines_by_name = List.filled(known.names.size, List<Size>()), strangers = Set<Text>()
-  for at, line in text.trim_prefix("\u{feff}").lines() {
-    for member in line.words() {
-      if member.starts_with("#") { break }
+  for at, family in written {
+    invariant lines_by_name.size == known.names.size
+    invariant every name in 0..known.names.size, line: Size {
+      lines_by_name[name].has(line) == (line < at and written[line].has(known.names[name]))
+    }
+
+    for done, member in family {
+      invariant lines_by_name.size == known.names.size
+      invariant every name in 0..known.names.size, line: Size {
+        lines_by_name[name].has(line)
+          == if line == at {
+            family[..done].has(known.names[name])
+          } else {
+            line < at and written[line].has(known.names[name])
+          }
+      }
+
       if known.find_name(member) is some(name) {
         if lines_by_name[name].last() != at { lines_by_name[name].push(at) }
       } else {
@@ -25,19 +59,49 @@ pub fn parse(text: Str, known: Alphabet) -> Families {
     }
   }
 
-  Families { lines_by_name, strangers }
+  Families {
+    members: proof_only(written),
+    names: proof_only(known.names),
+    lines_by_name,
+    strangers,
+  }
 }
 
-// Returns the families that a sound is in, by the numbers of their lines.
-pub fn Families.of(self, name: Name) -> [Size] { @lines_by_name[name] }
+fn read_family(line: Str) -> List<Str> {
+  claim result == before_comment(line.word_list())
 
-// A sound may be in several families, but that doesn't relate their other members.
-pub fn Families.relate(self, a: Name, b: Name) -> Bool { @of(a).any(family => @of(b).has(family)) }
+  var words = line.words().list()
+  words.truncate(words.find_where(word => word.starts_with("#")) else words.size)
+  words
+}
+
+// Whether one family has both sounds. A sound may be in several, but that doesn't relate their
+// other members.
+pub spec fn Families.have_together(self, a: Name, b: Name) -> Bool {
+  a < @names.size
+    and b < @names.size
+    and any family in @members { family.has(@names[a]) and family.has(@names[b]) }
+}
+
+pub fn Families.relate(self, a: Name, b: Name) -> Bool {
+  claim result == @have_together(a, b)
+
+  prove if a < @names.size and b < @names.size {
+    every line, family in @members {
+      if family.has(@names[a]) and family.has(@names[b]) {
+        @lines_by_name[a].has(line) and @lines_by_name[b].has(line)
+      }
+    }
+  }
+
+  @lines_by_name[a].any(line => @lines_by_name[b].has(line))
+}
 
 test "each line is a family, and comments and blank lines are passed over" {
   known = alphabet.of(["P", "T", "K", "D", "stops", "voiceless"])
-  expect parse("\u{feff}# stops\r\nP T\tK # voiceless\r\n\r\nT D", known)
-    == Families { lines_by_name: [[1], [1, 3], [1], [3], [], []], strangers: Set() }
+  families = parse("\u{feff}# stops\r\nP T\tK # voiceless\r\n\r\nT D", known)
+  expect families.lines_by_name == [[1], [1, 3], [1], [3], [], []]
+  expect families.strangers.is_empty()
 }
 
 test "sounds are related only within one family" {

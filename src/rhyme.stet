@@ -77,8 +77,7 @@ pub spec fn have_same_role(a: Sound, b: Sound) -> Bool {
 }
 
 pub spec fn may_stand_in(a: Sound, b: Sound, families: Families) -> Bool {
-  have_same_role(a, b)
-    and (a.name == b.name or families.of(a.name).any(family => families.of(b.name).has(family)))
+  have_same_role(a, b) and (a.name == b.name or families.have_together(a.name, b.name))
 }
 
 // Whether the tails start at i and j, and are as long as each other.
