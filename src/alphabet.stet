@@ -11,15 +11,30 @@ pub type Alphabet {
   // Each name has one number, so comparing two numbers is as good as comparing the names.
   claim every at, name in @names { @numbers.get(name) is some(number) and number == at }
   claim every name, number in @numbers { @names.get(number) == name }
+  claim every name in @names { not name.has('\n') }
+  claim @short_texts.size == 4 * @names.size
+  claim every at, short in @short_texts {
+    short == 0 or unpacked(short) == spaced(@names[at / 4], Kind.all[at % 4])
+  }
+
+spec fn spaced(name: [u8], kind: Kind) -> [u8] { name + kind.mark.bytes + [' '] }
+
+spec fn unpacked(short: u64) -> [u8] { short.le_bytes()[..min(Int(short >> 56), 8)] }
 
 // Packs up to seven bytes into a number, with their count in the top byte.
 fn short_text(name: Str, kind: Kind) -> u64 {
+  claim result == 0 or unpacked(result) == spaced(name, kind)
+
   size = name.size + kind.mark.size
   if size > 6 { return 0 }
-  name.bytes.load_le64_padded()
-    | (kind.mark.bytes.load_le64_padded() << (8 * name.size))
-    | (u64(' ') << (8 * size))
-    | (u64(size + 1) << 56)
+  var bytes = [u8(0); 8]
+  bytes[..name.size].copy_from(name)
+  bytes[name.size..size].copy_from(kind.mark)
+  (bytes[size], bytes[7]) = (' ', u8(size + 1))
+  short = bytes.load_le64(0)
+  prove short.le_bytes() == bytes and short >> 56 == size + 1
+  prove bytes[..size + 1] == spaced(name, kind)
+  short
 }
 
 // Takes each label's sound, as an index has it.
@@ -38,6 +53,7 @@ pub fn of(written: [Str]) -> Alphabet {
     }
 
     parsed = sound.parse(each) else fail Damaged {}
+    if parsed.name.has('\n') { fail Damaged {} }  // It would cut a line of the list short.
     name = copy numbers.get_or_insert(parsed.name, Name(names.size))
     if name == names.size { names.push(parsed.name) }
     sounds.push(Sound { name, kind: parsed.kind })
@@ -80,9 +96,20 @@ pub fn Alphabet.find(self, written: Str) -> Sound? {
   Sound { name, kind: parsed.kind }
 }
 
-// Writes each sound with a space after it.
+// Each sound, with a space after it.
+pub spec fn Alphabet.spoken(self, sounds: [Sound]) -> [u8] {
+  claim not result.has('\n')
+  claim if sounds.size > 0 { result.last() == ' ' }
+
+  sounds.flat_map(each => @text_of(each) + [' '])
+}
+
 pub fn Alphabet.write(self, edit out: List<u8>, sounds: [Sound]) {
-  for each in sounds {
+  claim out == old out + @spoken(sounds)
+
+  for done, each in sounds {
+    invariant out == old out + @spoken(sounds[..done])
+
     short = @short_texts[Int(each.name) * Kind.all.size + Int(each.kind)]
     if short == 0 {
       out.extend("{@names[each.name]}{each.kind.mark} ")
@@ -112,3 +139,5 @@ test "a vowel is found with any stress, but never as a consonant" {
   expect known.find("AY2") == Sound { name: 1, kind: :secondary }
   expect known.find(each("AY", "T1", "D", "AY3")) is none
 }
+
+test "a sound with a line feed in it is damage" { expect of(["A\nY1"]) fails Damaged {} }
