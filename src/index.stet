@@ -193,6 +193,8 @@ pub fn Index.speller(self) -> Speller {
 }
 
 pub fn Speller.write(edit self, edit file: Source, word: Size, edit out: List<u8>) {
+  claim (old out).is_prefix_of(out)
+
   match edit self {
     :current(speller) => {
       speller.go_to(edit file, word, true)

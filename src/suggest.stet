@@ -1,5 +1,6 @@
 // Turns the search's hits into the list that the user sees. The search only proposes: each hit's
 // pronunciation is checked against the rules, before it's listed.
+import ./alphabet { Alphabet }
 import ./branch { Branch }
 import ./families { Families }
 import ./index { Index }
@@ -19,16 +20,19 @@ pub data Request {
 }
 
 // Words are numbered in the order of their spelling. A perfect rhyme swaps no sounds. `said` and
-// `spelled` are where its fields start in the list's text, which has them as they're printed.
+// `spelled` are where its sounds and its spelling start in the list's text.
 data Suggestion {
   word: Size,
   sounds: ProofOnly<List<Sound>>,
   swaps: Size,
   said: Size,
+  spelling: ProofOnly<List<u8>> = proof_only([]),
   spelled: Size = 0,
 }
 
-pub type Suggestions { ranked: List<Suggestion>, text: List<u8> }
+pub type Suggestions { ranked: List<Suggestion>, text: List<u8>, known: read Alphabet }
+  // The text has the very sounds and spellings that the proofs speak of.
+  claim every each in @ranked { is_said(each, @text, @known) and is_spelled(each, @text) }
 
 pub fn list(
   packed: Index,
@@ -36,10 +40,9 @@ pub fn list(
   request: Request,
   edit effort: Effort,
 ) -> Suggestions {
-  claim if succeeds { all_answer(result.ranked, request) }
-  claim if succeeds { is_ranked(result.ranked) }
+  claim if succeeds { result.is_answer_to(request, packed.alphabet) }
 
-  var hits = Hits { request }, text = List<u8>()
+  var hits = Hits { request, known: packed.alphabet }
   for way, given in request.pronunciations {
     search.find(
       packed,
@@ -48,38 +51,55 @@ pub fn list(
       request.beats,
       request.families,
       edit effort,
-      (node, sounds, swaps) => {
-        hits.add(way, node, sounds, swaps, text.size)
-        packed.alphabet.write(edit text, sounds)
-        text[text.size - 1] = '\n'
-      },
+      (node, sounds, swaps) => hits.add(way, node, sounds, swaps),
     )
   }
 
-  found = look_up_words(take hits.found, packed, edit file, request)
-  spec all = found
-  var kept = closest(found)
-  spec unspelled = kept
-  spell(edit kept, packed, edit file, edit text)
-  spec spelled = kept
-  ranked = rank(kept)
+  Hits { found, text: said, .. } = take hits
+  var text = said
+  var kept = closest(look_up_words(found, packed, edit file, request))
+  prove every each in kept {
+    answers(each.sounds, each.swaps, request) and is_said(each, text, packed.alphabet)
+  }
 
-  proof still_answer(unspelled, all, request)
-  proof still_answer(spelled, unspelled, request)
-  proof still_answer(ranked, spelled, request)
-  Suggestions { ranked, text }
+  spell(edit kept, packed, edit file, request, edit text)
+  prove every each in kept {
+    answers(each.sounds, each.swaps, request) and is_said(each, text, packed.alphabet)
+  }
+
+  Suggestions { ranked: rank(kept), text, known: packed.alphabet }
 }
 
 // What the searches found. Each `word` is an entry's number for now, so that the file's window can
 // stay on the tree.
-type Hits { request: read Request, found: List<Suggestion> = [] }
+type Hits {
+  request: read Request,
+  known: read Alphabet,
+  found: List<Suggestion> = [],
+  text: List<u8> = [],
+}
   claim every each in @found { answers(each.sounds, each.swaps, @request) }
+  claim every each in @found { is_said(each, @text, @known) }
 
-fn Hits.add(edit self, way: Size, node: Branch, sounds: [Sound], swaps: Size, said: Size) {
+fn Hits.add(edit self, way: Size, node: Branch, sounds: [Sound], swaps: Size) {
   check(sounds, swaps, @request.pronunciations[way], @request)
+  said = add_sounds(edit @text, sounds, @known)
   for at in 0..node.entry_count {
     @found.push(Suggestion { word: node.first_entry + at, sounds: proof_only(sounds), swaps, said })
   }
+}
+
+// Returns where they start.
+fn add_sounds(edit text: List<u8>, sounds: [Sound], known: Alphabet) -> Size {
+  require not sounds.is_empty()
+
+  claim (old text).is_prefix_of(text)
+  claim has_field(text, result, shown(sounds, known), '\n')
+
+  start = text.size
+  known.write(edit text, sounds)
+  text[text.size - 1] = '\n'
+  start
 }
 
 // Looks up each entry's word, and drops the word that's being rhymed.
@@ -89,14 +109,19 @@ fn look_up_words(
   edit file: Source,
   request: Request,
 ) -> List<Suggestion> {
-  proved require every each in found { answers(each.sounds, each.swaps, request) }
-
-  claim if succeeds { all_answer(result, request) }
+  claim if succeeds {
+    every each in result {
+      each.word != request.word and any was in old found { is_same_rhyme(each, was) }
+    }
+  }
 
   var count = 0
   for at in 0..found.size {
-    invariant every each in found { answers(each.sounds, each.swaps, request) }
     invariant 0 <= count <= at and every k in 0..count { found[k].word != request.word }
+    invariant every k in at..found.size { identical(found[k], (old found)[k]) }
+    invariant every k in 0..count {
+      any was in old found { is_same_rhyme(found[k], was) }
+    }
 
     word = packed.word_of(edit file, found[at].word)
     if word == request.word { continue }
@@ -108,16 +133,52 @@ fn look_up_words(
   found
 }
 
-fn spell(edit found: List<Suggestion>, packed: Index, edit file: Source, edit text: List<u8>) {
-  claim found.size == (old found).size and are_among(found, old found)
-  claim every at in 0..found.size { is_same_rhyme(found[at], (old found)[at]) }
+// In a sound index, spellings rise with their numbers, and only `request.word` has the request's.
+// Testing that here keeps the list's rules from resting on how the index was packed.
+fn spell(
+  edit found: List<Suggestion>,
+  packed: Index,
+  edit file: Source,
+  request: Request,
+  edit text: List<u8>,
+) {
+  claim found.size == (old found).size and (old text).is_prefix_of(text)
+  claim every at, each in found {
+    is_same_rhyme(each, (old found)[at]) and each.word == (old found)[at].word
+  }
+
+  claim if succeeds { has_rising_spellings(found) }
+  claim if succeeds {
+    every each in found {
+      is_spelled(each, text) and each.spelling != request.spelling.bytes
+    }
+  }
 
   if found.is_empty() { return }
   var speller = packed.speller()
   for at in 0..found.size {
-    found[at].spelled = text.size
+    invariant (old text).is_prefix_of(text)
+    invariant has_rising_spellings(found[..at])
+    invariant every k in 0..at {
+      is_spelled(found[k], text) and found[k].spelling != request.spelling.bytes
+    }
+
+    invariant at == 0
+      or (found[at - 1].spelled <= text.size
+        and text[found[at - 1].spelled..] == found[at - 1].spelling + ['\t'])
+
+    start = text.size
+    spec before = text
     speller.write(edit file, found[at].word, edit text)
+    spelling = text[start..]
+    is_rising = at == 0 or text[found[at - 1].spelled..start - 1] < spelling
+    if not is_rising or spelling == request.spelling.bytes or spelling.has('\t') { fail Damaged {} }
+    prove at == 0 or text[found[at - 1].spelled..start - 1] == found[at - 1].spelling
+    found[at].spelled = start
+    found[at].spelling = proof_only(spelling)
     text.push('\t')
+    prove before.is_prefix_of(text)
+    prove is_spelled(found[at], text)
   }
 
   if text.utf8() is none { fail Damaged {} }
@@ -125,7 +186,7 @@ fn spell(edit found: List<Suggestion>, packed: Index, edit file: Source, edit te
 
 // The fewest swaps come first, and ties stay in order of spelling.
 fn rank(take found: List<Suggestion>) -> List<Suggestion> {
-  claim if has_rising_words(old found) { is_ranked(result) }
+  claim if has_rising_spellings(old found) { is_ranked(result) }
   claim is_permutation(result, old found)
   claim are_among(result, old found)
 
@@ -237,26 +298,58 @@ spec fn answers(sounds: [Sound], swaps: Size, request: Request) -> Bool {
   any given in request.pronunciations { rhymes_and_fits(sounds, swaps, given, request) }
 }
 
-spec fn all_answer(suggestions: [Suggestion], request: Request) -> Bool {
-  every each in suggestions {
-    each.word != request.word and answers(each.sounds, each.swaps, request)
+// Each line rhymes and fits, none is the word that's being rhymed, and they're in order.
+pub spec fn Suggestions.is_answer_to(self, request: Request, known: Alphabet) -> Bool {
+  identical(@known, known) and is_ranked(@ranked) and every each in @ranked {
+    each.word != request.word
+      and each.spelling != request.spelling.bytes
+      and answers(each.sounds, each.swaps, request)
   }
 }
 
+// Whether a field starts there, and runs up to the first `last`.
+spec fn has_field(text: [u8], start: Int, field: [u8], last: u8) -> Bool {
+  opaque
+
+  appears_at(text, field + [last], start) and not field.has(last)
+}
+
+proof fn fields_stay(text: [u8], longer: [u8], start: Int, field: [u8], last: u8) {
+  about has_field(text, start, field, last), has_field(longer, start, field, last)
+
+  require has_field(text, start, field, last), text.is_prefix_of(longer)
+
+  claim has_field(longer, start, field, last)
+}
+
+// The sounds, with spaces between them.
+spec fn shown(sounds: [Sound], known: Alphabet) -> [u8] {
+  spoken = known.spoken(sounds)
+  spoken[..max(spoken.size - 1, 0)]
+}
+
+spec fn is_said(each: Suggestion, text: [u8], known: Alphabet) -> Bool {
+  has_field(text, each.said, shown(each.sounds, known), '\n')
+}
+
+spec fn is_spelled(each: Suggestion, text: [u8]) -> Bool {
+  has_field(text, each.spelled, each.spelling, '\t')
+}
+
 spec fn is_same_rhyme(a: Suggestion, b: Suggestion) -> Bool {
-  a.word == b.word and a.swaps == b.swaps and identical(a.sounds, b.sounds)
+  a.swaps == b.swaps and a.said == b.said and identical(a.sounds, b.sounds)
 }
 
 spec fn are_among(kept: [Suggestion], all: [Suggestion]) -> Bool {
   every each in kept {
-    any was in all { is_same_rhyme(each, was) }
+    any was in all { identical(each, was) }
   }
 }
 
-proof fn still_answer(kept: [Suggestion], all: [Suggestion], request: Request) {
-  require all_answer(all, request), are_among(kept, all)
-
-  claim all_answer(kept, request)
+spec fn has_rising_spellings(suggestions: [Suggestion]) -> Bool {
+  every later in 0..suggestions.size, earlier in 0..later {
+    suggestions[earlier].spelling < suggestions[later].spelling
+  }
 }
 
 spec fn has_rising_words(suggestions: [Suggestion]) -> Bool {
@@ -269,6 +362,6 @@ spec fn has_rising_words(suggestions: [Suggestion]) -> Bool {
 spec fn is_ranked(suggestions: [Suggestion]) -> Bool {
   every later in 0..suggestions.size, earlier in 0..later {
     suggestions[earlier].swaps <= suggestions[later].swaps
-      and suggestions[earlier].word != suggestions[later].word
+      and suggestions[earlier].spelling != suggestions[later].spelling
   }
 }

@@ -177,6 +177,18 @@ test "one pronunciation has to both rhyme and fit" {
   expect compare(files, lines, "bed", "x/", []) == 0
 }
 
+// The first format has its words' letters as they are, so it's easy to get one wrong.
+test "an index whose spellings would break the list's rules is refused" {
+  sound =
+    packer.pack(plain_parser.parse("bat B A1 T\ncat K A1 T\nhat H A1 T\nmat M A1 T\nrat R A1 T"))
+  expect ask(sound, "hat", "/", "").0.size == 4
+
+  (twice, out_of_order, itself, cut_short) = ("bat", "pat", "hat", "c\tt")
+  var forged = sound[..sound.size - 4].replace("cat", each(twice, out_of_order, itself, cut_short))
+  forged.put_le32(crc.crc32c(0, forged))
+  expect ask(forged, "hat", "/", "") fails Damaged {}
+}
+
 // Somebody could mend the checksum of a damaged file. It may then give wrong words, but no panic.
 test "a forged index is either refused or searched" {
   var rng = random.new(3), refused = 0
