@@ -12,7 +12,11 @@ import ./packed/damage { Damaged }
 import ./rhythm
 import ./search { Effort }
 import ./sound { Sound }
-import ./suggest { Request }
+import ./suggest { Request, Suggestions }
+
+// The claims on `pack` and `find` cover the only ways to change a file or to print.
+claim never uses files except [files.read, pack]
+claim never uses Stdout except [pack, find, cli.read, cli.report]
 
 // Finds rhymes that fit the beat of a line.
 type Command =
@@ -45,6 +49,7 @@ fn warn(message: Str) { Log.line("rhyme: {system.unquoted_line(message)}") }
 fn pack(words: Path, words_name: Str, out: Path) -> u8 {
   // A dictionary is never replaced by its own index.
   claim before io.save(saved, _) { io.is_same_file(words, saved) returned false }
+  claim never uses files except [files.read, io.save]
 
   input = io.open(words)
   if input.stat().kind is :folder { fail input.error(:is_folder) }
@@ -96,6 +101,37 @@ fn read_in_pieces(input: io.File, size: Size) -> Records {
 }
 
 fn find(path: Path, word: Str, pattern: Str, options: FindOptions) -> u8 {
+  // What's printed is the whole of a list that keeps the rules, for this word and this pattern.
+  claim if succeeds and result == 0 {
+    any suggest.list(packed, _, request, _) returned listed {
+      io.printed() == listed.lines().flat_map(line => line)
+        and listed.is_answer_to(request, packed.alphabet)
+    }
+  } else {
+    Stdout.write never called
+  }
+
+  claim before suggest.list(packed, _, request, _) {
+    request.spelling == dictionary.spelling(word)
+      and rhythm.is_pattern_of(pattern, request.beats)
+      and request.families.names == packed.alphabet.names
+      and any read_families(named, _) returned kin {
+        identical(named, options.families) and identical(kin, request.families)
+      }
+  }
+
+  claim if succeeds and result != 0 {
+    any suggest.list(_, _, _, _) returned listed { listed.lines().is_empty() }
+  }
+
+  // There's no answer, not even an empty one, until the index has passed its checksum.
+  claim before Stdout.write(_) {
+    after suggest.list(_, _, _, _) returned _ { Source.finish returned _ }
+  }
+
+  claim before Stdout.write(_) { Source.finish returned _ }
+  claim if succeeds { Source.finish returned _ }
+
   var file = source.open(path)
   beats = rhythm.parse(pattern) else fail Trouble {
     message: "a pattern has / or 1 for each strong syllable, and x or 0 for each weak one",
@@ -131,13 +167,34 @@ fn find(path: Path, word: Str, pattern: Str, options: FindOptions) -> u8 {
     )
   }
 
-  if suggestions.is_empty() {
+  if suggestions.count() == 0 {
     warn(suggest.why_none(request))
     return 1
   }
 
-  suggestions.write(lines => Stdout.write(lines))
+  print(suggestions)
   0
+}
+
+const batch_bytes = 16 * 1024
+
+fn print(suggestions: Suggestions) {
+  claim io.printed() == suggestions.lines().flat_map(line => line)
+
+  var batch = List<u8>()
+  for at in 0..suggestions.count() {
+    invariant io.printed() is some(out)
+      and out + batch == suggestions.lines()[..at].flat_map(line => line)
+
+    if batch.size >= batch_bytes {
+      Stdout.write(batch)
+      batch.clear()
+    }
+
+    suggestions.write_line(at, edit batch)
+  }
+
+  Stdout.write(batch)
 }
 
 fn pronunciations(
@@ -164,6 +221,17 @@ fn read_sounds(written: Str, packed: Index) -> List<Sound> {
 }
 
 fn read_families(file: cli.File?, packed: Index) -> Families {
+  claim if succeeds { result.names == packed.alphabet.names }
+  claim if succeeds {
+    if file is some(named) {
+      any io.read_text(from, _) returned text {
+        from == named.path() and result.members == families.members_of(text)
+      }
+    } else {
+      result.members.is_empty()
+    }
+  }
+
   named = file else return families.parse("", packed.alphabet)
   families.parse(io.read_text(named.path()), packed.alphabet)
 }

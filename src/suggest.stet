@@ -238,29 +238,29 @@ fn closest(take found: List<Suggestion>) -> List<Suggestion> {
   found
 }
 
-pub fn Suggestions.is_empty(self) -> Bool { @ranked.is_empty() }
+pub fn Suggestions.count(self) -> Size { @ranked.size }
+
+// The list, as the user should see it.
+pub spec fn Suggestions.lines(self) -> List<List<u8>> { @ranked.map(each => line(each, @known)) }
+
+spec fn line(each: Suggestion, known: Alphabet) -> List<u8> {
+  kind = if each.swaps == 0 { "perfect" } else { "near" }
+  kind.bytes + ['\t'] + each.spelling + ['\t'] + shown(each.sounds, known) + ['\n']
+}
+
+pub inline fn Suggestions.write_line(self, at: Size, edit out: List<u8>) {
+  claim out == old out + @lines()[at]
+
+  each = @ranked[at]
+  proof reads_field(@text, each.spelled, each.spelling, '\t')
+  proof reads_field(@text, each.said, shown(each.sounds, @known), '\n')
+  if each.swaps == 0 { out.extend("perfect\t") } else { out.extend("near\t") }
+  out.extend(@field(each.spelled, '\t'))
+  out.extend(@field(each.said, '\n'))
+}
 
 inline fn Suggestions.field(self, start: Size, last: u8) -> [u8] {
   @text[start..start + @text[start..].find_or_end(last) + 1]
-}
-
-const batch_bytes = 16 * 1024
-
-// Passes the list's lines to `print`, a batch at a time.
-pub fn Suggestions.write(self, print: fn([u8])) {
-  var batch = List<u8>()
-  for each in @ranked {
-    if batch.size >= batch_bytes {
-      print(batch)
-      batch.clear()
-    }
-
-    if each.swaps == 0 { batch.extend("perfect\t") } else { batch.extend("near\t") }
-    batch.extend(@field(each.spelled, '\t'))
-    batch.extend(@field(each.said, '\n'))
-  }
-
-  print(batch)
 }
 
 // Explains an empty list. Often the pattern is at fault, since a rhyme has the beats of the tail.
@@ -320,6 +320,15 @@ proof fn fields_stay(text: [u8], longer: [u8], start: Int, field: [u8], last: u8
   require has_field(text, start, field, last), text.is_prefix_of(longer)
 
   claim has_field(longer, start, field, last)
+}
+
+proof fn reads_field(text: [u8], start: Int, field: [u8], last: u8) {
+  require has_field(text, start, field, last)
+
+  claim text[start..start + text[start..].find_or_end(last) + 1] == field + [last]
+
+  prove text[start + field.size] == last
+  prove text[start..].find_or_end(last) == field.size
 }
 
 // The sounds, with spaces between them.
