@@ -192,9 +192,17 @@ pub fn Index.speller(self) -> Speller {
   }
 }
 
-pub fn Speller.write(edit self, edit file: Source, word: Size, edit out: List<u8>) {
+// Adds a word's letters, and returns where they start.
+pub fn Speller.write(
+  edit self,
+  edit file: Source,
+  word: Size,
+  edit out: List<u8>,
+) -> ignorable Size {
   claim (old out).is_prefix_of(out)
+  claim if succeeds { result == old out.size }
 
+  start = out.size
   match edit self {
     :current(speller) => {
       speller.go_to(edit file, word, true)
@@ -202,4 +210,6 @@ pub fn Speller.write(edit self, edit file: Source, word: Size, edit out: List<u8
     }
     :first(first) => out.extend(first.words.get(word))
   }
+
+  start
 }

@@ -22,6 +22,7 @@ pub data Request {
 // Words are numbered in the order of their spelling. A perfect rhyme swaps no sounds. `said` and
 // `spelled` are where its sounds and its spelling start in the list's text.
 data Suggestion {
+  entry: ProofOnly<Size>,
   word: Size,
   sounds: ProofOnly<List<Sound>>,
   swaps: Size,
@@ -42,20 +43,25 @@ pub fn list(
 ) -> Suggestions {
   claim if succeeds { result.is_answer_to(request, packed.alphabet) }
 
-  var hits = Hits { request, known: packed.alphabet }
-  for way, given in request.pronunciations {
-    search.find(
-      packed,
-      edit file,
-      given,
-      request.beats,
-      request.families,
-      edit effort,
-      (node, sounds, swaps) => hits.add(way, node, sounds, swaps),
-    )
+  // Each line's sounds and spelling are those that the index gave for one and the same entry.
+  claim if succeeds {
+    any search_each_way returned hits { are_hits(result.ranked, hits.found) }
   }
 
-  Hits { found, text: said, .. } = take hits
+  claim if succeeds {
+    every each in result.ranked { is_word_of(each.entry, each.word) and was_spelled(each) }
+  }
+
+  // Of all that the search found, only the word itself is left out, and each word has its closest
+  // rhyme.
+  claim search_each_way.calls.size <= 1
+  claim if succeeds {
+    any search_each_way returned hits {
+      every hit in hits.found { is_dealt_with(hit.entry, hit.swaps, result.ranked, request) }
+    }
+  }
+
+  Hits { found, text: said, .. } = take search_each_way(packed, edit file, request, edit effort)
   var text = said
   var kept = closest(look_up_words(found, packed, edit file, request))
   prove every each in kept {
@@ -70,6 +76,40 @@ pub fn list(
   Suggestions { ranked: rank(kept), text, known: packed.alphabet }
 }
 
+fn search_each_way(
+  packed: Index,
+  edit file: Source,
+  request: Request,
+  edit effort: Effort,
+) -> Hits {
+  claim if succeeds {
+    identical(result.request, request) and identical(result.known, packed.alphabet)
+  }
+
+  claim if succeeds {
+    every way in request.pronunciations {
+      any search.find(_, _, given, beats, kin) returned _ {
+        given == way and beats == request.beats and identical(kin, request.families)
+      }
+    }
+  }
+
+  var hits = Hits { request, known: packed.alphabet }
+  for way, given in request.pronunciations {
+    search.find(
+      packed,
+      edit file,
+      given,
+      request.beats,
+      request.families,
+      edit effort,
+      (node, sounds, swaps) => hits.add(way, node, sounds, swaps),
+    )
+  }
+
+  hits
+}
+
 // What the searches found. Each `word` is an entry's number for now, so that the file's window can
 // stay on the tree.
 type Hits {
@@ -79,13 +119,29 @@ type Hits {
   text: List<u8> = [],
 }
   claim every each in @found { answers(each.sounds, each.swaps, @request) }
-  claim every each in @found { is_said(each, @text, @known) }
+  claim every each in @found { is_said(each, @text, @known) and each.word == each.entry }
 
 fn Hits.add(edit self, way: Size, node: Branch, sounds: [Sound], swaps: Size) {
+  claim @found.size == old @found.size + node.entry_count
+  claim every at, was in old @found { identical(@found[at], was) }
+  claim every at in old @found.size..@found.size {
+    each = @found[at]
+    each.entry == node.first_entry + at - old @found.size
+      and each.swaps == swaps
+      and each.sounds == sounds
+  }
+
   check(sounds, swaps, @request.pronunciations[way], @request)
   said = add_sounds(edit @text, sounds, @known)
   for at in 0..node.entry_count {
-    @found.push(Suggestion { word: node.first_entry + at, sounds: proof_only(sounds), swaps, said })
+    entry: Size = node.first_entry + at
+    @found.push(Suggestion {
+      entry: proof_only(entry),
+      word: entry,
+      sounds: proof_only(sounds),
+      swaps,
+      said,
+    })
   }
 }
 
@@ -109,15 +165,30 @@ fn look_up_words(
   edit file: Source,
   request: Request,
 ) -> List<Suggestion> {
+  proved require every each in found { each.word == each.entry }
+
   claim if succeeds {
     every each in result {
       each.word != request.word and any was in old found { is_same_rhyme(each, was) }
     }
   }
 
+  claim if succeeds {
+    every each in result { is_word_of(each.entry, each.word) }
+  }
+
+  claim if succeeds {
+    every was in old found { is_dealt_with(was.entry, was.swaps, result, request) }
+  }
+
   var count = 0
   for at in 0..found.size {
     invariant 0 <= count <= at and every k in 0..count { found[k].word != request.word }
+    invariant every k in 0..count { is_word_of(found[k].entry, found[k].word) }
+    invariant every was in (old found)[..at] {
+      is_dealt_with(was.entry, was.swaps, found[..count], request)
+    }
+
     invariant every k in at..found.size { identical(found[k], (old found)[k]) }
     invariant every k in 0..count {
       any was in old found { is_same_rhyme(found[k], was) }
@@ -147,7 +218,10 @@ fn spell(
     is_same_rhyme(each, (old found)[at]) and each.word == (old found)[at].word
   }
 
-  claim if succeeds { has_rising_spellings(found) }
+  claim if succeeds {
+    has_rising_spellings(found) and every each in found { was_spelled(each) }
+  }
+
   claim if succeeds {
     every each in found {
       is_spelled(each, text) and each.spelling != request.spelling.bytes
@@ -159,6 +233,7 @@ fn spell(
   for at in 0..found.size {
     invariant (old text).is_prefix_of(text)
     invariant has_rising_spellings(found[..at])
+    invariant every k in 0..at { was_spelled(found[k]) }
     invariant every k in 0..at {
       is_spelled(found[k], text) and found[k].spelling != request.spelling.bytes
     }
@@ -167,9 +242,8 @@ fn spell(
       or (found[at - 1].spelled <= text.size
         and text[found[at - 1].spelled..] == found[at - 1].spelling + ['\t'])
 
-    start = text.size
     spec before = text
-    speller.write(edit file, found[at].word, edit text)
+    start = speller.write(edit file, found[at].word, edit text)
     spelling = text[start..]
     is_rising = at == 0 or text[found[at - 1].spelled..start - 1] < spelling
     if not is_rising or spelling == request.spelling.bytes or spelling.has('\t') { fail Damaged {} }
@@ -188,7 +262,7 @@ fn spell(
 fn rank(take found: List<Suggestion>) -> List<Suggestion> {
   claim if has_rising_spellings(old found) { is_ranked(result) }
   claim is_permutation(result, old found)
-  claim are_among(result, old found)
+  claim are_among(result, old found) and are_among(old found, result)
 
   found.sort_by_int(each => each.swaps)
   found
@@ -307,6 +381,30 @@ pub spec fn Suggestions.is_answer_to(self, request: Request, known: Alphabet) ->
   }
 }
 
+spec fn are_hits(listed: [Suggestion], hits: [Suggestion]) -> Bool {
+  every each in listed {
+    any hit in hits { is_same_rhyme(each, hit) }
+  }
+}
+
+spec fn is_word_of(entry: Int, word: Int) -> Bool {
+  any Index.word_of(_, _, asked) returned number { asked == entry and number == word }
+}
+
+spec fn was_spelled(each: Suggestion) -> Bool {
+  any index.Speller.write(_, _, word, text) returned start {
+    word == each.word and text.slice(start, text.size) == each.spelling
+  }
+}
+
+// The entry's word is the one that's being rhymed, or is listed with no more swaps than this.
+spec fn is_dealt_with(entry: Int, swaps: Int, listed: [Suggestion], request: Request) -> Bool {
+  any Index.word_of(_, _, asked) returned word {
+    asked == entry
+      and (word == request.word or any each in listed { each.word == word and each.swaps <= swaps })
+  }
+}
+
 // Whether a field starts there, and runs up to the first `last`.
 spec fn has_field(text: [u8], start: Int, field: [u8], last: u8) -> Bool {
   opaque
@@ -346,7 +444,7 @@ spec fn is_spelled(each: Suggestion, text: [u8]) -> Bool {
 }
 
 spec fn is_same_rhyme(a: Suggestion, b: Suggestion) -> Bool {
-  a.swaps == b.swaps and a.said == b.said and identical(a.sounds, b.sounds)
+  a.entry == b.entry and a.swaps == b.swaps and a.said == b.said and identical(a.sounds, b.sounds)
 }
 
 spec fn are_among(kept: [Suggestion], all: [Suggestion]) -> Bool {
