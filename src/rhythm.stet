@@ -31,6 +31,8 @@ pub fn show(beats: [Beat]) -> Text {
 
 pub fn of(sounds: [Sound]) -> List<Beat> { sounds.filter_map(sound => sound.kind.beat) }
 
+pub spec fn beats_of(sounds: [Sound]) -> List<Beat> { sounds.filter_map(sound => sound.kind.beat) }
+
 pub fn fits(sounds: [Sound], beats: [Beat]) -> Bool {
   claim result == (sounds.filter_map(sound => sound.kind.beat) == beats)
 
@@ -88,6 +90,8 @@ pub inline fn position_after(bit: Position, kind: Kind) -> Position {
 pub fn Mask.union(self, other: Mask) -> Mask { Mask { bits: @bits | other.bits } }
 
 pub fn Mask.overlaps(self, other: Mask) -> Bool { @bits & other.bits != 0 }
+
+pub spec fn Mask.has(self, beats: [Beat]) -> Bool { @overlaps(mask(beats.first_items(5))) }
 
 // Adds a sound to the end of every rhythm in the set. Those of one length all move together, by one
 // step for a weak syllable, two for a strong one, and none for a consonant.

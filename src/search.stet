@@ -1,11 +1,13 @@
 // Walks the tree from the last sound back, to find the words that rhyme and fit a rhythm.
+part proofs/search
+
 import ./branch { Branch }
 import ./families { Families }
 import ./index { Index }
 import ./packed/source { Source }
 import ./rhyme
 import ./rhythm { Mask }
-import ./sound { Beat, Kind, Sound }
+import ./sound { Beat, Kind, Name, Sound }
 
 // How many nodes were visited, and at how many of those a mask ruled out the whole branch.
 pub data Effort { visited: Int = 0, skipped: Int = 0 }
@@ -21,6 +23,8 @@ data Gap { rhythm: Mask, left_after: [Int; 4] }
 const misfit = -1
 
 fn gap(beats: [Beat]) -> Gap {
+  claim is_gap(result, beats)
+
   var left_after = [misfit; 4]
   for kind in Kind.all {
     if kind.beat is none {
@@ -33,6 +37,135 @@ fn gap(beats: [Beat]) -> Gap {
   Gap { rhythm: rhythm.mask(beats), left_after }
 }
 
+// What one search is looking for.
+type Goal {
+  given: [Sound],
+  beats: [Beat],
+  kin: read Families,
+  tail_size: Size,
+  name_before: Name?,
+  gaps: List<Gap>,  // By how many syllables are left.
+}
+  claim rhyme.starts_tail(@given, @given.size - @tail_size)
+  claim @name_before == @given.get(@given.size - @tail_size - 1)?.name
+  claim @gaps.size == @beats.size + 1 and every left, each in @gaps { is_gap(each, @beats[..left]) }
+
+// Goes down to the node whose sounds are `ending`. Returns none if nothing that's wanted ends so.
+inline fn Goal.step(
+  self,
+  from: Step,
+  depth: Size,
+  heard: Sound,
+  ending: ProofOnly<List<Sound>>,
+) -> Step? {
+  proved require ending.size == depth, ending.first() == heard, @is_step(from, ending[1..])
+
+  claim if result is some(step) { @is_step(step, ending) } else { not @may_end_with(ending) }
+
+  proof beats_of_both([heard], ending[1..])
+  left = @gaps[from.beats_left].left_after[Int(heard.kind)]
+  if left == misfit { return none }
+  var step = Step { ..from, beats_left: left }
+  prove rhythm.beats_of(ending) == @beats[left..]
+
+  if depth <= @tail_size {
+    match rhyme.likeness(@given[@given.size - depth], heard, @kin) {
+      :same => {}
+      :related => step.swaps += 1
+      :unlike => return none
+    }
+  } else if @name_before == heard.name and depth == @tail_size + 1 and step.swaps == 0 {
+    return none  // After the very same tail, what comes next has to differ.
+  }
+
+  step
+}
+
+// The way down to the last node that was entered. Its sounds are the last `depth` of `ending`.
+type Trail { goal: Goal, depth: Size = 0, path: List<Step>, ending: List<Sound> }
+  claim @depth < @path.size and @path.size == @ending.size
+  claim every depth in 0..=@depth { @goal.is_step(@path[depth], @ending[@ending.size - depth..]) }
+
+inline fn Trail.sounds(self) -> [Sound] { @ending[@ending.size - @depth..] }
+
+type Verdict = hopeless | on_the_way | hit
+
+// Takes the root, or a child of a node on the trail.
+inline fn Trail.enter(edit self, node: Branch, heard: Sound, edit effort: Effort) -> Verdict {
+  require node.depth <= @depth + 1
+
+  spec sounds = if node.depth == 0 {
+    []
+  } else {
+    [heard] + (old self).sounds().last_items(node.depth - 1)
+  }
+
+  claim identical(@goal, old @goal)
+  claim @sounds() == if result == :hopeless { (old self).sounds() } else { sounds }
+
+  // Skipping a branch hides nothing that's wanted, so long as its mask has the rhythms beneath it.
+  claim if result == :hopeless { @goal.is_hopeless(sounds, node.rhythms) }
+
+  // Any other node is a hit just when it has words that rhyme and fit.
+  claim if result != :hopeless {
+    (result == :hit) == (node.entry_count > 0 and @goal.wants(sounds))
+  }
+
+  depth = node.depth
+  var step = @path[0]
+  if depth > 0 {
+    prove sounds[1..] == @ending[@ending.size - (depth - 1)..]
+    step = @goal.step(@path[depth - 1], depth, heard, proof_only(sounds)) else {
+      proof wrong_ending_is_hopeless(@goal, sounds, node.rhythms)
+      return :hopeless
+    }
+  }
+
+  effort.visited += 1
+  if not node.rhythms.overlaps(@goal.gaps[step.beats_left].rhythm) {
+    proof missing_rhythm_is_hopeless(@goal, step, sounds, node.rhythms)
+    effort.skipped += 1
+    return :hopeless
+  }
+
+  if depth == @path.size { (@path, @ending) = (@path.repeat(2), @ending.repeat(2)) }
+  (@depth, @path[depth]) = (depth, step)
+  if depth > 0 { @ending[@ending.size - depth] = heard }
+  prove @ending[@ending.size - depth..] == sounds
+  prove every above in 0..depth {
+    @ending[@ending.size - above..] == (old @ending)[old @ending.size - above..]
+  }
+
+  proof when_an_ending_is_wanted(@goal, step, sounds)
+  if (node.entry_count > 0) & (step.beats_left == 0) & (depth >= @goal.tail_size) {
+    is_same = @goal.name_before is none and depth == @goal.tail_size and step.swaps == 0
+    if not is_same { return :hit }
+  }
+
+  :on_the_way
+}
+
+fn Trail.new(given: [Sound], beats: [Beat], kin: Families) -> Trail? {
+  claim if result is some(trail) {
+    trail.goal.given == given and trail.goal.beats == beats and identical(trail.goal.kin, kin)
+  } else {
+    every at in 0..given.size { not rhyme.starts_tail(given, at) }
+  }
+
+  start = try rhyme.tail_start(given)
+  goal = Goal {
+    given,
+    beats,
+    kin,
+    tail_size: given.size - start,
+    name_before: rhyme.name_before(given, start),
+    gaps: List.filled_by(beats.size + 1, left => gap(beats[..left])),
+  }
+
+  root = Step { swaps: 0, beats_left: beats.size }
+  Trail { goal, path: List.filled(32, root), ending: List.filled(32, given[start]) }
+}
+
 // Calls `found` with each node whose entries fit, its sounds, and how many of those are swapped.
 pub fn find(
   packed: Index,
@@ -43,49 +176,27 @@ pub fn find(
   edit effort: Effort,
   found: fn(Branch, [Sound], Size),
 ) {
-  start = rhyme.tail_start(given) else return
-  tail_size = given.size - start
-  name_before = rhyme.name_before(given, start)
-  gaps = List.filled_by(beats.size + 1, left => gap(beats[..left]))
-
-  // A node's sounds are the last ones of `ending`. The two lists grow together.
-  root = Step { swaps: 0, beats_left: beats.size }
-  var path = List.filled(32, root), ending = List.filled(32, given[start])
+  var trail = Trail.new(given, beats, kin) else return
   packed.walk(edit file, node => {
-    depth = node.depth
-    heard = packed.alphabet.sounds[node.label]
-    var step = root
-    if depth > 0 {
-      step = path[depth - 1]
-      left = gaps[step.beats_left].left_after[Int(heard.kind)]
-      if left == misfit { return false }
-      step.beats_left = left
-
-      if depth <= tail_size {
-        match rhyme.likeness(given[given.size - depth], heard, kin) {
-          :same => {}
-          :related => step.swaps += 1
-          :unlike => return false
-        }
-      } else if name_before == heard.name and depth == tail_size + 1 and step.swaps == 0 {
-        return false  // After the very same tail, what comes next has to differ.
-      }
-    }
-
-    effort.visited += 1
-    if not node.rhythms.overlaps(gaps[step.beats_left].rhythm) {
-      effort.skipped += 1
-      return false
-    }
-
-    if depth == path.size { (path, ending) = (path.repeat(2), ending.repeat(2)) }
-    path[depth] = step
-    if depth > 0 { ending[ending.size - depth] = heard }
-    if (node.entry_count > 0) & (step.beats_left == 0) & (depth >= tail_size) {
-      is_same = name_before is none and depth == tail_size and step.swaps == 0
-      if not is_same { found(node, ending[ending.size - depth..], step.swaps) }
-    }
-
-    true
+    verdict = trail.enter(node, packed.alphabet.sounds[node.label], edit effort)
+    if verdict == :hit { found(node, trail.sounds(), trail.path[node.depth].swaps) }
+    verdict != :hopeless
   })
+}
+
+// A pronunciation is wanted if it fits the rhythm and rhymes.
+spec fn Goal.wants(self, sounds: [Sound]) -> Bool {
+  opaque
+
+  rhythm.beats_of(sounds) == @beats
+    and (rhyme.is_perfect(@given, sounds) or rhyme.is_near(@given, sounds, @kin))
+}
+
+// Nothing is wanted that has this ending, after one of these rhythms.
+spec fn Goal.is_hopeless(self, ending: [Sound], rhythms: Mask) -> Bool {
+  opaque
+
+  every before: List<Sound> {
+    if rhythms.has(rhythm.beats_of(before)) { not @wants(before + ending) }
+  }
 }

@@ -166,6 +166,15 @@ test "an alphabet may be too large for codes, or for labels of one byte" {
   expect total >= 20
 }
 
+test "words may be longer than the search's trail is at first" {
+  lines = List.filled_by(70, size => Line {
+    word: "w{size}",
+    sounds: List.filled_by(size, at => spoken[(size - at) % 3]) + ["A1"],
+  })
+
+  expect compare(pack_lines(lines, 16), lines, "w0", "/", []) == 69
+}
+
 test "one pronunciation has to both rhyme and fit" {
   lines = [
     Line { word: "bed", sounds: ["B", "E1", "D"] },

@@ -1,0 +1,109 @@
+// Why the search may judge a branch by its ending alone.
+part of search
+
+spec fn is_gap(each: Gap, beats: [Beat]) -> Bool {
+  each.rhythm == rhythm.mask(beats.first_items(5)) and every kind: Kind {
+    each.left_after[Int(kind)]
+      == if kind.beat is none {
+        beats.size
+      } else if kind.beat == beats.last() {
+        beats.size - 1
+      } else {
+        misfit
+      }
+  }
+}
+
+// These two compare an ending with as much of the given tail as it reaches.
+spec fn Goal.is_like_tail(self, ending: [Sound]) -> Bool {
+  every back in 1..=min(ending.size, @tail_size) {
+    rhyme.may_stand_in(@given[@given.size - back], ending[ending.size - back], @kin)
+  }
+}
+
+spec fn Goal.swaps_nothing(self, ending: [Sound]) -> Bool {
+  every back in 1..=min(ending.size, @tail_size) {
+    @given[@given.size - back].name == ending[ending.size - back].name
+  }
+}
+
+spec fn Goal.may_rhyme(self, ending: [Sound]) -> Bool {
+  @is_like_tail(ending)
+    and not (ending.size > @tail_size
+      and @swaps_nothing(ending)
+      and @name_before == ending[ending.size - @tail_size - 1].name)
+}
+
+spec fn Goal.may_end_with(self, ending: [Sound]) -> Bool {
+  beats = rhythm.beats_of(ending)
+  @beats.last_items(beats.size) == beats and @may_rhyme(ending)
+}
+
+spec fn Goal.is_step(self, step: Step, ending: [Sound]) -> Bool {
+  step.beats_left <= @beats.size
+    and rhythm.beats_of(ending) == @beats[step.beats_left..]
+    and @may_rhyme(ending)
+    and (step.swaps == 0) == @swaps_nothing(ending)
+}
+
+proof fn beats_of_both(before: [Sound], ending: [Sound]) {
+  claim rhythm.beats_of(before + ending) == rhythm.beats_of(before) + rhythm.beats_of(ending)
+}
+
+// The rule for a rhyme, read from the last sound back.
+proof fn rhymes_backward(goal: Goal, sounds: [Sound]) {
+  claim (rhyme.is_perfect(goal.given, sounds) or rhyme.is_near(goal.given, sounds, goal.kin))
+    == (sounds.size >= goal.tail_size
+      and goal.may_rhyme(sounds)
+      and not (goal.name_before is none
+        and sounds.size == goal.tail_size
+        and goal.swaps_nothing(sounds)))
+
+  (given, size) = (goal.given, goal.tail_size)
+  (i, j) = (given.size - size, sounds.size - size)
+  prove every at in 0..given.size {
+    if rhyme.starts_tail(given, at) { at == i }
+  }
+
+  if j >= 0 {
+    prove goal.is_like_tail(sounds)
+      == every k in 0..size { rhyme.may_stand_in(given[i + k], sounds[j + k], goal.kin) }
+    prove goal.swaps_nothing(sounds)
+      == every k in 0..size { given[i + k].name == sounds[j + k].name }
+    prove if goal.is_like_tail(sounds) { rhyme.tails_line_up(given, i, sounds, j) }
+  }
+}
+
+proof fn wrong_ending_is_hopeless(goal: Goal, ending: [Sound], rhythms: Mask) {
+  require not goal.may_end_with(ending)
+
+  claim goal.is_hopeless(ending, rhythms)
+
+  prove every before: List<Sound> { not goal.wants(before + ending) } by {
+    beats_of_both(before, ending)
+    rhymes_backward(goal, before + ending)
+  }
+}
+
+proof fn missing_rhythm_is_hopeless(goal: Goal, step: Step, ending: [Sound], rhythms: Mask) {
+  require goal.is_step(step, ending), not rhythms.has(goal.beats[..step.beats_left])
+
+  claim goal.is_hopeless(ending, rhythms)
+
+  prove every before: List<Sound> {
+    if goal.wants(before + ending) { rhythm.beats_of(before) == goal.beats[..step.beats_left] }
+  } by {
+    beats_of_both(before, ending)
+  }
+}
+
+proof fn when_an_ending_is_wanted(goal: Goal, step: Step, ending: [Sound]) {
+  require goal.is_step(step, ending)
+
+  claim goal.wants(ending)
+    == (step.beats_left == 0
+      and ending.size >= goal.tail_size
+      and not (goal.name_before is none and ending.size == goal.tail_size and step.swaps == 0))
+
+  rhymes_backward(goal, ending)
+}
