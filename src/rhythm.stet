@@ -91,6 +91,7 @@ pub fn Mask.union(self, other: Mask) -> Mask { Mask { bits: @bits | other.bits }
 
 pub fn Mask.overlaps(self, other: Mask) -> Bool { @bits & other.bits != 0 }
 
+// Five beats are enough to choose a bit, and a proof's list may be too long to give to code.
 pub spec fn Mask.has(self, beats: [Beat]) -> Bool { @overlaps(mask(beats.first_items(5))) }
 
 // Adds a sound to the end of every rhythm in the set. Those of one length all move together, by one

@@ -10,7 +10,7 @@
 //
 // The index's head has the count of nodes, the stream's size in bits, the count of distinct masks,
 // four bytes for each of those, and the codes.
-part tree_builder
+part tree_builder, proofs/tree_builder
 
 import cursor { Cursor }
 import ./branch { Branch }
@@ -19,7 +19,7 @@ import ./packed/damage { Damaged }
 import ./packed/source { Source }
 import ./packed/stream { Reader, Width }
 import ./rhythm { Mask }
-import ./sound { Kind, Sound }
+import ./sound { Beat, Kind, Sound }
 
 // A branch of this many nodes carries a mask. A smaller one is quick enough to walk.
 pub const large_branch = 16

@@ -33,6 +33,31 @@ type Builder {
   labels: List<Label>,    // Those of the pronunciation in hand, after some of the root's.
   written: List<Totals>,  // By depth, the children so far of the nodes that it shares.
   last_shared: Size = 0,  // How many nodes the last one left unwritten.
+  added: ProofOnly<List<Added>> = proof_only([]),
+}
+
+// A pronunciation that has been added. It hangs beneath the unwritten node at this depth, and so
+// beneath all those above, and has these beats before that node's ending.
+spec data Added { depth: Int, beats: List<Beat> }
+
+// The same pronunciation, as a node that's higher up sees it.
+spec fn Added.raised(self, depth: Int, labels: [Label], kinds: [Kind]) -> Added {
+  decreases @depth - depth
+  claim result.depth == min(@depth, depth)
+
+  if depth >= @depth { return self }
+  beats = @raised(depth + 1, labels, kinds).beats
+  Added {
+    depth,
+    beats: if kind_at(depth, labels, kinds).beat is some(beat) { beats + [beat] } else { beats },
+  }
+}
+
+// The mask has the rhythm of everything that's beneath the unwritten node at this depth.
+spec fn Builder.is_covered(self, depth: Int, rhythms: Mask) -> Bool {
+  every each in @added {
+    if each.depth >= depth { rhythms.has(each.raised(depth, @labels, @kinds).beats) }
+  }
 }
 
 const vector_labels = 32
@@ -49,9 +74,18 @@ fn Builder.new(sounds: [Sound], large: Size) -> Builder {
   }
 }
 
+fn Builder.restart(edit self) {
+  @written.fill(Totals {})
+  (@last_shared, @added) = (0, proof_only([]))
+}
+
 // Sets `labels`. Returns their count, how many the string at `before` shares, and whether it goes
 // on.
 inline fn Builder.read(edit self, pool: [u8], place: Size, before: Size) -> (Size, Size, Bool) {
+  claim @added == old @added
+    and @last_shared == old @last_shared
+    and (old @written).is_prefix_of(@written)
+
   (size, shared) = sorting.measure(pool, place, before)
   if size >= vector_labels or @kinds.size > records.short_labels {
     return @read_long(pool, place, before)
@@ -77,19 +111,33 @@ fn Builder.read_long(edit self, pool: [u8], place: Size, before: Size) -> (Size,
 // Returns the kind of the sound at an index, or of the root before the first.
 inline fn Builder.kind(self, at: Int) -> Kind { @kinds[@labels[root_labels + at]] }
 
+// Only a node that's drafted here has a mask.
 inline fn Builder.draft(
   self,
+  depth: ProofOnly<Int>,
   context: Context,
   unflagged: Size,
   entry_count: Size,
   below: Totals,
 ) -> Draft {
+  // A branch's mask has the rhythm of every pronunciation in it.
+  proved require @is_covered(depth, below.rhythms)
+
+  claim result.below == below
+
   is_big = below.nodes >= @large - 1
   symbol = unflagged
     + min(entry_count, many)
     + has_children * Int(below.nodes > 0)
     + is_large * Int(is_big)
   Draft { context, symbol, entry_count, is_large: is_big, below }
+}
+
+fn Builder.draft_root(self) -> Draft {
+  require @last_shared == 0
+  proved require @has_every_rhythm()
+
+  @draft(proof_only(0), context_of(0, false), 0, 0, @written[0])
 }
 
 // `put` writes a node, and returns how many bits that took.
@@ -101,7 +149,16 @@ inline fn Builder.add(
   entries: Size,
   put: fn(Draft) -> Int,
 ) {
+  require entries > 0
+  proved require @has_every_rhythm()
+
+  claim @has_every_rhythm() and @added.size == old @added.size + 1
+
   (size, shared, follows_sibling) = @read(pool, place, before)
+  if shared >= size or @last_shared > size { panic("the pronunciations are sorted and distinct") }
+  spec own = Added { depth: size, beats: [] }
+  @added = proof_only(@added + [own])
+
   var history: History = Int(@kind(size - 2)) + 4 * Int(@kind(size - 3)) + 16 * Int(@kind(size - 4))
   var entry_count = entries
 
@@ -112,8 +169,13 @@ inline fn Builder.add(
     var flags = min(entries, many)
     var bits = 0
     var beats = rhythm.position_after(rhythm.empty, @kind(size - 1))
+    proof position_rises(own, size - 1, rhythm.empty, @labels, @kinds)
     labels = @labels[fork..root_labels + size]
     for at in reverse 1..size - fork {
+      invariant history == history_above(fork + at - 1, @labels, @kinds)
+      invariant rhythm.mask_at(beats).has(own.raised(fork + at - 1, @labels, @kinds).beats)
+
+      proof position_rises(own, fork + at - 1, beats, @labels, @kinds)
       symbol = (Int(labels[root_labels + at]) << flag_bits) + flags
       bits += put(Draft { context: context_of(history, false), symbol, entry_count })
       (entry_count, flags) = (0, has_children)
@@ -130,18 +192,27 @@ inline fn Builder.add(
       entry_count,
     })
 
+    proof union_has_both(siblings.rhythms, rhythm.mask_at(beats))
     siblings.add(Totals { nodes: size - fork, entries, bits, rhythms: rhythm.mask_at(beats) })
     entry_count = 0
     history = (history >> 2) + 16 * Int(@kinds[labels[0]])
   }
 
   for at in reverse shared..fork {
+    invariant every each in old @added { is_noted(each.raised(at, @labels, @kinds), @written) }
+    invariant if at == size {
+      entry_count > 0
+    } else {
+      is_noted(own.raised(at, @labels, @kinds), @written)
+    }
+
     var below = replace(edit @written[at + 1], Totals {})
+    proof union_has_both(below.rhythms, rhythm.mask([]))
     if entry_count > 0 { below.rhythms = below.rhythms.union(rhythm.mask([])) }
     context = context_of(history, (at == shared) & follows_sibling)
     unflagged =
       (Int(@labels[root_labels + at]) << flag_bits) + has_next_sibling * Int(@written[at].nodes > 0)
-    bits = put(@draft(context, unflagged, entry_count, below))
+    bits = put(@draft(proof_only(at + 1), context, unflagged, entry_count, below))
     whole = Totals {
       nodes: below.nodes + 1,
       entries: below.entries + entry_count,
@@ -149,10 +220,14 @@ inline fn Builder.add(
       rhythms: below.rhythms.followed_by(@kind(at)),
     }
 
+    proof mask_rises(@added, at, below.rhythms, @labels, @kinds)
+    proof union_has_both(@written[at].rhythms, whole.rhythms)
     @written[at].add(whole)
     entry_count = 0
     history = (history >> 2) + 16 * Int(@kind(at - 4))
   }
+
+  @added = proof_only(@added.map(each => each.raised(shared, @labels, @kinds)))
 }
 
 // The first string comes after an empty one, which is in the pool's slack.
@@ -170,11 +245,12 @@ simd fn sample(
   run = 128
   var counts = codes.Counts.new(), builder = Builder.new(sounds, large), start = 0
   while start < sorted.size {
-    builder.written.fill(Totals {})
-    builder.last_shared = 0
+    builder.restart()
     var entries = 0
     for item in sorted[start..].first_items(run) { sorting.fetch(pool, keys.place(item)) }
     for at in reverse start..min(start + run, sorted.size) {
+      invariant builder.has_every_rhythm()
+
       entries += 1
       if sorting.is_repeat(sorted[at]) { continue }
       builder.add(
@@ -215,6 +291,8 @@ pub simd fn pack(
   var masks = Map<u32, Size>()
   var first_entry = items.size, entries = 0
   for at in reverse 0..items.size {
+    invariant builder.has_every_rhythm()
+
     sorting.fetch(pool, keys.place(items[max(at - sorting.lookahead, 0)]))
     item = items[at]
     entries += 1
@@ -234,8 +312,8 @@ pub simd fn pack(
     entries = 0
   }
 
-  below = builder.written[0]
-  root = builder.draft(context_of(0, false), 0, 0, below)
+  root = builder.draft_root()
+  below = root.below
   _ = put_node(edit out, edit encoder, edit masks, root)
 
   for count in [below.nodes + 1, out.size(), masks.size] { leb128.put(edit head, u64(count)) }
