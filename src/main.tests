@@ -102,6 +102,16 @@ test "a word rhymes by each of its pronunciations, but never with itself" with s
   })
 }
 
+test "a list that takes several batches is printed whole" with scenarios {
+  with_tool(() => {
+    spellings = List.filled_by(50, at => "{100 + at}{"w".repeat(batch_bytes / 20)}")
+    write_file("words", "a K AE1 T\n" + spellings.map(word => "{word} B AE1 T\n").join(""))
+    expect run_command("pack words -o index").exit_code == 0
+    expect run_command("find index a /")
+      == listed(spellings.map(word => "perfect\t{word}\tB AE1 T"))
+  })
+}
+
 test "find says why it has nothing to list" with scenarios {
   with_index(() => {
     expect run_command("find index night xx/") == no_rhymes(`no rhyme for "night" fits xx/`)

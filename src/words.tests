@@ -26,9 +26,7 @@ fn check(words: [Text], absent: [Text]) {
     expect speller.word() == word.bytes
   }
 
-  for word in sorted.first_items(40) + sorted.last_items(20) + absent {
-    expect list.find(edit file, word) == sorted.find(word)
-  }
+  for word in sorted + absent { expect list.find(edit file, word) == sorted.find(word) }
 }
 
 fn random_words(seed: u64, count: Size) -> List<Text> {

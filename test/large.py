@@ -16,6 +16,7 @@ VOWELS = "AH IH IY EH AA AE ER OW EY AY AO UW AW UH OY".split()
 CODAS = ",N,L,Z,S,R,T,K,D,NG,M,N T,P,N D,S T,F,K S,SH,G,B,V,CH,TH,JH".split(",")
 STRESSES = "10 100 1 010 12 102 2010 01 0100 120 20100 21 201 1020 020100 0".split()
 FAMILIES = [line.split() for line in ("P T K", "B D G", "T D", "M N NG", "S Z", "IH IY", "EH AE")]
+ODD_SOUND = "Q"  # No word that has a vowel has this.
 
 rng = random.Random(1)
 
@@ -83,31 +84,74 @@ def pack(entries):
     print(f"packed {os.path.getsize('words')} bytes in {seconds:.3f} s: {summary}", end="")
 
 
+def pattern_of(sounds):
+    return "".join(map(mark, sounds))
+
+
+def write_families(families):
+    with open("families", "w") as file:
+        file.writelines(" ".join(family) + "\n" for family in families)
+
+
+def expect_list(listed, hits, query):
+    """Expects each word once, in order, with one of its own pronunciations that rhymes best."""
+    best = {}
+    for count, word, _ in sorted(hits):
+        best.setdefault(word, count)
+    lines = [line.split("\t") for line in listed.splitlines()]
+    expected = [["near" if count else "perfect", word] for word, count in best.items()]
+    assert [line[:2] for line in lines] == expected, query
+    for _, word, said in lines:
+        assert (best[word], word, said) in hits, (query, word, said)
+    return best.keys()
+
+
 def check(entries, queries):
+    write_families(FAMILIES)
     by_pattern = {}
     for word, sounds in entries:
-        by_pattern.setdefault("".join(map(mark, sounds)), []).append((word, split(sounds)))
+        by_pattern.setdefault(pattern_of(sounds), []).append((word, sounds, split(sounds)))
 
     total, slowest = 0, 0
     for word, pattern in queries:
-        best = {}
+        hits = set()
         for given in [split(sounds) for each, sounds in entries if each == word]:
-            for other, parts in by_pattern.get(pattern, []):
+            for other, sounds, parts in by_pattern.get(pattern, []):
                 count = swaps(given, parts)
                 if count is not None and other != word:
-                    best[other] = min(count, best.get(other, count))
-        expected = [["near" if best[other] else "perfect", other]
-                    for other in sorted(best, key=lambda other: (best[other], other))]
+                    hits.add((count, other, " ".join(sounds)))
         listed, seconds = run("find", "index", word, pattern, "-f", "families")
-        assert [line.split("\t")[:2] for line in listed.splitlines()] == expected, (word, pattern)
-        total, slowest = total + len(expected), max(slowest, seconds)
+        total += len(expect_list(listed, hits, (word, pattern)))
+        slowest = max(slowest, seconds)
 
     assert total > 0
     print(f"  {len(queries)} searches listed {total} rhymes, and the slowest took {slowest:.3f} s")
 
 
-with open("families", "w") as file:
-    file.writelines(" ".join(family) + "\n" for family in FAMILIES)
+def check_every_word(entries):
+    """With every sound in one family, a search for each rhythm and shape of tail lists them all.
+
+    So no mask hides a word. Each search has ODD_SOUND before its tail, to differ from every word.
+    """
+    write_families([{name(sound) for _, sounds in entries for sound in sounds}])
+    groups = {}
+    for word, sounds in entries:
+        if tail := split(sounds)[1]:
+            shape = (pattern_of(sounds), tuple(map(mark, tail)))
+            groups.setdefault(shape, []).append((tail, word, " ".join(sounds)))
+
+    seen = set()
+    for (pattern, _), group in groups.items():
+        given = group[0][0]
+        hits = {(sum(name(a) != name(b) for a, b in zip(given, tail)), word, said)
+                for tail, word, said in group}
+        sounds = " ".join([ODD_SOUND] + given)
+        listed, _ = run("find", "index", "new", pattern, "-s", sounds, "-f", "families")
+        seen.update(expect_list(listed, hits, (sounds, pattern)))
+
+    assert len(seen) > len(entries) // 2
+    print(f"  {len(groups)} searches listed all {len(seen)} words that have a stress")
+
 
 # Each of these is far beyond any real dictionary in one way.
 for entries, pattern in [
@@ -120,12 +164,13 @@ for entries, pattern in [
     check(entries, [("a", pattern)])
 
 entries = make_up(int(sys.argv[1]) if len(sys.argv) > 1 else 135_000)
-pack(entries)
+pack(entries + [("odd", [ODD_SOUND])])
 assert os.path.getsize("index") < 0.75 * os.path.getsize("words")
 check(entries, [
     (word, rng.choice(["", "", "x", "/", "/x", "x/x"]) + ("".join(map(mark, split(sounds)[1])) or "/"))
     for word, sounds in rng.sample(entries, 60)
 ])
+check_every_word(entries)
 
 # A search needs very little of the index, but damage to any part of it is refused.
 with open("index", "rb") as file:

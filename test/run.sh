@@ -48,6 +48,10 @@ expect_text err "it's a folder"
 # A link is another name for the dictionary, so it can't be the index.
 ln -s words link
 expect_exit 2 pack words -o link
+ln words hard
+expect_exit 2 pack words -o hard
+expect_exit 2 pack link -o words
+expect_exit 2 pack /dev/stdin -o words < words
 expect_text words NIGHT
 
 expect_exit 0 --help

@@ -48,6 +48,16 @@ test "a flipped bit is noticed, whatever was read" (bit: u16, reads: List<(Way, 
   expect source.finish() fails Damaged {}
 }
 
+test "a large file, which is swept in longer reads, is checked all through" {
+  var bytes = sealed(17_000), whole = source_of(bytes, true)
+  expect whole.sweep_bytes == 256
+  whole.finish()
+
+  bytes[each(0, 255, 256, 9_000, 16_999, 17_003)] ^= 1
+  var damaged = source_of(bytes, true)
+  expect damaged.finish() fails Damaged {}
+}
+
 test "a read past the end is refused" {
   var source = source_of(sealed(300), each(true, false))
   expect source.load(300, 5) fails Damaged {}
