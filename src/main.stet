@@ -113,6 +113,9 @@ fn find(path: Path, word: Str, pattern: Str, options: FindOptions) -> u8 {
 
   claim before suggest.list(packed, _, request, _) {
     request.spelling == dictionary.spelling(word)
+      and (any Index.find(_, _, asked) returned found {
+        asked == request.spelling and found == request.word
+      })
       and rhythm.is_pattern_of(pattern, request.beats)
       and request.families.names == packed.alphabet.names
       and any read_families(named, _) returned kin {

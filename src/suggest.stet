@@ -1,5 +1,7 @@
 // Turns the search's hits into the list that the user sees. The search only proposes: each hit's
 // pronunciation is checked against the rules, before it's listed.
+part proofs/suggest
+
 import ./alphabet { Alphabet }
 import ./branch { Branch }
 import ./families { Families }
@@ -412,23 +414,6 @@ spec fn has_field(text: [u8], start: Int, field: [u8], last: u8) -> Bool {
   appears_at(text, field + [last], start) and not field.has(last)
 }
 
-proof fn fields_stay(text: [u8], longer: [u8], start: Int, field: [u8], last: u8) {
-  about has_field(text, start, field, last), has_field(longer, start, field, last)
-
-  require has_field(text, start, field, last), text.is_prefix_of(longer)
-
-  claim has_field(longer, start, field, last)
-}
-
-proof fn reads_field(text: [u8], start: Int, field: [u8], last: u8) {
-  require has_field(text, start, field, last)
-
-  claim text[start..start + text[start..].find_or_end(last) + 1] == field + [last]
-
-  prove text[start + field.size] == last
-  prove text[start..].find_or_end(last) == field.size
-}
-
 // The sounds, with spaces between them.
 spec fn shown(sounds: [Sound], known: Alphabet) -> [u8] {
   spoken = known.spoken(sounds)
@@ -445,24 +430,6 @@ spec fn is_spelled(each: Suggestion, text: [u8]) -> Bool {
 
 spec fn is_same_rhyme(a: Suggestion, b: Suggestion) -> Bool {
   a.entry == b.entry and a.swaps == b.swaps and a.said == b.said and identical(a.sounds, b.sounds)
-}
-
-spec fn are_among(kept: [Suggestion], all: [Suggestion]) -> Bool {
-  every each in kept {
-    any was in all { identical(each, was) }
-  }
-}
-
-spec fn has_rising_spellings(suggestions: [Suggestion]) -> Bool {
-  every later in 0..suggestions.size, earlier in 0..later {
-    suggestions[earlier].spelling < suggestions[later].spelling
-  }
-}
-
-spec fn has_rising_words(suggestions: [Suggestion]) -> Bool {
-  every later in 0..suggestions.size, earlier in 0..later {
-    suggestions[earlier].word < suggestions[later].word
-  }
 }
 
 // Perfect rhymes come before near ones, and no word appears twice.
