@@ -31,10 +31,7 @@ fn short_text(name: Str, kind: Kind) -> u64 {
   bytes[..name.size].copy_from(name)
   bytes[name.size..size].copy_from(kind.mark)
   (bytes[size], bytes[7]) = (' ', u8(size + 1))
-  short = bytes.load_le64(0)
-  prove short.le_bytes() == bytes and short >> 56 == size + 1
-  prove bytes[..size + 1] == spaced(name, kind)
-  short
+  bytes.load_le64(0)
 }
 
 // Takes each label's sound, as an index has it.

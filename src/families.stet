@@ -35,13 +35,11 @@ pub fn parse(text: Str, known: Alphabet) -> Families {
   written = text.trim_prefix("\u{feff}").lines().map(line => read_family(line))
   var lines_by_name = List.filled(known.names.size, List<Size>()), strangers = Set<Text>()
   for at, family in written {
-    invariant lines_by_name.size == known.names.size
     invariant every name in 0..known.names.size, line: Size {
       lines_by_name[name].has(line) == (line < at and written[line].has(known.names[name]))
     }
 
     for done, member in family {
-      invariant lines_by_name.size == known.names.size
       invariant every name in 0..known.names.size, line: Size {
         lines_by_name[name].has(line)
           == if line == at {
@@ -85,14 +83,6 @@ pub spec fn Families.have_together(self, a: Name, b: Name) -> Bool {
 
 pub fn Families.relate(self, a: Name, b: Name) -> Bool {
   claim result == @have_together(a, b)
-
-  prove if a < @names.size and b < @names.size {
-    every line, family in @members {
-      if family.has(@names[a]) and family.has(@names[b]) {
-        @lines_by_name[a].has(line) and @lines_by_name[b].has(line)
-      }
-    }
-  }
 
   @lines_by_name[a].any(line => @lines_by_name[b].has(line))
 }

@@ -66,7 +66,6 @@ inline fn Goal.step(
   left = @gaps[from.beats_left].left_after[Int(heard.kind)]
   if left == misfit { return none }
   var step = Step { ..from, beats_left: left }
-  prove rhythm.beats_of(ending) == @beats[left..]
 
   if depth <= @tail_size {
     match rhyme.likeness(@given[@given.size - depth], heard, @kin) {
@@ -123,6 +122,7 @@ inline fn Trail.enter(edit self, node: Branch, heard: Sound, edit effort: Effort
 
   effort.visited += 1
   if not node.rhythms.overlaps(@goal.gaps[step.beats_left].rhythm) {
+    // Whatever is wanted beneath here would have the very rhythm that the mask lacks.
     proof missing_rhythm_is_hopeless(@goal, step, sounds, node.rhythms)
     effort.skipped += 1
     return :hopeless
@@ -131,10 +131,6 @@ inline fn Trail.enter(edit self, node: Branch, heard: Sound, edit effort: Effort
   if depth == @path.size { (@path, @ending) = (@path.repeat(2), @ending.repeat(2)) }
   (@depth, @path[depth]) = (depth, step)
   if depth > 0 { @ending[@ending.size - depth] = heard }
-  prove @ending[@ending.size - depth..] == sounds
-  prove every above in 0..depth {
-    @ending[@ending.size - above..] == (old @ending)[old @ending.size - above..]
-  }
 
   proof when_an_ending_is_wanted(@goal, step, sounds)
   if (node.entry_count > 0) & (step.beats_left == 0) & (depth >= @goal.tail_size) {

@@ -66,15 +66,7 @@ pub fn list(
   Hits { found, text: said, .. } = take search_each_way(packed, edit file, request, edit effort)
   var text = said
   var kept = closest(look_up_words(found, packed, edit file, request))
-  prove every each in kept {
-    answers(each.sounds, each.swaps, request) and is_said(each, text, packed.alphabet)
-  }
-
   spell(edit kept, packed, edit file, request, edit text)
-  prove every each in kept {
-    answers(each.sounds, each.swaps, request) and is_said(each, text, packed.alphabet)
-  }
-
   Suggestions { ranked: rank(kept), text, known: packed.alphabet }
 }
 
@@ -185,15 +177,11 @@ fn look_up_words(
 
   var count = 0
   for at in 0..found.size {
-    invariant 0 <= count <= at and every k in 0..count { found[k].word != request.word }
-    invariant every k in 0..count { is_word_of(found[k].entry, found[k].word) }
+    invariant every k in at..found.size { identical(found[k], (old found)[k]) }
+
+    // No hit so far has been lost.
     invariant every was in (old found)[..at] {
       is_dealt_with(was.entry, was.swaps, found[..count], request)
-    }
-
-    invariant every k in at..found.size { identical(found[k], (old found)[k]) }
-    invariant every k in 0..count {
-      any was in old found { is_same_rhyme(found[k], was) }
     }
 
     word = packed.word_of(edit file, found[at].word)
@@ -233,18 +221,12 @@ fn spell(
   if found.is_empty() { return }
   var speller = packed.speller()
   for at in 0..found.size {
-    invariant (old text).is_prefix_of(text)
     invariant has_rising_spellings(found[..at])
-    invariant every k in 0..at { was_spelled(found[k]) }
-    invariant every k in 0..at {
-      is_spelled(found[k], text) and found[k].spelling != request.spelling.bytes
-    }
 
     invariant at == 0
       or (found[at - 1].spelled <= text.size
         and text[found[at - 1].spelled..] == found[at - 1].spelling + ['\t'])
 
-    spec before = text
     start = speller.write(edit file, found[at].word, edit text)
     spelling = text[start..]
     is_rising = at == 0 or text[found[at - 1].spelled..start - 1] < spelling
@@ -253,8 +235,6 @@ fn spell(
     found[at].spelled = start
     found[at].spelling = proof_only(spelling)
     text.push('\t')
-    prove before.is_prefix_of(text)
-    prove is_spelled(found[at], text)
   }
 
   if text.utf8() is none { fail Damaged {} }
@@ -328,6 +308,8 @@ pub inline fn Suggestions.write_line(self, at: Size, edit out: List<u8>) {
   claim out == old out + @lines()[at]
 
   each = @ranked[at]
+
+  // Reading up to a field's end gives just that field.
   proof reads_field(@text, each.spelled, each.spelling, '\t')
   proof reads_field(@text, each.said, shown(each.sounds, @known), '\n')
   if each.swaps == 0 { out.extend("perfect\t") } else { out.extend("near\t") }

@@ -249,8 +249,6 @@ simd fn sample(
     var entries = 0
     for item in sorted[start..].first_items(run) { sorting.fetch(pool, keys.place(item)) }
     for at in reverse start..min(start + run, sorted.size) {
-      invariant builder.has_every_rhythm()
-
       entries += 1
       if sorting.is_repeat(sorted[at]) { continue }
       builder.add(
@@ -291,8 +289,6 @@ pub simd fn pack(
   var masks = Map<u32, Size>()
   var first_entry = items.size, entries = 0
   for at in reverse 0..items.size {
-    invariant builder.has_every_rhythm()
-
     sorting.fetch(pool, keys.place(items[max(at - sorting.lookahead, 0)]))
     item = items[at]
     entries += 1

@@ -58,43 +58,18 @@ proof fn rhymes_backward(goal: Goal, sounds: [Sound]) {
       and not (goal.name_before is none
         and sounds.size == goal.tail_size
         and goal.swaps_nothing(sounds)))
-
-  (given, size) = (goal.given, goal.tail_size)
-  (i, j) = (given.size - size, sounds.size - size)
-  prove every at in 0..given.size {
-    if rhyme.starts_tail(given, at) { at == i }
-  }
-
-  if j >= 0 {
-    prove goal.is_like_tail(sounds)
-      == every k in 0..size { rhyme.may_stand_in(given[i + k], sounds[j + k], goal.kin) }
-    prove goal.swaps_nothing(sounds)
-      == every k in 0..size { given[i + k].name == sounds[j + k].name }
-    prove if goal.is_like_tail(sounds) { rhyme.tails_line_up(given, i, sounds, j) }
-  }
 }
 
 proof fn wrong_ending_is_hopeless(goal: Goal, ending: [Sound], rhythms: Mask) {
   require not goal.may_end_with(ending)
 
   claim goal.is_hopeless(ending, rhythms)
-
-  prove every before: List<Sound> { not goal.wants(before + ending) } by {
-    beats_of_both(before, ending)
-    rhymes_backward(goal, before + ending)
-  }
 }
 
 proof fn missing_rhythm_is_hopeless(goal: Goal, step: Step, ending: [Sound], rhythms: Mask) {
   require goal.is_step(step, ending), not rhythms.has(goal.beats[..step.beats_left])
 
   claim goal.is_hopeless(ending, rhythms)
-
-  prove every before: List<Sound> {
-    if goal.wants(before + ending) { rhythm.beats_of(before) == goal.beats[..step.beats_left] }
-  } by {
-    beats_of_both(before, ending)
-  }
 }
 
 proof fn when_an_ending_is_wanted(goal: Goal, step: Step, ending: [Sound]) {

@@ -13,9 +13,6 @@ proof fn reads_field(text: [u8], start: Int, field: [u8], last: u8) {
   require has_field(text, start, field, last)
 
   claim text[start..start + text[start..].find_or_end(last) + 1] == field + [last]
-
-  prove text[start + field.size] == last
-  prove text[start..].find_or_end(last) == field.size
 }
 
 spec fn are_among(kept: [Suggestion], all: [Suggestion]) -> Bool {

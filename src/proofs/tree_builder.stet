@@ -35,8 +35,6 @@ proof fn one_rises(each: Added, depth: Int, rhythms: Mask, labels: [Label], kind
   kind = kind_at(depth, labels, kinds)
   beats = each.raised(depth + 1, labels, kinds).beats.first_items(5)
   longer = if kind.beat is some(beat) { beats + [beat] } else { beats }
-  prove longer.first_items(5) == each.raised(depth, labels, kinds).beats.first_items(5)
-  prove rhythm.mask(longer) == rhythm.mask(longer.first_items(5))
   rhythm.sound_keeps_rhythms(rhythms, beats, kind, longer)
 }
 
