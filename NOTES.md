@@ -36,4 +36,6 @@
 - A dictionary's line that isn't UTF-8 is read as Latin-1.
 - One bad line, or having no stressed vowel at all, refuses the whole dictionary, and saves nothing.
 - An index is refused for damage anywhere in it, even in a part that the search doesn't need.
+- Even with a right checksum, an index is refused as damaged if a sound's name has a line feed, or
+  if the words to be listed repeat, are out of order, have a tab or include the word that's rhymed.
 - An index that's rewritten in place while `find` is reading it is refused. `pack` never does that.
