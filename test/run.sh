@@ -54,5 +54,10 @@ expect_exit 2 pack link -o words
 expect_exit 2 pack /dev/stdin -o words < words
 expect_text words NIGHT
 
+# Nor is the dictionary lost if it comes through a pipe.
+cp words kept
+cat words | expect_exit 2 pack /dev/stdin -o words
+cmp words kept
+
 expect_exit 0 --help
 expect_text out usage
