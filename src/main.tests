@@ -53,6 +53,28 @@ test "the dictionary survives being named as the index" with scenarios {
   })
 }
 
+test "pack never replaces a file of the user's" (first: u8, rest: List<u8>) with scenarios {
+  with_tool(() => {
+    own = each(concat([[first], rest]), concat([words]), concat(["RHYMES  R AY1 M Z\n", rest]))
+    write_file("own", own)
+    expect run_command("pack words -o own")
+      == trouble("--out isn't an index, so remove it first if you mean to replace it")
+    expect read_file_bytes("own") == own
+  })
+}
+
+test "pack replaces an empty file, or an index of any version, even a damaged one" with scenarios {
+  with_tool(() => {
+    expect run_command("pack words -o fresh").exit_code == 0
+    fresh = read_file_bytes("fresh") else panic("the index was packed")
+    for was in [[], fresh[..8], fresh[..100], fresh + [0], concat([fresh[..7], [1, 0]])] {
+      write_file("index", was)
+      expect run_command("pack words -o index").exit_code == 0
+      expect read_file_bytes("index") == fresh
+    }
+  })
+}
+
 test "whatever fails, the index is the old one or the new one" with scenarios {
   with_tool(() => {
     write_file("older", "a EY1")
