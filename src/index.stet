@@ -25,7 +25,10 @@ import ./tree { Tree }
 import ./v1/index as v1
 import ./words { Words }
 
-const signature = "RHYMES\u{0}\u{2}"
+// An index of any version begins with this. No dictionary can, because of the zero.
+pub const magic = "RHYMES\u{0}"
+
+const signature = magic + "\u{2}"
 const head_start = 16
 const checksum_size = 4
 

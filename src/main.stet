@@ -49,6 +49,7 @@ fn warn(message: Str) { Log.line("rhyme: {system.unquoted_line(message)}") }
 fn pack(words: Path, words_name: Str, out: Path) -> u8 {
   // A dictionary is never replaced by its own index.
   claim before io.save(saved, _) { io.is_same_file(words, saved) returned false }
+  claim before io.save(saved, _) { may_replace(saved) returned true }
   claim never uses files except [files.read, io.save]
 
   input = io.open(words)
@@ -59,6 +60,10 @@ fn pack(words: Path, words_name: Str, out: Path) -> u8 {
   }
 
   packed = index.pack(parsed)
+  if not may_replace(out) {
+    fail Trouble { message: "--out isn't an index, so remove it first if you mean to replace it" }
+  }
+
   io.save(out, packed.file)
   sizes = [
     packed.word_count.with_noun("word", "words"),
@@ -68,6 +73,14 @@ fn pack(words: Path, words_name: Str, out: Path) -> u8 {
   ]
   Console.print(sizes.join(", "))
   0
+}
+
+// Only an index can be made again. Any other file may be a dictionary, even the one that's being
+// piped in.
+fn may_replace(path: Path) -> Bool {
+  stat = io.stat(path) else return true
+  if stat.kind is not :file or stat.size == 0 { return true }
+  io.open(path).read_exact(0, index.magic.size) == index.magic.bytes
 }
 
 // A pipe is read whole, and so is a file that changed while it was being read in pieces.
