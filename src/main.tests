@@ -124,6 +124,38 @@ test "a word rhymes by each of its pronunciations, but never with itself" with s
   })
 }
 
+test "a word that was added from a file with a byte-order mark is listed once" with scenarios {
+  with_tool(() => {
+    write_file("words", "{words}\n\u{feff}LIGHT  L AY1 T\n")
+    expect run_command("pack words -o index").exit_code == 0
+    expect run_command("find index night /")
+      == listed(["perfect\tbite\tB AY1 T", "perfect\tlight\tL AY1 T"])
+  })
+}
+
+test "a line that was pasted with a no-break space is refused" with scenarios {
+  with_tool(() => {
+    write_file("words", "{words}\nLIGHT\u{a0} L AY1 T\n")
+    expect run_command("pack words -o index")
+      == trouble("words: line 8: there's a no-break or other odd space, so use a plain one")
+  })
+}
+
+test "a comment may come straight after a word's last sound" with scenarios {
+  with_tool(() => {
+    write_file("words", "NIGHT  N AY1 T\nKITE  K AY1 T# a toy\n")
+    expect run_command("pack words -o index").exit_code == 0
+    expect run_command("find index night /") == listed(["perfect\tkite\tK AY1 T"])
+  })
+}
+
+test "families whose lines end in CR alone are kept apart" with scenarios {
+  with_index(() => {
+    write_file("kin", "T B\rD L\r")
+    expect run_command("find index night x/ -f kin") == listed(["perfect\tdelight\tD IH0 L AY1 T"])
+  })
+}
+
 test "a list that takes several batches is printed whole" with scenarios {
   with_tool(() => {
     spellings = List.filled_by(50, at => "{100 + at}{"w".repeat(batch_bytes / 20)}")
