@@ -22,6 +22,53 @@ test "comments, blank lines, CR LF and a byte-order mark are passed over" {
     == ["paris: P EH1 R IH0 S"]
 }
 
+// Ways to lay out a line, which shouldn't change what it says. Any line may have a byte-order mark,
+// since files get joined.
+table Start | text: Str {
+  plain     | ""
+  indented  | " \t"
+  marked    | "\u{feff}"
+  remarked  | "\u{feff};;; a\u{a0}K 3\n"
+}
+
+table Gap | text: Str {
+  space   | " "
+  spaces  | "  "
+  tab     | "\t"
+}
+
+table End          | text: Str {
+  line_feed        | "\n"
+  both             | "\r\n"
+  comment          | " # T\u{a0}3\n"
+  touching_comment | "# T 3\n"
+  bare_hash        | "#\n"
+}
+
+type Spoken = k | ae1 | t
+
+test "a line says the same however it's laid out" (lines: List<(Start, Gap, List<Spoken>, End)>) {
+  var file = "", expected = List<Text>()
+  for at, (start, gap, sounds, end) in lines {
+    written = sounds.map(each => each.name) + ["ey1"]
+    file.add("{start.text}W{at}{gap.text}{written.join(gap.text)}{end.text}")
+    expected.push("w{at}: {written.join(" ")}")
+  }
+
+  expect entries_of(file + "a ey1") == expected + ["a: ey1"]
+}
+
+test "no other space gets into a word or a sound" {
+  line = "CAT K AE1 T"
+  filler = "{line}\n".repeat(12)  // So that the vector code tries the line too.
+  wide = List.filled_by(0x3001 - 0x80, at => Char.of(u32(0x80 + at))).filter_map(c => c)
+  for space in wide.filter(c => c.is_space()) + ['\u{200b}', '\u{2060}', '\u{feff}'] {
+    for at in Int(space == '\u{feff}')..=line.size {
+      expect parse("{filler}{line[..at]}{space}{line[at..]}\n{filler}") fails :line(13, _)
+    }
+  }
+}
+
 test "a word may be made of punctuation" {
   word = each("#hash", ";semi", "(paren", ")paren", "(2)", "a(b)", "a()", "a2)")
   expect entries_of("{word} EY1") == ["{word}: EY1"]

@@ -104,3 +104,23 @@ test "sounds are related only within one family" {
 test "names that the dictionary doesn't have are found" {
   expect parse("M n\nAY AY1 n", alphabet.of(["M", "AY1"])).strangers.keys() == ["n", "AY1"]
 }
+
+test "families are the same however their file is laid out" (lines: List<(List<u8>, u8, u8, u8)>) {
+  known = alphabet.of(["P", "T", "K", "D"])
+  var text = ""
+  for (members, start, comment, end) in lines {
+    text.add(["", " ", "\u{feff}"][start % 3])
+    text.add(members.map(member => known.names[member % 4]).join(" "))
+    text.add(["", " # P T", "# K D", "#"][comment % 4])
+    text.add(["\n", "\r\n", "\r"][end % 3])
+  }
+
+  families = parse(text, known)
+  expect families.strangers.is_empty()
+  drawn = lines.map(line => line.0.map(member => Name(member % 4)))
+  for a in Name(0)..4 {
+    for b in Name(0)..4 {
+      expect families.relate(a, b) == drawn.any(family => family.has(a) and family.has(b))
+    }
+  }
+}
