@@ -32,7 +32,10 @@
 - A sound that the dictionary doesn't have gets a warning in the families, and is refused in
   `--sounds`.
 - In a dictionary, `(2)` after a word marks another pronunciation, and a repeated one is kept once.
-  A comment is a line that begins with `;;;` or `# `, or the rest of a line from a `#` after the word.
+  A comment is a line that begins with `;;;` or `# `, or the rest of a line from a `#` after the word,
+  even one that touches a sound.
+- Any line of a dictionary may begin with a byte-order mark, so files can be joined. Outside a
+  comment, a no-break, zero-width or other such space makes a line bad.
 - A dictionary's line that isn't UTF-8 is read as Latin-1.
 - One bad line, or having no stressed vowel at all, refuses the whole dictionary, and saves nothing.
 - `pack` replaces a file only if it's empty or begins as an index does. Any other, including an

@@ -10,6 +10,7 @@ pub type Label = u32
 
 pub table Mistake   | message: Str {
   control_character | "there's a control character, so this isn't a dictionary"
+  odd_space         | "there's a no-break or other odd space, so use a plain one"
   no_sounds         | "expected a word, and then its sounds"
   bad_sound         | "expected each sound to be a name, with 0, 1 or 2 after it if it's a vowel"
 }
@@ -26,6 +27,12 @@ pub Invalid is Shown {
 }
 
 pub const control_characters = ascii_set_where(c => (c < ' ' and c != '\t') or c == 0x7f)
+
+// Such a space may have been meant to end a word or a sound, or to be a part of it.
+pub fn has_odd_space(field: Str) -> Bool {
+  not field.is_ascii()
+    and field.chars.any(c => c.is_space() or c is '\u{200b}' | '\u{2060}' | '\u{feff}')
+}
 
 // The form in which a word is stored, looked up and listed. Case folding wouldn't do, since it
 // respells words such as "Straße".

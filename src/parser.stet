@@ -69,19 +69,24 @@ pub fn Parser.finish(take self) -> Records fails Invalid {
 }
 
 fn Parser.add_any_line(edit self, whole: Str) fails Mistake {
-  line = if @line_count == 1 { whole.trim_prefix("\u{feff}") } else { whole }
+  line = whole.trim_prefix("\u{feff}")  // Any line may have begun a file, before files were joined.
   if line.find_in(dictionary.control_characters) is not none { fail :control_character }
   var fields = line.words()
   word = fields.next() else return
 
   // CMUdict has words such as #HASH-MARK and ;SEMI-COLON, so only these begin a comment.
   if word == "#" or word.starts_with(";;;") { return }
+  if dictionary.has_odd_space(word) { fail :odd_space }
 
   @labels.clear()
-  while fields.next() is some(written) {
-    if written.starts_with("#") { break }
-    label = @label_of(written)
-    @labels.push(label)
+  while fields.next() is some(field) {
+    (written, comment) = field.cut('#')
+    if not written.is_empty() {
+      label = @label_of(written)
+      @labels.push(label)
+    }
+
+    if comment is not none { break }
   }
 
   if @labels.is_empty() { fail :no_sounds }
@@ -106,6 +111,7 @@ fn Parser.label_of(edit self, written: Str) -> Label fails Mistake {
   }
 
   if @known.get(written) is some(label) { return label }
+  if dictionary.has_odd_space(written) { fail :odd_space }
   if sound.parse(written) is none { fail :bad_sound }
   label = Label(@known.size)
   @known[written] = label

@@ -1,5 +1,5 @@
 // The plain parser, which the tests compare the fast one with.
-import ./dictionary { Invalid, Label, Mistake, spelling }
+import ./dictionary { Invalid, Label, Mistake, has_odd_space, spelling }
 import ./sound
 
 // One way to say a word. Its sounds are the labels from start up to end.
@@ -15,8 +15,11 @@ const control_characters = ascii_set_where(c => (c < ' ' and c != '\t') or c == 
 
 pub fn parse(text: Str) -> Dictionary fails Invalid {
   var dictionary = Dictionary {}, known = Map<Text, Label>()
-  for at, line in text.trim_prefix("\u{feff}").lines() {
-    dictionary.add_line(line, edit known) catch mistake { fail Invalid.line(at + 1, mistake) }
+  for at, line in text.split_inclusive('\n') {
+    bare = line.strip_suffix("\r\n") else line.trim_suffix("\n")
+    dictionary.add_line(bare.trim_prefix("\u{feff}"), edit known) catch mistake {
+      fail Invalid.line(at + 1, mistake)
+    }
   }
 
   if not dictionary.alphabet.any(written => sound.parse(written)?.kind.beat == :strong) {
@@ -28,16 +31,16 @@ pub fn parse(text: Str) -> Dictionary fails Invalid {
 
 fn Dictionary.add_line(edit self, line: Str, edit known: Map<Text, Label>) fails Mistake {
   if line.find_in(control_characters) is not none { fail :control_character }
-  var fields = line.words()
-  word = fields.next() else return
+  word = line.words().first() else return
 
   // CMUdict has words such as #HASH-MARK and ;SEMI-COLON, so only these begin a comment.
   if word == "#" or word.starts_with(";;;") { return }
+  if has_odd_space(word) { fail :odd_space }
 
   start = @labels.size
-  while fields.next() is some(written) {
-    if written.starts_with("#") { break }
+  for written in line.trim_start()[word.size..].cut('#').0.words() {
     @labels.push(known.get_or_insert_by(written, () => {
+      if has_odd_space(written) { fail Mistake.odd_space }
       if sound.parse(written) is none { fail Mistake.bad_sound }
       @alphabet.push(written)
       Label(@alphabet.size - 1)
