@@ -29,6 +29,8 @@
 - Words are looked up and listed in lower case, and can't contain spaces.
 - A sound may be in several families, which doesn't relate their other members. A family never
   swaps a vowel for a consonant, or a stressed vowel for an unstressed one.
+- In the families, a line ends in LF, CR LF or CR, may begin with a byte-order mark, and is a comment
+  from its first `#`.
 - A sound that the dictionary doesn't have gets a warning in the families, and is refused in
   `--sounds`.
 - In a dictionary, `(2)` after a word marks another pronunciation, and a repeated one is kept once.

@@ -20,19 +20,21 @@ pub type Families {
     @lines_by_name[name].has(line) == (line < @members.size and @members[line].has(@names[name]))
   }
 
-// A family is a line's words, up to any comment.
+// A family is a line's words, up to any comment. Any line may have begun a file, before files were
+// joined.
 pub spec fn members_of(text: Str) -> List<List<List<u8>>> {
-  text.trim_prefix("\u{feff}").lines().map(line => before_comment(line.word_list()))
+  text.lines().flat_map(line => line.split_text("\r")).map(line => family_on(line))
 }
 
-spec fn before_comment(words: [[u8]]) -> List<List<u8>> {
-  words[..words.find_where(word => word.starts_with("#")) else words.size]
+spec fn family_on(line: Str) -> List<List<u8>> {
+  line.trim_prefix("\u{feff}").cut('#').0.word_list()
 }
 
 pub fn parse(text: Str, known: Alphabet) -> Families {
   claim result.members == members_of(text) and result.names == known.names
 
-  written = text.trim_prefix("\u{feff}").lines().map(line => read_family(line))
+  // A line may end in CR alone. Were that only a space, the whole file would be one family.
+  written = text.lines().flat_map(line => line.split_text("\r")).map(line => read_family(line))
   var lines_by_name = List.filled(known.names.size, List<Size>()), strangers = Set<Text>()
   for at, family in written {
     invariant every name in 0..known.names.size, line: Size {
@@ -66,11 +68,10 @@ pub fn parse(text: Str, known: Alphabet) -> Families {
 }
 
 fn read_family(line: Str) -> List<Str> {
-  claim result == before_comment(line.word_list())
+  claim result == family_on(line)
 
-  var words = line.words().list()
-  words.truncate(words.find_where(word => word.starts_with("#")) else words.size)
-  words
+  (members, _) = line.trim_prefix("\u{feff}").cut('#')
+  members.words().list()
 }
 
 // Whether one family has both sounds. A sound may be in several, but that doesn't relate their
