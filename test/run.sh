@@ -33,6 +33,13 @@ cmp index piped
 cat index | expect_exit 0 find /dev/stdin night x/
 expect_text out delight
 
+# An index that's sent to standard output comes with nothing else.
+"$PROGRAM" pack words -o /dev/stdout | cmp index -
+for name in /dev/stdout /dev/fd/1; do
+  expect_exit 0 pack words -o $name
+  cmp index out
+done
+
 # The examples in README.md.
 examples=$(dirname "$0")/../examples
 expect_exit 0 pack "$examples/jingle.dict" -o jingle.index
