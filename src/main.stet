@@ -52,6 +52,9 @@ fn pack(words: Path, words_name: Str, out: Path) -> u8 {
   claim before io.save(saved, _) { may_replace(saved) returned true }
   claim never uses files except [files.read, io.save]
 
+  // Nothing is printed into the index.
+  claim before Console.print(_) { io.is_same_file(out, standard_output()) returned false }
+
   input = io.open(words)
   if input.stat().kind is :folder { fail input.error(:is_folder) }
   if io.is_same_file(words, out) { fail Trouble { message: "--out is the dictionary itself" } }
@@ -74,6 +77,8 @@ fn pack(words: Path, words_name: Str, out: Path) -> u8 {
   Console.print(sizes.join(", "))
   0
 }
+
+fn standard_output() -> Path { "/dev/stdout" }
 
 // Only an index can be made again. Any other file may be a dictionary, even the one that's being
 // piped in.
