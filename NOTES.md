@@ -42,6 +42,7 @@
 - One bad line, or having no stressed vowel at all, refuses the whole dictionary, and saves nothing.
 - `pack` replaces a file only if it's empty or begins as an index does. Any other, including an
   index whose first seven bytes are damaged, has to be removed first.
+- `pack` leaves out its summary when the index itself goes to standard output.
 - An index is refused for damage anywhere in it, even in a part that the search doesn't need.
 - Even with a right checksum, an index is refused as damaged if a sound's name has a line feed, or
   if the words to be listed repeat, are out of order, have a tab or include the word that's rhymed.

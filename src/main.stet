@@ -68,6 +68,8 @@ fn pack(words: Path, words_name: Str, out: Path) -> u8 {
   }
 
   io.save(out, packed.file)
+  if io.is_same_file(out, standard_output()) { return 0 }
+
   sizes = [
     packed.word_count.with_noun("word", "words"),
     packed.entry_count.with_noun("pronunciation", "pronunciations"),
