@@ -66,5 +66,15 @@ cp words kept
 cat words | expect_exit 2 pack /dev/stdin -o words
 cmp words kept
 
+# Output that's lost is trouble like any other.
+if [ -e /dev/full ]; then
+  for command in 'find index night x/' 'pack words -o index' --help; do
+    code=0
+    "$PROGRAM" $command > /dev/full 2> err || code=$?
+    test $code = 2 || { echo "$command: a full disk gave exit code $code"; exit 1; }
+    expect_text err 'rhyme: '
+  done
+fi
+
 expect_exit 0 --help
 expect_text out usage
