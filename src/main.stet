@@ -16,7 +16,7 @@ import ./suggest { Request, Suggestions }
 
 // The claims on `pack` and `find` cover the only ways to change a file or to print.
 claim never uses files except [files.read, pack]
-claim never uses Stdout except [pack, find, cli.read, cli.report]
+claim never uses Stdout except [pack, find, cli.read, cli.report, Stdout.flush]
 
 // Finds rhymes that fit the beat of a line.
 type Command =
@@ -259,9 +259,8 @@ fn read_families(file: cli.File?, packed: Index) -> Families {
   families.parse(io.read_text(named.path()), packed.alphabet)
 }
 
-// Returns 0 if all went well, 1 if there are no rhymes to list, and 2 for any trouble.
-fn main() -> u8 {
-  command = cli.read<Command>("rhyme") catch e { return cli.report(e) }
+fn run() -> u8 {
+  command = cli.read<Command>("rhyme", prints_help: false) catch e { return cli.report(e) }
   match command {
     :pack(words, options) => pack(words.path(), words.text(), options.out.path())
     :find(file, word, pattern, options) => find(file.path(), word, pattern, options)
@@ -275,4 +274,12 @@ fn main() -> u8 {
 
     2
   }
+}
+
+// Returns 0 if all went well, 1 if there are no rhymes to list, and 2 for any trouble.
+fn main() -> u8 {
+  code = run()
+  :failed(reason) = Stdout.flush() else return code
+  warn("output was lost: {reason}")
+  2
 }
