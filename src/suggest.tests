@@ -192,8 +192,9 @@ test "an index whose spellings would break the list's rules is refused" {
     packer.pack(plain_parser.parse("bat B A1 T\ncat K A1 T\nhat H A1 T\nmat M A1 T\nrat R A1 T"))
   expect ask(sound, "hat", "/", "").0.size == 4
 
-  (twice, out_of_order, itself, cut_short) = ("bat", "pat", "hat", "c\tt")
-  var forged = sound[..sound.size - 4].replace("cat", each(twice, out_of_order, itself, cut_short))
+  (twice, out_of_order, itself, cut_short, two_lines) = ("bat", "pat", "hat", "c\tt", "c\nt")
+  wrong = each(twice, out_of_order, itself, cut_short, two_lines)
+  var forged = sound[..sound.size - 4].replace("cat", wrong)
   forged.put_le32(crc.crc32c(0, forged))
   expect ask(forged, "hat", "/", "") fails Damaged {}
 }
