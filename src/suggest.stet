@@ -356,11 +356,13 @@ spec fn answers(sounds: [Sound], swaps: Size, request: Request) -> Bool {
   any given in request.pronunciations { rhymes_and_fits(sounds, swaps, given, request) }
 }
 
-// Each line rhymes and fits, none is the word that's being rhymed, and they're in order.
+// Each line is just one line, and rhymes and fits. None is the word that's being rhymed, and
+// they're in order.
 pub spec fn Suggestions.is_answer_to(self, request: Request, known: Alphabet) -> Bool {
   identical(@known, known) and is_ranked(@ranked) and every each in @ranked {
     each.word != request.word
       and each.spelling != request.spelling.bytes
+      and not (each.spelling + shown(each.sounds, known)).has('\n')
       and answers(each.sounds, each.swaps, request)
   }
 }
