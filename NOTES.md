@@ -45,5 +45,6 @@
 - `pack` leaves out its summary when the index itself goes to standard output.
 - An index is refused for damage anywhere in it, even in a part that the search doesn't need.
 - Even with a right checksum, an index is refused as damaged if a sound's name has a line feed, or
-  if the words to be listed repeat, are out of order, have a tab or include the word that's rhymed.
+  if the words to be listed repeat, are out of order, have a tab or a line feed, or include the word
+  that's rhymed.
 - An index that's rewritten in place while `find` is reading it is refused. `pack` never does that.

@@ -230,7 +230,8 @@ fn spell(
     start = speller.write(edit file, found[at].word, edit text)
     spelling = text[start..]
     is_rising = at == 0 or text[found[at - 1].spelled..start - 1] < spelling
-    if not is_rising or spelling == request.spelling.bytes or spelling.has('\t') { fail Damaged {} }
+    if not is_rising or spelling == request.spelling.bytes { fail Damaged {} }
+    if spelling.has('\t') or spelling.has('\n') { fail Damaged {} }
     prove at == 0 or text[found[at - 1].spelled..start - 1] == found[at - 1].spelling
     found[at].spelled = start
     found[at].spelling = proof_only(spelling)
@@ -409,7 +410,7 @@ spec fn is_said(each: Suggestion, text: [u8], known: Alphabet) -> Bool {
 }
 
 spec fn is_spelled(each: Suggestion, text: [u8]) -> Bool {
-  has_field(text, each.spelled, each.spelling, '\t')
+  has_field(text, each.spelled, each.spelling, '\t') and not each.spelling.has('\n')
 }
 
 spec fn is_same_rhyme(a: Suggestion, b: Suggestion) -> Bool {
