@@ -12,6 +12,8 @@ pub type Alphabet {
   claim every at, name in @names { @numbers.get(name) is some(number) and number == at }
   claim every name, number in @numbers { @names.get(number) == name }
   claim every name in @names { not name.has('\n') }
+  // No stress mark hides in a name, so a sound has the beat that its text shows.
+  claim every name in @names { not sound.has_mark(name) }
   claim @short_texts.size == 4 * @names.size
   claim every at, short in @short_texts {
     short == 0 or unpacked(short) == spaced(@names[at / 4], Kind.all[at % 4])

@@ -22,9 +22,12 @@ pub Written is Shown {
   fn text(self) -> Text { "{@name}{@kind.mark}" }
 }
 
+pub spec fn has_mark(written: [u8]) -> Bool { written.last() is some('0') | some('1') | some('2') }
+
 // Reads a sound such as "K" or "AE1". Returns none if it has no name, or an unknown stress mark.
 pub fn parse(written: Str) -> Written? {
   claim if result is some(parsed) { written.bytes == parsed.name.bytes + parsed.kind.mark.bytes }
+  claim if result is some(parsed) { not has_mark(parsed.name) }
   claim if result is some(parsed) {
     match written.bytes.last() {
       some('0') => parsed.kind.beat == :weak
