@@ -3,6 +3,13 @@
 ## Open questions about the spec
 - **Does secondary stress count as stress?** Here it does, for both rhyme and rhythm. So "dynamite"
   has the rhythm strong-weak-strong and rhymes with "night", and "moonlight" is strong-strong.
+  But where a dictionary ends "tomato" and "potato" in `T OW2`, they don't rhyme, while "tomato" and
+  "go" do. The alternative is to rhyme from the last primary stress.
+- **Should `pack` question a sound that looks mistyped?** Here it takes any name, with no warning.
+  So in `DELITE  D IH L AY1 T`, the `IH` without its digit is a consonant, and the word is listed as
+  one syllable. `ICE CREAM  AY1 S K R IY2 M` is the word "ice", with a sound named `CREAM`. Refusing
+  a name that's used both with and without a digit would catch the first, but also a deliberate `N`
+  and `N0`. Catching the second needs a list of the sounds that are allowed.
 - **Is "just before it" one sound, or the whole cluster of consonants?** Here it's one sound. So
   "play" isn't a perfect rhyme for "lay", nor "bright" for "write".
 - **What is a near rhyme?** Here it has as many sounds from its last stressed vowel onward as the
@@ -22,20 +29,24 @@
 
 ## Other rules
 - A word that has several pronunciations rhymes by any of them, and is never suggested for itself.
-- A word that has the same sounds from just before the last stressed vowel onward, as "knight" has
-  for "night", is neither a perfect rhyme nor a near one.
+- Two pronunciations with the same sounds from just before the last stressed vowel onward, as for
+  "knight" and "night", are neither a perfect rhyme nor a near one. Another pair may still rhyme, so
+  "red" can be a near rhyme for "read", said as "reed".
+- Just before that vowel, a stress mark makes no difference, so `IY0` and `IY2` are the same there.
+- Sounds' names are compared byte for byte, so `ay1` isn't `AY1`.
 - A word with no stressed vowel rhymes with nothing.
 - Rhymes with the same number of swaps are listed in the order of their spelling's bytes.
 - Words are looked up and listed in lower case, and can't contain spaces.
 - A sound may be in several families, which doesn't relate their other members. A family never
   swaps a vowel for a consonant, or a stressed vowel for an unstressed one.
-- In the families, a line ends in LF, CR LF or CR, may begin with a byte-order mark, and is a comment
-  from its first `#`.
+- If an option is given twice, as in `-f a -f b`, only the last counts.
+- In the families, a line ends in LF, CR LF or CR, may begin with a byte-order mark, and is a
+  comment from its first `#`.
 - A sound that the dictionary doesn't have gets a warning in the families, and is refused in
   `--sounds`.
 - In a dictionary, `(2)` after a word marks another pronunciation, and a repeated one is kept once.
-  A comment is a line that begins with `;;;` or `# `, or the rest of a line from a `#` after the word,
-  even one that touches a sound.
+  A comment is a line that begins with `;;;` or `# `, or the rest of a line from a `#` after the
+  word, even one that touches a sound.
 - Any line of a dictionary may begin with a byte-order mark, so files can be joined. Outside a
   comment, a no-break, zero-width or other such space makes a line bad.
 - A dictionary's line that isn't UTF-8 is read as Latin-1.
