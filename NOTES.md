@@ -1,38 +1,37 @@
 # Notes
 
-## Open questions about the spec
-- **Does secondary stress count as stress?** Here it does, for both rhyme and rhythm. So "dynamite"
-  has the rhythm strong-weak-strong and rhymes with "night", and "moonlight" is strong-strong.
-  But where a dictionary ends "tomato" and "potato" in `T OW2`, they don't rhyme, while "tomato" and
-  "go" do. The alternative is to rhyme from the last primary stress.
-- **Should `pack` question a sound that looks mistyped?** Here it takes any name, with no warning.
-  So in `DELITE  D IH L AY1 T`, the `IH` without its digit is a consonant, and the word is listed as
-  one syllable. `ICE CREAM  AY1 S K R IY2 M` is the word "ice", with a sound named `CREAM`. Refusing
-  a name that's used both with and without a digit would catch the first, but also a deliberate `N`
-  and `N0`. Catching the second needs a list of the sounds that are allowed.
-- **Is "just before it" one sound, or the whole cluster of consonants?** Here it's one sound. So
-  "play" isn't a perfect rhyme for "lay", nor "bright" for "write".
-- **What is a near rhyme?** Here it has as many sounds from its last stressed vowel onward as the
-  given word, and at least one of them is swapped for another of the same family. The sound before
-  that vowel may be the same, so "bad" is a near rhyme for "bat".
-- **Must a suggestion fill the whole gap?** Here it must: it's one word, with exactly as many
-  syllables as the pattern.
-
 ## Rules that must always hold
 1. A word that's called a perfect rhyme sounds the same as mine from the last stressed vowel onward,
-   and differs just before it.
+   and its syllable begins differently, by the rule below.
 2. A word that's called a near rhyme differs from that vowel onward only within my sound families.
 3. Every suggestion fits my rhythm, said in the same way that makes it rhyme.
 4. Perfect rhymes come before near ones, and no word appears twice.
 5. No word that rhymes and fits is missed. Skipping a branch never hides one.
 6. A damaged index is refused, and packing never overwrites my dictionary.
 
+## When a syllable begins differently
+This is what SPEC.md's "differs just before it" means, in both directions and for `--sounds` too.
+A pronunciation's *lead* is the consonants between its last stressed vowel and the vowel before
+that, or the start of the word. Two that match from that stressed vowel onward are a perfect rhyme
+if the one sound before it differs, or if only one has a sound there. If it's the same consonant,
+they're a perfect rhyme in two cases:
+- That vowel is the first vowel of both, and their leads differ. So "sprite", "bright" and "right"
+  all rhyme, but not "right" and "write".
+- It's the first vowel of just one, and the other's lead doesn't end with the whole of that one's.
+  So "flight" rhymes with "delight", and "light" doesn't.
+
+Any other such pair is neither perfect nor near. Another pair of the same words' pronunciations may
+still rhyme, so "red" can be a near rhyme for "read", said as "reed".
+
 ## Other rules
+- Secondary stress counts as stress, for both rhyme and rhythm. So "dynamite" is strong-weak-strong
+  and rhymes with "night". Where "tomato" and "potato" end in `T OW2`, they don't rhyme.
+- A near rhyme swaps at least one sound from the last stressed vowel onward, and never adds or drops
+  one. Its syllable may begin the same, so "bad" is a near rhyme for "bat".
+- A suggestion is one word that fills the pattern, with exactly as many syllables.
 - A word that has several pronunciations rhymes by any of them, and is never suggested for itself.
-- Two pronunciations with the same sounds from just before the last stressed vowel onward, as for
-  "knight" and "night", are neither a perfect rhyme nor a near one. Another pair may still rhyme, so
-  "red" can be a near rhyme for "read", said as "reed".
-- Just before that vowel, a stress mark makes no difference, so `IY0` and `IY2` are the same there.
+- Just before the last stressed vowel, a stress mark makes no difference, so `IY0` and `IY2` are the
+  same there. So are `N` and `N0`, and since `N0` isn't a consonant, no lead tells those two apart.
 - Sounds' names are compared byte for byte, so `ay1` isn't `AY1`.
 - A word with no stressed vowel rhymes with nothing.
 - Rhymes with the same number of swaps are listed in the order of their spelling's bytes.
@@ -51,6 +50,11 @@
   comment, a no-break, zero-width or other such space makes a line bad.
 - A dictionary's line that isn't UTF-8 is read as Latin-1.
 - One bad line, or having no stressed vowel at all, refuses the whole dictionary, and saves nothing.
+- If a dictionary uses a name both with and without a stress digit, `pack` warns once for that name,
+  on standard error, with the first line that has it without one. Warnings come in the order of
+  those first uses, and comments don't count. They change neither the index, the summary nor the
+  exit code.
+- `pack` warns only once the index is saved, so a refused dictionary or `--out` gets just its refusal.
 - `pack` replaces a file only if it's empty or begins as an index does. Any other, including an
   index whose first seven bytes are damaged, has to be removed first.
 - `pack` leaves out its summary when the index itself goes to standard output.
