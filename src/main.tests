@@ -116,6 +116,54 @@ test "find lists perfect rhymes, and then near ones with the fewest swaps first"
   })
 }
 
+const clusters = """
+  SPRITE  S P R AY1 T
+  BRIGHT  B R AY1 T
+  RIGHT  R AY1 T
+  WRITE  R AY1 T
+  LIGHT  L AY1 T
+  FLIGHT  F L AY1 T
+  RIDE  R AY1 D
+  DELIGHT  D IH0 L AY1 T
+  TONIGHT  T AH0 N AY1 T
+  MOONLIGHT  M UW1 N L AY2 T
+  TREAT  T R IY1 T
+  STREET  S T R IY1 T
+  GREET  G R IY1 T
+  RETREAT  R IH0 T R IY1 T
+  DISCREET  D IH0 S K R IY1 T
+  COMPLETE  K AH0 M P L IY1 T
+  """
+
+test "words rhyme after the same consonant, if their syllables begin differently" with scenarios {
+  with_tool(() => {
+    write_file("words", clusters)
+    write_file("kin", "T D\n")
+    expect run_command("pack words -o index")
+      == CommandResult { stdout: "16 words, 16 pronunciations, 38 nodes, 390 bytes\n" }
+    expect run_command("find index right / -f kin") == listed([
+      "perfect\tbright\tB R AY1 T",
+      "perfect\tflight\tF L AY1 T",
+      "perfect\tlight\tL AY1 T",
+      "perfect\tsprite\tS P R AY1 T",
+      "near\tride\tR AY1 D",
+    ])
+
+    expect run_command("find index flight x/")
+      == listed(["perfect\tdelight\tD IH0 L AY1 T", "perfect\ttonight\tT AH0 N AY1 T"])
+    expect run_command("find index flight //") == listed(["perfect\tmoonlight\tM UW1 N L AY2 T"])
+    expect run_command("find index light //") == no_rhymes(`no rhyme for "light" fits //`)
+    expect run_command("find index retreat /")
+      == listed(["perfect\tgreet\tG R IY1 T", "perfect\tstreet\tS T R IY1 T"])
+    expect run_command("find index retreat x/") == listed(["perfect\tcomplete\tK AH0 M P L IY1 T"])
+    expect run_command(`find index Kleet x/ --sounds "K L IY1 T"`) == listed([
+      "perfect\tcomplete\tK AH0 M P L IY1 T",
+      "perfect\tdiscreet\tD IH0 S K R IY1 T",
+      "perfect\tretreat\tR IH0 T R IY1 T",
+    ])
+  })
+}
+
 test "a word rhymes by each of its pronunciations, but never with itself" with scenarios {
   with_index(() => {
     write_file("kin", "EH IY")

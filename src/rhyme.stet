@@ -1,6 +1,7 @@
 // What it means for two pronunciations to rhyme. Nothing here knows about the tree.
 //
-// A pronunciation's tail is its sounds from the last stressed vowel onward.
+// A pronunciation's tail is its sounds from the last stressed vowel onward, and its head is the
+// rest. Its lead is the run of consonants that ends its head.
 import ./families { Families }
 import ./sound { Name, Sound }
 
@@ -31,6 +32,22 @@ pub fn name_before(sounds: [Sound], at: Size) -> Name? {
   if at == 0 { none } else { sounds[at - 1].name }
 }
 
+pub fn has_no_vowel(sounds: [Sound]) -> Bool {
+  claim result == is_all_consonants(sounds)
+
+  sounds.all(sound => sound.kind == :consonant)
+}
+
+// Takes two heads, and says whether the syllables after them begin differently. That's only known
+// beyond one sound where a head has no vowel, since then the syllable begins with all of it.
+pub fn begin_differently(a: [Sound], b: [Sound]) -> Bool {
+  claim result == heads_differ(a, b)
+
+  if name_before(a, a.size) != name_before(b, b.size) { return true }
+  if a.last()?.kind != :consonant or b.last()?.kind != :consonant { return false }
+  (has_no_vowel(b) and not a.ends_with(b)) or (has_no_vowel(a) and not b.ends_with(a))
+}
+
 // Counts the sounds of the tail that `other` swaps for related ones. That's 0 for a perfect rhyme,
 // and more for a near one. Returns none if it's neither.
 pub fn swaps(word: [Sound], other: [Sound], families: Families) -> Size? {
@@ -59,7 +76,7 @@ pub fn swaps(word: [Sound], other: [Sound], families: Families) -> Size? {
     }
   }
 
-  if count == 0 and name_before(word, start) == name_before(other, other_start) { return none }
+  if count == 0 and not begin_differently(word[..start], other[..other_start]) { return none }
   count
 }
 
@@ -85,13 +102,36 @@ pub spec fn tails_line_up(a: [Sound], i: Int, b: [Sound], j: Int) -> Bool {
   starts_tail(a, i) and starts_tail(b, j) and a.size - i == b.size - j
 }
 
+// Of a head, this says that the stressed vowel is the word's first.
+pub spec fn is_all_consonants(sounds: [Sound]) -> Bool {
+  every sound in sounds { sound.kind == :consonant }
+}
+
+spec fn lead(head: [Sound]) -> [Sound] {
+  vowel = head.find_last_where(sound => sound.kind != :consonant) else return head
+  head[vowel + 1..]
+}
+
+// What "differs just before it" means, case by case as NOTES.md has it.
+pub spec fn heads_differ(a: [Sound], b: [Sound]) -> Bool {
+  if a.size == 0 or b.size == 0 { return a.size > 0 or b.size > 0 }
+  if a[a.size - 1].name != b[b.size - 1].name { return true }
+  if a[a.size - 1].kind != :consonant or b[b.size - 1].kind != :consonant { return false }
+  match (is_all_consonants(a), is_all_consonants(b)) {
+    (true, true) => lead(a) != lead(b)
+    (true, false) => lead(b).last_items(lead(a).size) != lead(a)
+    (false, true) => lead(a).last_items(lead(b).size) != lead(b)
+    (false, false) => false
+  }
+}
+
 // "A perfect rhyme matches from the last stressed vowel onward and differs just before it."
 pub spec fn is_perfect(a: [Sound], b: [Sound]) -> Bool {
   any i in 0..a.size, j in 0..b.size {
     tails_line_up(a, i, b, j)
       and (every k in 0..a.size - i { have_same_role(a[i + k], b[j + k]) })
       and (every k in 0..a.size - i { a[i + k].name == b[j + k].name })
-      and if i > 0 and j > 0 { a[i - 1].name != b[j - 1].name } else { i > 0 or j > 0 }
+      and heads_differ(a[..i], b[..j])
   }
 }
 

@@ -22,8 +22,8 @@ test swaps_between {
   "S IH1 T IY0", "P AA1 T IY0"     => none  // The match has to begin at the stress.
   "N AY1 T", "N AY1 T"             => none
   "EY1 T", "EY1 T"                 => none
-  "L AY1 T", "D IH0 L AY1 T"       => none  // They don't differ just before it.
-  "L EY1", "P L EY1"               => none
+  "L AY1 T", "D IH0 L AY1 T"       => none  // "Delight" may have all of "light" as its syllable.
+  "L EY1", "P L EY1"               => 0
   "R IY0 AE1 K T", "B IY2 AE1 K T" => none  // Stress alone doesn't make that sound differ.
   "B IY1", "HH AE1 P IY0"          => none
   "DH AH0", "AH0"                  => none  // Nothing is stressed.
@@ -34,4 +34,27 @@ test swaps_between {
   "N AY1 T", "R AY1 T S"           => none
   "F AY1 ER0", "T AY1 R"           => none  // A vowel can't stand in for a consonant.
   "", ""                           => none
+}
+
+test "after the same consonant, leads tell two first vowels apart" {
+  expect swaps_between("S P R AY1 T", each("B R AY1 T", "P R AY1 T", "R AY2 T")) == 0
+  expect swaps_between("S P R AY1 T", "S P R AY2 T") is none
+}
+
+test "a first vowel's lead mustn't end the other word's" {
+  expect swaps_between("F L AY1 T", each("D IH0 L AY1 T", "M AA1 N L AY2 T")) == 0
+  expect swaps_between("L AY1 T", "M AA1 N L AY2 T") is none
+  expect swaps_between("R IH0 T R IY1 T", each("S T R IY1 T", "K R IY1 T")) == 0
+  expect swaps_between("R IH0 T R IY1 T", each("T R IY1 T", "R IY1 T")) is none
+}
+
+test "leads don't count if both words have an earlier vowel" {
+  expect swaps_between("R IH0 T R IY1 T", "D IH0 S K R IY1 T") is none
+}
+
+test "a vowel that has a consonant's name is no part of a lead" {
+  known = alphabet.of(["S", "N", "N0", "AY1"])
+  [s, n, n0, _] = known.sounds[..] else panic("there are four")
+  expect not begin_differently([s, n], [s, n0]) and not begin_differently([n0], [n])
+  expect begin_differently([n, s], [n0, s])
 }

@@ -44,10 +44,14 @@ type Goal {
   kin: read Families,
   tail_size: Size,
   name_before: Name?,
-  gaps: List<Gap>,  // By how many syllables are left.
+  opens_with_cluster: Bool,  // Its head is two consonants or more, as in "flight".
+  gaps: List<Gap>,           // By how many syllables are left.
 }
   claim rhyme.starts_tail(@given, @given.size - @tail_size)
   claim @name_before == @given.get(@given.size - @tail_size - 1)?.name
+  claim @opens_with_cluster
+    == (@given.size - @tail_size > 1
+      and rhyme.is_all_consonants(@given[..@given.size - @tail_size]))
   claim @gaps.size == @beats.size + 1 and every left, each in @gaps { is_gap(each, @beats[..left]) }
 
 // Goes down to the node whose sounds are `ending`. Returns none if nothing that's wanted ends so.
@@ -74,10 +78,17 @@ inline fn Goal.step(
       :unlike => return none
     }
   } else if @name_before == heard.name and depth == @tail_size + 1 and step.swaps == 0 {
-    return none  // After the very same tail, what comes next has to differ.
+    // After the very same tail and the same sound, only the leads can differ. That takes a word
+    // that has no earlier vowel, and more consonants than this one.
+    if heard.kind != :consonant or not (left == 0 or @opens_with_cluster) { return none }
   }
 
   step
+}
+
+// Takes a whole pronunciation, whose tail is as long as the given one's.
+inline fn Goal.begins_differently(self, sounds: [Sound]) -> Bool {
+  rhyme.begin_differently(@given[..@given.size - @tail_size], sounds[..sounds.size - @tail_size])
 }
 
 // The way down to the last node that was entered. Its sounds are the last `depth` of `ending`.
@@ -134,8 +145,7 @@ inline fn Trail.enter(edit self, node: Branch, heard: Sound, edit effort: Effort
 
   proof when_an_ending_is_wanted(@goal, step, sounds)
   if (node.entry_count > 0) & (step.beats_left == 0) & (depth >= @goal.tail_size) {
-    is_same = @goal.name_before is none and depth == @goal.tail_size and step.swaps == 0
-    if not is_same { return :hit }
+    if step.swaps > 0 or @goal.begins_differently(@sounds()) { return :hit }
   }
 
   :on_the_way
@@ -155,6 +165,7 @@ fn Trail.new(given: [Sound], beats: [Beat], kin: Families) -> Trail? {
     kin,
     tail_size: given.size - start,
     name_before: rhyme.name_before(given, start),
+    opens_with_cluster: start > 1 and rhyme.has_no_vowel(given[..start]),
     gaps: List.filled_by(beats.size + 1, left => gap(beats[..left])),
   }
 

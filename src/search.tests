@@ -45,6 +45,12 @@ test "a walk finds the same words, however many branches have masks" {
   expect search("night", "/x", large_branch).0.is_empty()
 }
 
+test "the same sound before the tail ends a branch, where no lead can differ" {
+  // Both of these turn back at L AY1 T, where a search for "ite" goes on for three nodes.
+  expect search(each("light", "delight"), "x/", 1000).1.visited
+    == search("ite", "x/", 1000).1.visited - 3
+}
+
 test "masks skip the hopeless branches" {
   // Without masks, it goes down to the first wrong syllable of every word in T and in D.
   expect search("night", "/x/", 1000).1 == Effort { visited: 17, skipped: 0 }

@@ -14,6 +14,26 @@ fn mark_of(written: Str) -> Text {
   if written.ends_with("0") { "x" } else if name_of(written) != written { "/" } else { "" }
 }
 
+fn lead_of(head: [Text]) -> List<Text> {
+  var lead = List<Text>()
+  for written in head {
+    if mark_of(written) == "" { lead.push(written) } else { lead.clear() }
+  }
+
+  lead
+}
+
+// Takes the sounds before each word's last stressed vowel.
+fn plain_differs(a: [Text], b: [Text]) -> Bool {
+  if a.last().map(name_of) != b.last().map(name_of) { return true }
+  (lead_a, lead_b) = (lead_of(a), lead_of(b))
+  if lead_a.is_empty() or lead_b.is_empty() { return false }
+  (is_first_in_a, is_first_in_b) = (lead_a.size == a.size, lead_b.size == b.size)
+  if is_first_in_a and is_first_in_b { return lead_a != lead_b }
+  if is_first_in_a { return not lead_b.ends_with(lead_a) }
+  is_first_in_b and not lead_a.ends_with(lead_b)
+}
+
 fn plain_swaps(a: [Text], b: [Text], kin: [List<Text>]) -> Int? {
   i = try a.find_last_where(written => mark_of(written) == "/")
   j = try b.find_last_where(written => mark_of(written) == "/")
@@ -21,7 +41,7 @@ fn plain_swaps(a: [Text], b: [Text], kin: [List<Text>]) -> Int? {
   pairs = List
     .filled_by(a.size - i, k => (name_of(a[i + k]), name_of(b[j + k])))
     .filter(((x, y)) => x != y)
-  if pairs.is_empty() and a.get(i - 1).map(name_of) == b.get(j - 1).map(name_of) { return none }
+  if pairs.is_empty() and not plain_differs(a[..i], b[..j]) { return none }
   if pairs.all(((x, y)) => kin.any(family => family.has(x) and family.has(y))) {
     pairs.size
   } else {
@@ -133,6 +153,18 @@ test "suggestions agree with the plain model" (seed: u64) {
       _ = compare(files, lines, lines[rng.below(lines.size)].word, pattern, kin)
     }
   }
+}
+
+test "every head of up to three sounds agrees with the plain model" {
+  var heads: List<List<Text>> = [[]]
+  for at in 0..1 + 4 + 16 {
+    for written in ["T", "N", "N0", "E2"] { heads.push(heads[at] + [written]) }
+  }
+
+  lines = List.filled_by(heads.size, at => Line { word: "w{at}", sounds: heads[at] + ["A1"] })
+  files = pack_lines(lines, 2)
+  pattern = each("/", "x/", "//", "x//")
+  expect lines.sum(line => compare(files, lines, line.word, pattern, [])) > 0
 }
 
 test "long rhythms, which share a bit of each mask, agree with the plain model" {

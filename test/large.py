@@ -48,21 +48,39 @@ def mark(sound):
 
 
 def split(sounds):
-    """Returns the name before the last stressed vowel, and the sounds from that vowel on."""
+    """Returns the sounds before the last stressed vowel, and those from that vowel on."""
     for at in reversed(range(len(sounds))):
         if mark(sounds[at]) == "/":
-            return name(sounds[at - 1]) if at else None, sounds[at:]
-    return None, []
+            return sounds[:at], sounds[at:]
+    return [], []
+
+
+def lead(head):
+    vowels = [at for at, sound in enumerate(head) if mark(sound)]
+    return head[vowels[-1] + 1:] if vowels else head
+
+
+def begin_differently(a, b):
+    if list(map(name, a[-1:])) != list(map(name, b[-1:])):
+        return True
+    lead_a, lead_b = lead(a), lead(b)
+    if not lead_a or not lead_b:
+        return False
+    if lead_a == a and lead_b == b:
+        return lead_a != lead_b
+    if lead_a == a:
+        return lead_b[-len(lead_a):] != lead_a
+    return lead_b == b and lead_a[-len(lead_b):] != lead_b
 
 
 def swaps(given, other):
-    (before, tail), (other_before, other_tail) = given, other
+    (head, tail), (other_head, other_tail) = given, other
     if not tail or len(tail) != len(other_tail):
         return None
     if any(mark(a) != mark(b) for a, b in zip(tail, other_tail)):
         return None
     pairs = [(name(a), name(b)) for a, b in zip(tail, other_tail) if name(a) != name(b)]
-    if not pairs and before == other_before:
+    if not pairs and not begin_differently(head, other_head):
         return None
     if all(any(a in family and b in family for family in FAMILIES) for a, b in pairs):
         return len(pairs)
@@ -156,6 +174,7 @@ def check_every_word(entries):
 # Each of these is far beyond any real dictionary in one way.
 for entries, pattern in [
     ([("a", ["K", "AE1", "T"]), ("long", ["S"] * 500_000 + ["AE1", "T"])], "/"),
+    ([(word, [first] + ["S"] * 500_000 + ["AE1", "T"]) for word, first in ("aK", "bB", "cK")], "/"),
     ([("a", ["K", "AE1", "T"]), ("beats", ["AH0"] * 999 + ["AE1", "D"])], "x" * 999 + "/"),
     ([("a", ["K", "AE1", "T"])] + [(f"same{n}", ["B", "AE1", "T"]) for n in range(70_000)], "/"),
     ([("a", ["K", "AE1", "T"])] + [(f"w{n}", [f"S{n}s", "AE1", "T"]) for n in range(70_000)], "/"),

@@ -27,22 +27,29 @@ spec fn Goal.swaps_nothing(self, ending: [Sound]) -> Bool {
   }
 }
 
-spec fn Goal.may_rhyme(self, ending: [Sound]) -> Bool {
-  @is_like_tail(ending)
-    and not (ending.size > @tail_size
-      and @swaps_nothing(ending)
-      and @name_before == ending[ending.size - @tail_size - 1].name)
+// The ending is the given tail and the sound before it, and no lead can make up for that.
+spec fn Goal.is_echo(self, ending: [Sound]) -> Bool {
+  ending.size == @tail_size + 1
+    and @swaps_nothing(ending)
+    and @name_before == ending[0].name
+    and (ending[0].kind != :consonant
+      or (rhythm.beats_of(ending).size < @beats.size and not @opens_with_cluster))
+}
+
+spec fn Goal.has_other_head(self, sounds: [Sound]) -> Bool {
+  sounds.size >= @tail_size
+    and rhyme.heads_differ(@given[..@given.size - @tail_size], sounds[..sounds.size - @tail_size])
 }
 
 spec fn Goal.may_end_with(self, ending: [Sound]) -> Bool {
   beats = rhythm.beats_of(ending)
-  @beats.last_items(beats.size) == beats and @may_rhyme(ending)
+  @beats.last_items(beats.size) == beats and @is_like_tail(ending) and not @is_echo(ending)
 }
 
 spec fn Goal.is_step(self, step: Step, ending: [Sound]) -> Bool {
   step.beats_left <= @beats.size
     and rhythm.beats_of(ending) == @beats[step.beats_left..]
-    and @may_rhyme(ending)
+    and @is_like_tail(ending)
     and (step.swaps == 0) == @swaps_nothing(ending)
 }
 
@@ -54,10 +61,8 @@ proof fn beats_of_both(before: [Sound], ending: [Sound]) {
 proof fn rhymes_backward(goal: Goal, sounds: [Sound]) {
   claim (rhyme.is_perfect(goal.given, sounds) or rhyme.is_near(goal.given, sounds, goal.kin))
     == (sounds.size >= goal.tail_size
-      and goal.may_rhyme(sounds)
-      and not (goal.name_before is none
-        and sounds.size == goal.tail_size
-        and goal.swaps_nothing(sounds)))
+      and goal.is_like_tail(sounds)
+      and (not goal.swaps_nothing(sounds) or goal.has_other_head(sounds)))
 }
 
 proof fn wrong_ending_is_hopeless(goal: Goal, ending: [Sound], rhythms: Mask) {
@@ -78,7 +83,7 @@ proof fn when_an_ending_is_wanted(goal: Goal, step: Step, ending: [Sound]) {
   claim goal.wants(ending)
     == (step.beats_left == 0
       and ending.size >= goal.tail_size
-      and not (goal.name_before is none and ending.size == goal.tail_size and step.swaps == 0))
+      and (step.swaps > 0 or goal.has_other_head(ending)))
 
   rhymes_backward(goal, ending)
 }
