@@ -143,3 +143,26 @@ pub spec fn is_near(a: [Sound], b: [Sound], families: Families) -> Bool {
       and not every k in 0..a.size - i { a[i + k].name == b[j + k].name }
   }
 }
+
+// These check the rule itself, for what would hurt if it were wrong.
+
+pub proof fn rhymes_both_ways(a: [Sound], b: [Sound]) { claim is_perfect(a, b) == is_perfect(b, a) }
+
+// Leads only add rhymes. Where the one sound before the tail differs, nothing else matters.
+pub proof fn one_sound_is_enough(a: [Sound], b: [Sound], tail: [Sound]) {
+  require starts_tail(tail, 0), a.last()?.name != b.last()?.name
+
+  claim is_perfect(a + tail, b + tail)
+
+  prove tails_line_up(a + tail, a.size, b + tail, b.size)
+  prove heads_differ((a + tail)[..a.size], (b + tail)[..b.size])
+}
+
+// A word that's said the same is no rhyme, as "write" is for "right". Nor is one that only adds
+// syllables in front, as "delight" does to "light", unless the word is all tail, as "ate" is.
+pub proof fn no_rhyme_just_repeats(word: [Sound], front: [Sound]) {
+  claim not is_perfect(word, word)
+  claim if not starts_tail(word, 0) and not is_all_consonants(front) {
+    not is_perfect(word, front + word)
+  }
+}
