@@ -26,6 +26,16 @@ pub Invalid is Shown {
   }
 }
 
+// The first use of a name without a stress digit, if it's also used with one. That may be
+// deliberate, as with N and N0, so it's no Mistake.
+pub data LostDigit { name: Text, line: Size }
+
+pub LostDigit is Shown {
+  fn text(self) -> Text {
+    "line {@line}: {@name} has no stress digit here, but has one elsewhere"
+  }
+}
+
 pub const control_characters = ascii_set_where(c => (c < ' ' and c != '\t') or c == 0x7f)
 
 // Such a space may have been meant to end a word or a sound, or to be a part of it.

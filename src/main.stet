@@ -62,12 +62,14 @@ fn pack(words: Path, words_name: Str, out: Path) -> u8 {
     fail Trouble { message: "{words_name}: {e}" }
   }
 
+  lost_digits = parsed.lost_digits()
   packed = index.pack(parsed)
   if not may_replace(out) {
     fail Trouble { message: "--out isn't an index, so remove it first if you mean to replace it" }
   }
 
   io.save(out, packed.file)
+  for each in lost_digits { warn("{words_name}: {each}") }
   if io.is_same_file(out, standard_output()) { return 0 }
 
   sizes = [

@@ -43,6 +43,55 @@ test "pack saves nothing if it can't read the dictionary" with scenarios {
   })
 }
 
+fn lost_digit(line: Int, name: Str) -> Text {
+  "rhyme: words: line {line}: {name} has no stress digit here, but has one elsewhere\n"
+}
+
+test "pack warns once of a sound that seems to have lost its digit" with scenarios {
+  with_tool(() => {
+    write_file(
+      "words",
+      """
+        ;;; IH alone in a comment doesn't count
+        KITE  K AY1 T
+        DELITE  D IH L AY1 T
+        INVITE  IH0 N V AY1 T
+        EXCITE  IH K S AY1 T
+        """,
+    )
+    expect run_command("pack words -o index") == CommandResult {
+      stdout: "4 words, 4 pronunciations, 13 nodes, 192 bytes\n",
+      stderr: lost_digit(3, "IH"),
+    }
+
+    // It's still read as a consonant.
+    expect run_command("find index kite /")
+      == listed(["perfect\tdelite\tD IH L AY1 T", "perfect\texcite\tIH K S AY1 T"])
+  })
+}
+
+test "warnings come in the order of the first uses without a digit" with scenarios {
+  with_tool(() => {
+    write_file("words", "a AA1 EY2 IY0 K # K0 OW\n\nb IY EY OW1\nc AA IY\n")
+    expect run_command("pack words -o index").stderr
+      == lost_digit(3, "IY") + lost_digit(3, "EY") + lost_digit(4, "AA")
+  })
+}
+
+test "a pack that's refused has no warnings" with scenarios {
+  with_tool(() => {
+    write_file("bad", "a EY1 EY\nb\n")
+    expect run_command("pack bad -o index")
+      == trouble("bad: line 2: expected a word, and then its sounds")
+    write_file("flat", "a AH0 AH\n")
+    expect run_command("pack flat -o index")
+      == trouble("flat: no word has a stressed vowel, such as AE1")
+    write_file("slip", "a EY1 EY\n")
+    expect run_command("pack slip -o words")
+      == trouble("--out isn't an index, so remove it first if you mean to replace it")
+  })
+}
+
 test "the dictionary survives being named as the index" with scenarios {
   with_tool(() => {
     expect run_command("pack words -o ./words") == trouble("--out is the dictionary itself")

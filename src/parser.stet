@@ -116,6 +116,7 @@ fn Parser.label_of(edit self, written: Str) -> Label fails Mistake {
   label = Label(@known.size)
   @known[written] = label
   @records.alphabet.push(written)
+  @records.first_lines.push(@line_count)
   if written.size < 8 and label < records.short_labels {
     key = key_of(written.bytes.load_le64_padded(), written.size)
     var slot = home(key)

@@ -90,6 +90,31 @@ test "generated files are read as the plain parser reads them" (seed: u64, tail:
   expect outcome(file, 1 + rng.below(200)) == plain_outcome(file)
 }
 
+test "each lost digit is found once, with the first line that lacks it" (seed: u64) {
+  var rng = random.new(seed), file = "a EY1\n", line = 2
+  var bare = List<(Text, Int)>(), marked = Set<Text>()
+  kinds = [3, 40, 900][rng.below(3)]
+  for _ in 0..rng.below(300) {
+    file.add("w")
+    for _ in 0..=rng.below(4) {
+      (name, mark) = ("S{rng.below(kinds)}s", ["", "", "0", "1", "2"][rng.below(5)])
+      file.add(" {name}{mark}")
+      if mark != "" {
+        marked.add(name)
+      } else if not bare.any(each => each.0 == name) {
+        bare.push((name, line))
+      }
+    }
+
+    end = ["\n", "\n", "\n", "\r\n", "\n\n", " # S1s EY\n", "#S2s1\n", "\n;;; EY\n"][rng.below(8)]
+    file.add(end)
+    line += end.count("\n")
+  }
+
+  found = parse_in_pieces(file, 1 + rng.below(200)).lost_digits()
+  expect found.map(each => (each.name, Int(each.line))) == bare.filter(each => marked.has(each.0))
+}
+
 test "a file's last line, and a mark before Latin-1, are read as the plain parser reads them" {
   file = each(concat(["a EY1\r"]), concat(["a EY1\r\r\n"]), concat(["\u{feff}a", [0xc9], " EY1"]))
   expect outcome(file, 1) == plain_outcome(file)

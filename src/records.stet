@@ -6,7 +6,8 @@
 //
 // Both are strings that sorting.stet can sort. Labels are written so that higher ones sort first.
 // Once the word has been saved, the eight bytes before the labels are reused for its number.
-import ./dictionary { Label }
+import ./dictionary { Label, LostDigit }
+import ./sound
 
 pub const number_size = 8
 
@@ -19,9 +20,24 @@ const long_marker = 1
 const long_size = 6
 
 pub data Records {
-  alphabet: List<Text> = [],  // Each distinct sound, as it's written.
+  alphabet: List<Text> = [],     // Each distinct sound, as it's written, in order of first use.
+  first_lines: List<Size> = [],  // The line of each of those uses.
   pool: List<u8> = [],
   words: List<u64> = [],  // Where each record's word starts.
+}
+
+// Returns each consonant that has a vowel's name, in order of first use.
+pub fn Records.lost_digits(self) -> List<LostDigit> {
+  sounds = @alphabet.map(written => sound.parse(written) else panic("the parser checked it"))
+  vowels = Set.of(sounds.filter(each => each.kind != :consonant).map(each => each.name))
+  var found = List<LostDigit>()
+  for label, each in sounds {
+    if each.kind == :consonant and vowels.has(each.name) {
+      found.push(LostDigit { name: each.name, line: @first_lines[label] })
+    }
+  }
+
+  found
 }
 
 pub fn short_byte(label: Label) -> u8 { u8(255 - label) }

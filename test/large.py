@@ -182,6 +182,16 @@ for entries, pattern in [
     pack(entries)
     check(entries, [("a", pattern)])
 
+# However many names have lost a digit, each gets its warning.
+with open("slips", "w") as file:
+    file.writelines(f"w S{n}s{digit}\n" for digit in ("1", "", "") for n in range(70_000))
+done = subprocess.run([os.environ["PROGRAM"], "pack", "slips", "-o", "index"],
+                      capture_output=True, text=True, check=True)
+assert done.stderr.splitlines() == [
+    f"rhyme: slips: line {70_001 + n}: S{n}s has no stress digit here, but has one elsewhere"
+    for n in range(70_000)
+]
+
 entries = make_up(int(sys.argv[1]) if len(sys.argv) > 1 else 135_000)
 pack(entries + [("odd", [ODD_SOUND])])
 assert os.path.getsize("index") < 0.75 * os.path.getsize("words")

@@ -40,6 +40,14 @@ for name in /dev/stdout /dev/fd/1; do
   cmp index out
 done
 
+# A warning changes neither such an index nor the exit code, even if it can't be written.
+printf 'INVITE  IH0 N V AY1 T\nDELITE  D IH L AY1 T\n' > slip
+expect_exit 0 pack slip -o slip.index
+expect_exit 0 pack slip -o /dev/stdout
+expect_text err 'line 2: IH '
+cmp slip.index out
+if [ -e /dev/full ]; then "$PROGRAM" pack slip -o slip.index > out 2> /dev/full; fi
+
 # The examples in README.md.
 examples=$(dirname "$0")/../examples
 expect_exit 0 pack "$examples/jingle.dict" -o jingle.index
