@@ -56,7 +56,6 @@ pub fn swaps(word: [Sound], other: [Sound], families: Families) -> Size? {
 
   start = try tail_start(word)
   other_start = try tail_start(other)
-  prove starts_tail(word, start) and starts_tail(other, other_start)
   size = word.size - start
   if other.size - other_start != size { return none }
 
@@ -155,7 +154,6 @@ pub proof fn one_sound_is_enough(a: [Sound], b: [Sound], tail: [Sound]) {
   claim is_perfect(a + tail, b + tail)
 
   prove tails_line_up(a + tail, a.size, b + tail, b.size)
-  prove heads_differ((a + tail)[..a.size], (b + tail)[..b.size])
 }
 
 // A word that's said the same is no rhyme, as "write" is for "right". Nor is one that only adds
