@@ -57,7 +57,8 @@ still rhyme, so "red" can be a near rhyme for "read", said as "reed".
 - `pack` warns only once the index is saved, so a refused dictionary or `--out` gets just its refusal.
 - `pack` replaces a file only if it's empty or begins as an index does. Any other, including an
   index whose first seven bytes are damaged, has to be removed first.
-- `pack` leaves out its summary when the index itself goes to standard output.
+- `pack` leaves out its summary when the index itself goes to standard output. It still warns, so
+  `2>&1` there can spoil the index, which is then refused.
 - An index is refused for damage anywhere in it, even in a part that the search doesn't need.
 - Even with a right checksum, an index is refused as damaged if a sound's name has a line feed, or
   if the words to be listed repeat, are out of order, have a tab or a line feed, or include the word
