@@ -8,6 +8,11 @@
 4. Perfect rhymes come before near ones, and no word appears twice.
 5. No word that rhymes and fits is missed. Skipping a branch never hides one.
 6. A damaged index is refused, and packing never overwrites my dictionary.
+7. The beats on a line of `sing` are a way to sing the pronunciation on that line, and sung in that
+   very way it both fits my pattern and is the kind of rhyme that the line says.
+8. No word that can be sung to rhyme and fit is missed, so `sing` lists every word that `find` would.
+
+For `sing`, here and below, "stressed" means sung strong, and "unstressed" sung weak.
 
 ## When a syllable begins differently
 This is what SPEC.md's "differs just before it" means, in both directions and for `--sounds` too.
@@ -23,18 +28,34 @@ they're a perfect rhyme in two cases:
 Any other such pair is neither perfect nor near. Another pair of the same words' pronunciations may
 still rhyme, so "red" can be a near rhyme for "read", said as "reed".
 
+## Singing
+- A way to sing a pronunciation gives each vowel a beat. One marked 1 is strong. One marked 2 is
+  strong, or is *bent* to weak, whatever the others do. One marked 0 is weak, but the last vowel may
+  be bent to strong if both it and the vowel before it are marked 0.
+- My own word may be sung in any of its ways, and needn't fit the pattern.
+- `e` in a pattern takes either beat. With `--end`, a word may fill just the pattern's end. `find`
+  refuses both.
+- `sing` lists by fewest swaps, then most syllables, then fewest bent vowels in the suggested word,
+  and then the spelling's bytes. A word is shown with whichever of its pronunciations and ways comes
+  earliest in that order, and of those that tie, the one whose line comes first by its bytes.
+- When `sing` lists nothing, it says that nothing rhymes if no way to sing my word has a strong beat.
+  If no way's beats from its last strong one could end the pattern, it names all those endings.
+- `--stats` adds up a search for each pronunciation of my word, and in `sing` for each vowel that can
+  be its last strong one. So a node may be counted more than once.
+
 ## Other rules
-- Secondary stress counts as stress, for both rhyme and rhythm. So "dynamite" is strong-weak-strong
-  and rhymes with "night". Where "tomato" and "potato" end in `T OW2`, they don't rhyme.
+- For `find`, secondary stress counts as stress, for both rhyme and rhythm. So "dynamite" is
+  strong-weak-strong and rhymes with "night". Where "tomato" and "potato" end in `T OW2`, they don't
+  rhyme.
 - A near rhyme swaps at least one sound from the last stressed vowel onward, and never adds or drops
   one. Its syllable may begin the same, so "bad" is a near rhyme for "bat".
-- A suggestion is one word that fills the pattern, with exactly as many syllables.
+- A suggestion is one word. Without `--end`, it has exactly as many syllables as the pattern.
 - A word that has several pronunciations rhymes by any of them, and is never suggested for itself.
 - Just before the last stressed vowel, a stress mark makes no difference, so `IY0` and `IY2` are the
   same there. So are `N` and `N0`, and since `N0` isn't a consonant, no lead tells those two apart.
 - Sounds' names are compared byte for byte, so `ay1` isn't `AY1`.
 - A word with no stressed vowel rhymes with nothing.
-- Rhymes with the same number of swaps are listed in the order of their spelling's bytes.
+- `find` lists rhymes with the same number of swaps in the order of their spelling's bytes.
 - Words are looked up and listed in lower case, and can't contain spaces.
 - A sound may be in several families, which doesn't relate their other members. A family never
   swaps a vowel for a consonant, or a stressed vowel for an unstressed one.
@@ -63,4 +84,4 @@ still rhyme, so "red" can be a near rhyme for "read", said as "reed".
 - Even with a right checksum, an index is refused as damaged if a sound's name has a line feed, or
   if the words to be listed repeat, are out of order, have a tab or a line feed, or include the word
   that's rhymed.
-- An index that's rewritten in place while `find` is reading it is refused. `pack` never does that.
+- An index that's rewritten in place while it's being searched is refused. `pack` never does that.
