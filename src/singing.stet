@@ -1,0 +1,106 @@
+// The ways to sing a pronunciation. A way is written as the same sounds, with another stress on
+// each vowel that's bent, so the rules for rhyme and rhythm apply to it as they are.
+import ./rhyme
+import ./sound { Sound }
+
+// A word that's spoken has just one way, in which nothing is bent.
+pub type Style = spoken | sung
+
+// Returns a vowel with its other beat. Only one that's marked 0 or 2 ever has one.
+pub inline fn bent(sound: Sound) -> Sound {
+  match sound.kind {
+    :unstressed => Sound { ..sound, kind: :primary }
+    :secondary => Sound { ..sound, kind: :unstressed }
+    :consonant | :primary => sound
+  }
+}
+
+fn can_bend(sounds: [Sound], at: Size, style: Style) -> Bool {
+  require at < sounds.size
+
+  claim result == may_bend(sounds, at, style)
+
+  if style == :spoken { return false }
+  match sounds[at].kind {
+    :secondary => true
+    :unstressed => rhyme.has_no_vowel(sounds[at + 1..])
+      and sounds[..at].last_where(sound => sound.kind != :consonant)?.kind == :unstressed
+    :consonant | :primary => false
+  }
+}
+
+pub fn allows(sounds: [Sound], way: [Sound], style: Style) -> Bool {
+  claim result == is_way(sounds, way, style)
+
+  if way.size != sounds.size { return false }
+  for at, sound in sounds {
+    if way[at] != sound and not (way[at] == bent(sound) and can_bend(sounds, at, style)) {
+      return false
+    }
+  }
+
+  true
+}
+
+// Returns each vowel that some way has as its last strong one, from the last to the first. Bending
+// an earlier vowel changes no rhyme, so a word has this many ways to rhyme, and not 2^n.
+pub fn tail_starts(sounds: [Sound], style: Style) -> List<Size> {
+  claim every start in result { may_start_tail(sounds, start, style) }
+  claim every at in 0..sounds.size {
+    if may_start_tail(sounds, at, style) { result.has(at) }
+  }
+
+  var starts = List<Size>()
+  for at, sound in reverse sounds {
+    is_strong = sound.kind.beat == :strong
+    is_free = can_bend(sounds, at, style)
+    if is_strong or is_free { starts.push(at) }
+    if is_strong and not is_free { break }
+  }
+
+  starts
+}
+
+// Returns the way that has its tail there, and bends nothing before it.
+pub fn with_tail_at(sounds: [Sound], start: Size) -> List<Sound> {
+  claim every style: Style {
+    if may_start_tail(sounds, start, style) {
+      is_way(sounds, result, style) and rhyme.starts_tail(result, start)
+    }
+  }
+
+  List.filled_by(sounds.size, at => {
+    is_strong = sounds[at].kind.beat == :strong
+    if at >= start and is_strong != (at == start) { bent(sounds[at]) } else { sounds[at] }
+  })
+}
+
+// The rest is in the ticket's terms, for the claims.
+
+// A vowel that's marked 2 may be bent. So may the last, if it and the one before are marked 0.
+pub spec fn may_bend(sounds: [Sound], at: Int, style: Style) -> Bool {
+  style == :sung
+    and 0 <= at < sounds.size
+    and (sounds[at].kind == :secondary
+      or (sounds[at].kind == :unstressed
+        and (every later in at + 1..sounds.size { sounds[later].kind == :consonant })
+        and any before in 0..at {
+          sounds[before].kind == :unstressed
+            and every between in before + 1..at { sounds[between].kind == :consonant }
+        }))
+}
+
+pub spec fn is_way(sounds: [Sound], way: [Sound], style: Style) -> Bool {
+  way.size == sounds.size and every at in 0..sounds.size {
+    way[at] == sounds[at] or (way[at] == bent(sounds[at]) and may_bend(sounds, at, style))
+  }
+}
+
+// This vowel can be strong, and all the later ones weak.
+pub spec fn may_start_tail(sounds: [Sound], at: Int, style: Style) -> Bool {
+  0 <= at < sounds.size
+    and (sounds[at].kind is :primary | :secondary or may_bend(sounds, at, style))
+    and every later in at + 1..sounds.size {
+      sounds[later].kind is :consonant | :unstressed or may_bend(sounds, later, style)
+    }
+}
