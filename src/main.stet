@@ -122,7 +122,7 @@ fn read_in_pieces(input: io.File, size: Size) -> Records {
   }
 }
 
-fn find(path: Path, word: Str, pattern: Str, options: FindOptions) -> u8 {
+fn find(path: Path, word: Str, marks: Str, options: FindOptions) -> u8 {
   // What's printed is the whole of a list that keeps the rules, for this word and this pattern.
   claim if succeeds and result == 0 {
     any suggest.list(packed, _, request, _) returned listed {
@@ -138,7 +138,9 @@ fn find(path: Path, word: Str, pattern: Str, options: FindOptions) -> u8 {
       and (any Index.find(_, _, asked) returned found {
         asked == request.spelling and found == request.word
       })
-      and rhythm.is_pattern_of(pattern, request.beats)
+      and rhythm.is_pattern_of(marks, request.pattern.slots)
+      and request.pattern.style == :spoken
+      and not request.pattern.is_end_enough
       and request.families.names == packed.alphabet.names
       and any read_families(named, _) returned kin {
         identical(named, options.families) and identical(kin, request.families)
@@ -158,7 +160,7 @@ fn find(path: Path, word: Str, pattern: Str, options: FindOptions) -> u8 {
   claim if succeeds { Source.finish returned _ }
 
   var file = source.open(path)
-  beats = rhythm.parse(pattern) else fail Trouble {
+  pattern = rhythm.parse(marks, :spoken) else fail Trouble {
     message: "a pattern has / or 1 for each strong syllable, and x or 0 for each weak one",
   }
 
@@ -170,7 +172,7 @@ fn find(path: Path, word: Str, pattern: Str, options: FindOptions) -> u8 {
     spelling,
     word: number,
     pronunciations: pronunciations(packed, edit file, spelling, number, options.sounds),
-    beats,
+    pattern,
     families: read_families(options.families, packed),
   }) catch failure {
     file.finish()  // Damage is reported first, since it may be the cause.

@@ -1,28 +1,61 @@
 // Patterns of strong and weak syllables, and the masks that summarize sets of them.
+import ./singing { Style }
 import ./sound { Beat, Kind, Sound }
 
-table beat_of(mark: u8) -> Beat? {
-  '/' or '1' => :strong
-  'x' or '0' => :weak
-  _          => none
+// One syllable of a pattern.
+pub table Slot | mark: Str {
+  weak         | "x"
+  strong       | "/"
+  either       | "e"
 }
+
+pub table Slot.takes(self, beat: Beat) -> Bool {
+  :weak   | :strong => false
+  :strong | :weak   => false
+  _       | _       => true
+}
+
+table slot_of(mark: u8, style: Style) -> Slot? {
+  '/' or '1' | _     => :strong
+  'x' or '0' | _     => :weak
+  'e'        | :sung => :either
+  _          | _     => none
+}
+
+// The gap in a line, and how a word may fill it.
+pub data Pattern { slots: List<Slot>, style: Style, is_end_enough: Bool }
 
 // Reads a pattern such as "x/" or "01". Returns none if it's empty or has any other mark.
-pub fn parse(pattern: Str) -> List<Beat>? {
+pub fn parse(written: Str, style: Style, is_end_enough: Bool = false) -> Pattern? {
   claim (result is not none)
-    == (pattern.size > 0 and every mark in pattern.bytes { mark is '/' | '1' | 'x' | '0' })
-  claim if result is some(beats) { is_pattern_of(pattern, beats) }
+    == (written.size > 0 and every mark in written.bytes {
+      mark is '/' | '1' | 'x' | '0' or (mark == 'e' and style == :sung)
+    })
 
-  if pattern.is_empty() { return none }
-  var beats = List<Beat>()
-  for mark in pattern.bytes { beats.push(try beat_of(mark)) }
-  beats
+  claim if result is some(pattern) {
+    is_pattern_of(written, pattern.slots)
+      and pattern.style == style
+      and pattern.is_end_enough == is_end_enough
+  }
+
+  if written.is_empty() { return none }
+  var slots = List<Slot>()
+  for mark in written.bytes { slots.push(try slot_of(mark, style)) }
+  Pattern { slots, style, is_end_enough }
 }
 
-pub spec fn is_pattern_of(pattern: [u8], beats: [Beat]) -> Bool {
-  beats.size == pattern.size and every at, mark in pattern {
-    if beats[at] == :strong { mark is '/' | '1' } else { mark is 'x' | '0' }
+pub spec fn is_pattern_of(written: [u8], slots: [Slot]) -> Bool {
+  slots.size == written.size and every at, mark in written {
+    match slots[at] {
+      :strong => mark is '/' | '1'
+      :weak => mark is 'x' | '0'
+      :either => mark == 'e'
+    }
   }
+}
+
+pub Pattern is Shown {
+  fn text(self) -> Text { @slots.map(slot => slot.mark).join("") }
 }
 
 pub fn show(beats: [Beat]) -> Text {
@@ -33,20 +66,40 @@ pub fn of(sounds: [Sound]) -> List<Beat> { sounds.filter_map(sound => sound.kind
 
 pub spec fn beats_of(sounds: [Sound]) -> List<Beat> { sounds.filter_map(sound => sound.kind.beat) }
 
-pub fn fits(sounds: [Sound], beats: [Beat]) -> Bool {
-  claim result == (sounds.filter_map(sound => sound.kind.beat) == beats)
+pub spec fn Pattern.may_end_in(self, beats: [Beat]) -> Bool {
+  beats.size <= @slots.size and every at, beat in beats {
+    slot = @slots[@slots.size - beats.size + at]
+    slot == :either or (slot == :strong) == (beat == :strong)
+  }
+}
 
-  var count = 0
-  for at, sound in sounds {
-    invariant 0 <= count <= beats.size
-      and sounds[..at].filter_map(each => each.kind.beat) == beats[..count]
+pub spec fn Pattern.is_filled_by(self, beats: [Beat]) -> Bool {
+  @may_end_in(beats) and (beats.size == @slots.size or @is_end_enough)
+}
 
+// Lays the sounds at the pattern's end, and returns how many slots that leaves before them. Returns
+// none if they don't go there.
+pub fn Pattern.left_before(self, sounds: [Sound]) -> Size? {
+  claim (result is not none) == @may_end_in(beats_of(sounds))
+  claim if result is some(left) { left == @slots.size - beats_of(sounds).size }
+
+  var left = @slots.size
+  for sound in reverse sounds {
     beat = sound.kind.beat else continue
-    if count == beats.size or beats[count] != beat { return false }
-    count += 1
+    if left == 0 or not @slots[left - 1].takes(beat) { return none }
+    left -= 1
   }
 
-  count == beats.size
+  left
+}
+
+// Whether a word may begin with this many slots left before it.
+pub inline fn Pattern.may_leave(self, left: Size) -> Bool { (left == 0) | @is_end_enough }
+
+pub fn fits(sounds: [Sound], pattern: Pattern) -> Bool {
+  claim result == pattern.is_filled_by(beats_of(sounds))
+
+  pattern.left_before(sounds) is some(left) and pattern.may_leave(left)
 }
 
 // A set of rhythms. Each rhythm of n syllables, up to four, has its own bit among the 2^n that

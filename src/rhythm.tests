@@ -1,9 +1,26 @@
 import ./alphabet
 
 test "a pattern is written with slashes and crosses, or with digits" {
-  expect parse(each("x//", "011", "x1/")) == [Beat.weak, :strong, :strong]
-  expect parse(each("", "x /", "2", "X/")) is none
+  style = each(Style.all)
+  expect parse(each("x//", "011", "x1/"), style)?.slots == [Slot.weak, :strong, :strong]
+  expect parse(each("", "x /", "2", "X/", "E"), style) is none
   expect show([:weak, :strong, :strong]) == "x//"
+}
+
+test "only a pattern that's sung may have e" {
+  expect parse("e01", :sung) is some(pattern) and "{pattern}" == "ex/"
+  expect parse("e01", :spoken) is none
+}
+
+test "a word fills all of a pattern, or just its end if that's enough" {
+  sounds = alphabet.of("D IH0 L AY1 T".words().list()).sounds
+  for end in [false, true] {
+    filled = ["x/", "e/", "ee", "//", "ex", "/", "e", "/x/", "xee", "x/e"].filter(marks => {
+      parse(marks, :sung, end) is some(pattern) and fits(sounds, pattern)
+    })
+
+    expect filled.join(" ") == if end { "x/ e/ ee /x/ xee" } else { "x/ e/ ee" }
+  }
 }
 
 test "each vowel is a syllable, and secondary stress is strong" {

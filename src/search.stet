@@ -6,41 +6,50 @@ import ./families { Families }
 import ./index { Index }
 import ./packed/source { Source }
 import ./rhyme
-import ./rhythm { Mask }
-import ./sound { Beat, Kind, Name, Sound }
+import ./rhythm { Mask, Pattern }
+import ./sound { Kind, Name, Sound }
 
 // How many nodes were visited, and at how many of those a mask ruled out the whole branch.
 pub data Effort { visited: Int = 0, skipped: Int = 0 }
 
-// A node on the way down from the root. Its ending fills all of the rhythm but its first
+// A node on the way down from the root. Its ending fills all of the pattern but its first
 // `beats_left` syllables.
 data Step { swaps: Size, beats_left: Size }
 
 // What may come before an ending that leaves some number of syllables to fill. `left_after` has
 // that number after each kind of sound, or `misfit`.
-data Gap { rhythm: Mask, left_after: [Int; 4] }
+data Gap { rhythms: Mask, left_after: [Int; 4] }
 
 const misfit = -1
 
-fn gap(beats: [Beat]) -> Gap {
-  claim is_gap(result, beats)
+// Returns a gap for each number of syllables that may be left.
+fn gaps(pattern: Pattern) -> List<Gap> {
+  claim result.size == pattern.slots.size + 1
+  claim every left, each in result { is_gap(each, left, pattern) }
 
-  var left_after = [misfit; 4]
-  for kind in Kind.all {
-    if kind.beat is none {
-      left_after[Int(kind)] = beats.size
-    } else if kind.beat == beats.last() {
-      left_after[Int(kind)] = beats.size - 1
+  var found = List<Gap>()
+  for left in 0..=pattern.slots.size {
+    var rhythms = if pattern.may_leave(left) { rhythm.mask([]) } else { rhythm.no_rhythms }
+    var left_after = [misfit; 4]
+    for kind in Kind.all {
+      if kind.beat is none {
+        left_after[Int(kind)] = left
+      } else if left > 0 and kind.beat is some(beat) and pattern.slots[left - 1].takes(beat) {
+        left_after[Int(kind)] = left - 1
+        rhythms = rhythms.union(found[left - 1].rhythms.followed_by(kind))
+      }
     }
+
+    found.push(Gap { rhythms, left_after })
   }
 
-  Gap { rhythm: rhythm.mask(beats), left_after }
+  found
 }
 
 // What one search is looking for.
 type Goal {
   given: [Sound],
-  beats: [Beat],
+  pattern: read Pattern,
   kin: read Families,
   tail_size: Size,
   name_before: Name?,
@@ -52,7 +61,8 @@ type Goal {
   claim @opens_with_cluster
     == (@given.size - @tail_size > 1
       and rhyme.is_all_consonants(@given[..@given.size - @tail_size]))
-  claim @gaps.size == @beats.size + 1 and every left, each in @gaps { is_gap(each, @beats[..left]) }
+  claim @gaps.size == @pattern.slots.size + 1
+  claim every left, each in @gaps { is_gap(each, left, @pattern) }
 
 // Goes down to the node whose sounds are `ending`. Returns none if nothing that's wanted ends so.
 inline fn Goal.step(
@@ -80,7 +90,9 @@ inline fn Goal.step(
   } else if @name_before == heard.name and depth == @tail_size + 1 and step.swaps == 0 {
     // After the very same tail and the same sound, only the leads can differ. That takes a word
     // that has no earlier vowel, and more consonants than this one.
-    if heard.kind != :consonant or not (left == 0 or @opens_with_cluster) { return none }
+    if heard.kind != :consonant or not (@pattern.may_leave(left) or @opens_with_cluster) {
+      return none
+    }
   }
 
   step
@@ -132,8 +144,8 @@ inline fn Trail.enter(edit self, node: Branch, heard: Sound, edit effort: Effort
   }
 
   effort.visited += 1
-  if not node.rhythms.overlaps(@goal.gaps[step.beats_left].rhythm) {
-    // Whatever is wanted beneath here would have the very rhythm that the mask lacks.
+  if not node.rhythms.overlaps(@goal.gaps[step.beats_left].rhythms) {
+    // Whatever is wanted beneath here would have a rhythm that the mask lacks.
     proof missing_rhythm_is_hopeless(@goal, step, sounds, node.rhythms)
     effort.skipped += 1
     return :hopeless
@@ -144,16 +156,18 @@ inline fn Trail.enter(edit self, node: Branch, heard: Sound, edit effort: Effort
   if depth > 0 { @ending[@ending.size - depth] = heard }
 
   proof when_an_ending_is_wanted(@goal, step, sounds)
-  if (node.entry_count > 0) & (step.beats_left == 0) & (depth >= @goal.tail_size) {
+  if (node.entry_count > 0)
+      & @goal.pattern.may_leave(step.beats_left)
+      & (depth >= @goal.tail_size) {
     if step.swaps > 0 or @goal.begins_differently(@sounds()) { return :hit }
   }
 
   :on_the_way
 }
 
-fn Trail.new(given: [Sound], beats: [Beat], kin: Families) -> Trail? {
+fn Trail.new(given: [Sound], pattern: Pattern, kin: Families) -> Trail? {
   claim if result is some(trail) {
-    trail.goal.given == given and trail.goal.beats == beats and identical(trail.goal.kin, kin)
+    trail.goal.given == given and trail.goal.pattern == pattern and identical(trail.goal.kin, kin)
   } else {
     every at in 0..given.size { not rhyme.starts_tail(given, at) }
   }
@@ -161,15 +175,15 @@ fn Trail.new(given: [Sound], beats: [Beat], kin: Families) -> Trail? {
   start = try rhyme.tail_start(given)
   goal = Goal {
     given,
-    beats,
+    pattern,
     kin,
     tail_size: given.size - start,
     name_before: rhyme.name_before(given, start),
     opens_with_cluster: start > 1 and rhyme.has_no_vowel(given[..start]),
-    gaps: List.filled_by(beats.size + 1, left => gap(beats[..left])),
+    gaps: gaps(pattern),
   }
 
-  root = Step { swaps: 0, beats_left: beats.size }
+  root = Step { swaps: 0, beats_left: pattern.slots.size }
   Trail { goal, path: List.filled(32, root), ending: List.filled(32, given[start]) }
 }
 
@@ -178,12 +192,12 @@ pub fn find(
   packed: Index,
   edit file: Source,
   given: [Sound],
-  beats: [Beat],
+  pattern: Pattern,
   kin: Families,
   edit effort: Effort,
   found: fn(Branch, [Sound], Size),
 ) {
-  var trail = Trail.new(given, beats, kin) else return
+  var trail = Trail.new(given, pattern, kin) else return
   packed.walk(edit file, node => {
     verdict = trail.enter(node, packed.alphabet.sounds[node.label], edit effort)
     if verdict == :hit { found(node, trail.sounds(), trail.path[node.depth].swaps) }
@@ -191,11 +205,11 @@ pub fn find(
   })
 }
 
-// A pronunciation is wanted if it fits the rhythm and rhymes.
+// A pronunciation is wanted if it fits the pattern and rhymes.
 spec fn Goal.wants(self, sounds: [Sound]) -> Bool {
   opaque
 
-  rhythm.beats_of(sounds) == @beats
+  @pattern.is_filled_by(rhythm.beats_of(sounds))
     and (rhyme.is_perfect(@given, sounds) or rhyme.is_near(@given, sounds, @kin))
 }
 

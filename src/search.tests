@@ -1,4 +1,5 @@
 import ./parser
+import ./singing { Style }
 
 const sample = """
   night N AY1 T
@@ -11,17 +12,23 @@ const sample = """
   lighter L AY1 T ER0
   """
 
-fn search(given: Str, pattern: Str, large_branch: Size) -> (List<Text>, Effort) {
+fn search(
+  given: Str,
+  marks: Str,
+  large_branch: Size,
+  style: Style = :spoken,
+  end: Bool = false,
+) -> (List<Text>, Effort) {
   var file = source.of(index.pack(parser.parse(sample), large_branch).file)
   head = index.read_head(edit file)
   packed = index.open(head, file.size)
-  beats = rhythm.parse(pattern) else panic("a test's pattern is valid")
+  pattern = rhythm.parse(marks, style, end) else panic("a test's pattern is valid")
   var effort = Effort {}
   var found = List<(Size, Size)>(), speller = packed.speller()
   kin = families.parse("T D", packed.alphabet)
   number = packed.find(edit file, given) else panic("a test's word is in the sample")
   sounds = packed.pronunciations(edit file, number)
-  find(packed, edit file, sounds[0], beats, kin, edit effort, (node, _, swaps) => {
+  find(packed, edit file, sounds[0], pattern, kin, edit effort, (node, _, swaps) => {
     for at in 0..node.entry_count { found.push((node.first_entry + at, swaps)) }
   })
 
@@ -43,6 +50,15 @@ test "a walk finds the same words, however many branches have masks" {
   expect search("light", "x/", large_branch).0 == ["applied 1"]
   expect search("night", "/x/", large_branch).0 == ["dynamite 0"]
   expect search("night", "/x", large_branch).0.is_empty()
+}
+
+test "a slot may take either beat, and a word may fill just the end" {
+  large_branch = each(1, 3, 1000)
+  expect search("night", "ee", large_branch, :sung).0 == ["applied 1", "delight 0"]
+  expect search("night", "x/", large_branch, :sung, end: true).0
+    == ["applied 1", "delight 0", "ite 0", "light 0"]
+  expect search("light", "eeeeee", large_branch, :sung, end: true).0
+    == ["applied 1", "dynamite 0", "ite 0", "knight 0", "night 0"]
 }
 
 test "the same sound before the tail ends a branch, where no lead can differ" {

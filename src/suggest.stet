@@ -9,15 +9,15 @@ import ./index { Index }
 import ./packed/damage { Damaged }
 import ./packed/source { Source }
 import ./rhyme
-import ./rhythm
+import ./rhythm { Pattern }
 import ./search { Effort }
-import ./sound { Beat, Sound }
+import ./sound { Sound }
 
 pub data Request {
   spelling: Str,
   word: Size?,                        // Its number, if it's in the dictionary.
   pronunciations: List<List<Sound>>,  // A rhyme for any of these will do.
-  beats: [Beat],
+  pattern: Pattern,
   families: Families,
 }
 
@@ -82,8 +82,8 @@ fn search_each_way(
 
   claim if succeeds {
     every way in request.pronunciations {
-      any search.find(_, _, given, beats, kin) returned _ {
-        given == way and beats == request.beats and identical(kin, request.families)
+      any search.find(_, _, given, pattern, kin) returned _ {
+        given == way and pattern == request.pattern and identical(kin, request.families)
       }
     }
   }
@@ -94,7 +94,7 @@ fn search_each_way(
       packed,
       edit file,
       given,
-      request.beats,
+      request.pattern,
       request.families,
       edit effort,
       (node, sounds, swaps) => hits.add(way, node, sounds, swaps),
@@ -254,7 +254,7 @@ fn rank(take found: List<Suggestion>) -> List<Suggestion> {
 fn check(sounds: [Sound], swaps: Size, given: [Sound], request: Request) {
   claim rhymes_and_fits(sounds, swaps, given, request)
 
-  if not rhythm.fits(sounds, request.beats)
+  if not rhythm.fits(sounds, request.pattern)
       or rhyme.swaps(given, sounds, request.families) != swaps {
     panic("the search proposed a word that doesn't rhyme or doesn't fit")
   }
@@ -325,17 +325,16 @@ inline fn Suggestions.field(self, start: Size, last: u8) -> [u8] {
 // Explains an empty list. Often the pattern is at fault, since a rhyme has the beats of the tail.
 pub fn why_none(request: Request) -> Text {
   word = "\"{request.spelling}\""
-  endings =
-    request.pronunciations.filter_map(given => rhythm.of(given[try rhyme.tail_start(given)..]))
-  if endings.is_empty() {
+  tails = request.pronunciations.filter_map(given => given[try rhyme.tail_start(given)..])
+  if tails.is_empty() {
     return "{word} has no stressed vowel, so nothing rhymes with it"
   }
 
-  if endings.any(ending => request.beats.ends_with(ending)) {
-    return "no rhyme for {word} fits {rhythm.show(request.beats)}"
+  if tails.any(tail => request.pattern.left_before(tail) is not none) {
+    return "no rhyme for {word} fits {request.pattern}"
   }
 
-  shown = Set.of(endings.map(ending => rhythm.show(ending))).keys()
+  shown = Set.of(tails.map(tail => rhythm.show(rhythm.of(tail)))).keys()
   "to rhyme with {word}, the pattern has to end in {shown.join(" or ")}"
 }
 
@@ -343,7 +342,7 @@ pub fn why_none(request: Request) -> Text {
 spec fn rhymes_and_fits(sounds: [Sound], swaps: Size, given: [Sound], request: Request) -> Bool {
   opaque
 
-  sounds.filter_map(sound => sound.kind.beat) == request.beats
+  request.pattern.is_filled_by(rhythm.beats_of(sounds))
     and if swaps == 0 {
       rhyme.is_perfect(given, sounds)
     } else {

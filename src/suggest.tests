@@ -77,11 +77,11 @@ fn Suggestions.part(self, start: Size, last: u8) -> Text {
 // A dictionary's index, and the one that the plain packer makes in the first format.
 data Files { current: List<u8>, first: List<u8> }
 
-fn ask(bytes: [u8], spelling: Str, pattern: Str, kin: Str) -> (List<(Int, Text, Text)>, Effort) {
+fn ask(bytes: [u8], spelling: Str, marks: Str, kin: Str) -> (List<(Int, Text, Text)>, Effort) {
   var file = source.of(copy bytes), effort = Effort {}
   head = index.read_head(edit file)
   packed = index.open(head, file.size)
-  beats = rhythm.parse(pattern) else panic("a test's pattern is valid")
+  pattern = rhythm.parse(marks, :spoken) else panic("a test's pattern is valid")
   word = packed.find(edit file, spelling)
   request = Request {
     spelling,
@@ -91,7 +91,7 @@ fn ask(bytes: [u8], spelling: Str, pattern: Str, kin: Str) -> (List<(Int, Text, 
     } else {
       []
     },
-    beats,
+    pattern,
     families: families.parse(kin, packed.alphabet),
   }
 
@@ -257,8 +257,9 @@ fn search_all(bytes: [u8], lines: [Line]) {
   }
 
   kin = families.parse("T D N\nA E", packed.alphabet)
-  for beats in [[Beat.strong].list(), [:weak, :strong], [:strong, :weak]] {
-    request = Request { spelling: "", word: none, pronunciations, beats, families: kin }
+  for marks in ["/", "x/", "/x"] {
+    pattern = rhythm.parse(marks, :spoken) else panic("a test's pattern is valid")
+    request = Request { spelling: "", word: none, pronunciations, pattern, families: kin }
     _ = list(packed, edit file, request, edit effort)
   }
 }

@@ -1,17 +1,27 @@
 // Why the search may judge a branch by its ending alone.
 part of search
 
-spec fn is_gap(each: Gap, beats: [Beat]) -> Bool {
-  each.rhythm == rhythm.mask(beats.first_items(5)) and every kind: Kind {
-    each.left_after[Int(kind)]
-      == if kind.beat is none {
-        beats.size
-      } else if kind.beat == beats.last() {
-        beats.size - 1
-      } else {
-        misfit
-      }
-  }
+import /src/sound { Beat }
+
+spec fn is_gap(each: Gap, left: Int, pattern: Pattern) -> Bool {
+  (every beats: List<Beat> {
+    if may_fill(beats, left, pattern) { each.rhythms.has(beats) }
+  })
+    and every kind: Kind {
+      each.left_after[Int(kind)]
+        == if kind.beat is some(beat) {
+          if left > 0 and pattern.slots[left - 1].takes(beat) { left - 1 } else { misfit }
+        } else {
+          left
+        }
+    }
+}
+
+// Whether a word may begin with this rhythm, before an ending that leaves so many slots.
+spec fn may_fill(beats: [Beat], left: Int, pattern: Pattern) -> Bool {
+  beats.size <= left <= pattern.slots.size
+    and (beats.size == left or pattern.is_end_enough)
+    and every at, beat in beats { pattern.slots[left - beats.size + at].takes(beat) }
 }
 
 // These two compare an ending with as much of the given tail as it reaches.
@@ -33,7 +43,7 @@ spec fn Goal.is_echo(self, ending: [Sound]) -> Bool {
     and @swaps_nothing(ending)
     and @name_before == ending[0].name
     and (ending[0].kind != :consonant
-      or (rhythm.beats_of(ending).size < @beats.size and not @opens_with_cluster))
+      or not (@pattern.is_filled_by(rhythm.beats_of(ending)) or @opens_with_cluster))
 }
 
 spec fn Goal.has_other_head(self, sounds: [Sound]) -> Bool {
@@ -42,13 +52,12 @@ spec fn Goal.has_other_head(self, sounds: [Sound]) -> Bool {
 }
 
 spec fn Goal.may_end_with(self, ending: [Sound]) -> Bool {
-  beats = rhythm.beats_of(ending)
-  @beats.last_items(beats.size) == beats and @is_like_tail(ending) and not @is_echo(ending)
+  @pattern.may_end_in(rhythm.beats_of(ending)) and @is_like_tail(ending) and not @is_echo(ending)
 }
 
 spec fn Goal.is_step(self, step: Step, ending: [Sound]) -> Bool {
-  step.beats_left <= @beats.size
-    and rhythm.beats_of(ending) == @beats[step.beats_left..]
+  step.beats_left == @pattern.slots.size - rhythm.beats_of(ending).size
+    and @pattern.may_end_in(rhythm.beats_of(ending))
     and @is_like_tail(ending)
     and (step.swaps == 0) == @swaps_nothing(ending)
 }
@@ -72,7 +81,7 @@ proof fn wrong_ending_is_hopeless(goal: Goal, ending: [Sound], rhythms: Mask) {
 }
 
 proof fn missing_rhythm_is_hopeless(goal: Goal, step: Step, ending: [Sound], rhythms: Mask) {
-  require goal.is_step(step, ending), not rhythms.has(goal.beats[..step.beats_left])
+  require goal.is_step(step, ending), not rhythms.overlaps(goal.gaps[step.beats_left].rhythms)
 
   claim goal.is_hopeless(ending, rhythms)
 }
@@ -81,7 +90,7 @@ proof fn when_an_ending_is_wanted(goal: Goal, step: Step, ending: [Sound]) {
   require goal.is_step(step, ending)
 
   claim goal.wants(ending)
-    == (step.beats_left == 0
+    == (goal.pattern.may_leave(step.beats_left)
       and ending.size >= goal.tail_size
       and (step.swaps > 0 or goal.has_other_head(ending)))
 
