@@ -7,20 +7,28 @@ import ./index { Index }
 import ./packed/source { Source }
 import ./rhyme
 import ./rhythm { Mask, Pattern }
+import ./singing
 import ./sound { Kind, Name, Sound }
 
 // How many nodes were visited, and at how many of those a mask ruled out the whole branch.
 pub data Effort { visited: Int = 0, skipped: Int = 0 }
 
 // A node on the way down from the root. Its ending fills all of the pattern but its first
-// `beats_left` syllables.
-data Step { swaps: Size, beats_left: Size }
+// `beats_left` syllables. If its only vowel is a 0 that's bent, it's owed another 0 before that.
+data Step { swaps: Size, beats_left: Size, is_owed: Bool = false }
 
 // What may come before an ending that leaves some number of syllables to fill. `left_after` has
-// that number after each kind of sound, or `misfit`.
+// that number after each kind of sound as it's sung, or `misfit`. The rhythms are as a dictionary
+// has them, before any bends.
 data Gap { rhythms: Mask, left_after: [Int; 4] }
 
 const misfit = -1
+
+// Whether a vowel may be bent, for all that's known when this many syllables are left.
+inline fn may_bend_at(left: Size, kind: Kind, pattern: Pattern) -> Bool {
+  pattern.style == :sung
+    and (kind == :secondary or (kind == :unstressed and left == pattern.slots.size))
+}
 
 // Returns a gap for each number of syllables that may be left.
 fn gaps(pattern: Pattern) -> List<Gap> {
@@ -36,6 +44,9 @@ fn gaps(pattern: Pattern) -> List<Gap> {
         left_after[Int(kind)] = left
       } else if left > 0 and kind.beat is some(beat) and pattern.slots[left - 1].takes(beat) {
         left_after[Int(kind)] = left - 1
+      }
+
+      if left > 0 and (left_after[Int(kind)] == left - 1 or may_bend_at(left, kind, pattern)) {
         rhythms = rhythms.union(found[left - 1].rhythms.followed_by(kind))
       }
     }
@@ -48,7 +59,7 @@ fn gaps(pattern: Pattern) -> List<Gap> {
 
 // What one search is looking for.
 type Goal {
-  given: [Sound],
+  given: [Sound],  // As it's sung.
   pattern: read Pattern,
   kin: read Families,
   tail_size: Size,
@@ -64,25 +75,44 @@ type Goal {
   claim @gaps.size == @pattern.slots.size + 1
   claim every left, each in @gaps { is_gap(each, left, @pattern) }
 
+// Bends a vowel only if the tail or the pattern calls for that. So a search follows just one way to
+// sing each word, and it's the one with the fewest bends.
+inline fn Goal.sing(self, from: Step, depth: Size, heard: Sound) -> Sound {
+  if not may_bend_at(from.beats_left, heard.kind, @pattern) { return heard }
+  is_wrong = if depth <= @tail_size {
+    heard.kind.beat != @given[@given.size - depth].kind.beat
+  } else {
+    @gaps[from.beats_left].left_after[Int(heard.kind)] == misfit
+  }
+
+  if is_wrong { singing.bent(heard) } else { heard }
+}
+
 // Goes down to the node whose sounds are `ending`. Returns none if nothing that's wanted ends so.
 inline fn Goal.step(
   self,
   from: Step,
   depth: Size,
   heard: Sound,
+  sung: Sound,
   ending: ProofOnly<List<Sound>>,
 ) -> Step? {
-  proved require ending.size == depth, ending.first() == heard, @is_step(from, ending[1..])
+  proved require ending.size == depth, ending.first() == sung, @is_step(from, ending[1..])
 
   claim if result is some(step) { @is_step(step, ending) } else { not @may_end_with(ending) }
 
-  proof beats_of_both([heard], ending[1..])
-  left = @gaps[from.beats_left].left_after[Int(heard.kind)]
+  proof beats_of_both([sung], ending[1..])
+  left = @gaps[from.beats_left].left_after[Int(sung.kind)]
   if left == misfit { return none }
   var step = Step { ..from, beats_left: left }
 
+  if @pattern.style == :sung and heard.kind != :consonant {
+    if from.is_owed and heard.kind != :unstressed { return none }
+    step.is_owed = heard.kind == :unstressed and sung != heard
+  }
+
   if depth <= @tail_size {
-    match rhyme.likeness(@given[@given.size - depth], heard, @kin) {
+    match rhyme.likeness(@given[@given.size - depth], sung, @kin) {
       :same => {}
       :related => step.swaps += 1
       :unlike => return none
@@ -103,12 +133,15 @@ inline fn Goal.begins_differently(self, sounds: [Sound]) -> Bool {
   rhyme.begin_differently(@given[..@given.size - @tail_size], sounds[..sounds.size - @tail_size])
 }
 
-// The way down to the last node that was entered. Its sounds are the last `depth` of `ending`.
-type Trail { goal: Goal, depth: Size = 0, path: List<Step>, ending: List<Sound> }
-  claim @depth < @path.size and @path.size == @ending.size
-  claim every depth in 0..=@depth { @goal.is_step(@path[depth], @ending[@ending.size - depth..]) }
+// The way down to the last node that was entered. Its sounds are the last `depth` of `ending`, and
+// `sung` has them as they're sung.
+type Trail { goal: Goal, depth: Size = 0, path: List<Step>, ending: List<Sound>, sung: List<Sound> }
+  claim @depth < @path.size and @path.size == @ending.size and @path.size == @sung.size
+  claim every depth in 0..=@depth { @goal.is_step(@path[depth], @sung[@sung.size - depth..]) }
 
 inline fn Trail.sounds(self) -> [Sound] { @ending[@ending.size - @depth..] }
+
+inline fn Trail.way(self) -> [Sound] { @sung[@sung.size - @depth..] }
 
 type Verdict = hopeless | on_the_way | hit
 
@@ -134,10 +167,11 @@ inline fn Trail.enter(edit self, node: Branch, heard: Sound, edit effort: Effort
   }
 
   depth = node.depth
-  var step = @path[0]
+  var step = @path[0], sung = heard
   if depth > 0 {
     prove sounds[1..] == @ending[@ending.size - (depth - 1)..]
-    step = @goal.step(@path[depth - 1], depth, heard, proof_only(sounds)) else {
+    sung = @goal.sing(@path[depth - 1], depth, heard)
+    step = @goal.step(@path[depth - 1], depth, heard, sung, proof_only(sounds)) else {
       proof wrong_ending_is_hopeless(@goal, sounds, node.rhythms)
       return :hopeless
     }
@@ -151,15 +185,20 @@ inline fn Trail.enter(edit self, node: Branch, heard: Sound, edit effort: Effort
     return :hopeless
   }
 
-  if depth == @path.size { (@path, @ending) = (@path.repeat(2), @ending.repeat(2)) }
+  if depth == @path.size {
+    (@path, @ending, @sung) = (@path.repeat(2), @ending.repeat(2), @sung.repeat(2))
+  }
+
   (@depth, @path[depth]) = (depth, step)
-  if depth > 0 { @ending[@ending.size - depth] = heard }
+  if depth > 0 {
+    (@ending[@ending.size - depth], @sung[@sung.size - depth]) = (heard, sung)
+  }
 
   proof when_an_ending_is_wanted(@goal, step, sounds)
   if (node.entry_count > 0)
       & @goal.pattern.may_leave(step.beats_left)
       & (depth >= @goal.tail_size) {
-    if step.swaps > 0 or @goal.begins_differently(@sounds()) { return :hit }
+    if not step.is_owed and (step.swaps > 0 or @goal.begins_differently(@sounds())) { return :hit }
   }
 
   :on_the_way
@@ -184,10 +223,12 @@ fn Trail.new(given: [Sound], pattern: Pattern, kin: Families) -> Trail? {
   }
 
   root = Step { swaps: 0, beats_left: pattern.slots.size }
-  Trail { goal, path: List.filled(32, root), ending: List.filled(32, given[start]) }
+  blank = List.filled(32, given[start])
+  Trail { goal, path: List.filled(32, root), ending: blank, sung: blank }
 }
 
-// Calls `found` with each node whose entries fit, its sounds, and how many of those are swapped.
+// Calls `found` with each node whose entries fit, its sounds, the way to sing them, and how many
+// of them are swapped.
 pub fn find(
   packed: Index,
   edit file: Source,
@@ -195,22 +236,33 @@ pub fn find(
   pattern: Pattern,
   kin: Families,
   edit effort: Effort,
-  found: fn(Branch, [Sound], Size),
+  found: fn(Branch, [Sound], [Sound], Size),
 ) {
   var trail = Trail.new(given, pattern, kin) else return
   packed.walk(edit file, node => {
     verdict = trail.enter(node, packed.alphabet.sounds[node.label], edit effort)
-    if verdict == :hit { found(node, trail.sounds(), trail.path[node.depth].swaps) }
+    if verdict == :hit {
+      found(node, trail.sounds(), trail.way(), trail.path[node.depth].swaps)
+    }
+
     verdict != :hopeless
   })
 }
 
-// A pronunciation is wanted if it fits the pattern and rhymes.
+// A pronunciation is wanted if one and the same way to sing it fits the pattern and rhymes.
 spec fn Goal.wants(self, sounds: [Sound]) -> Bool {
   opaque
 
-  @pattern.is_filled_by(rhythm.beats_of(sounds))
-    and (rhyme.is_perfect(@given, sounds) or rhyme.is_near(@given, sounds, @kin))
+  any way: List<Sound> {
+    singing.is_way(sounds, way, @pattern.style) and @accepts(way)
+  }
+}
+
+spec fn Goal.accepts(self, way: [Sound]) -> Bool {
+  opaque
+
+  @pattern.is_filled_by(rhythm.beats_of(way))
+    and (rhyme.is_perfect(@given, way) or rhyme.is_near(@given, way, @kin))
 }
 
 // Nothing is wanted that has this ending, after one of these rhythms.

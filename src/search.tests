@@ -12,14 +12,25 @@ const sample = """
   lighter L AY1 T ER0
   """
 
+const bendable = """
+  go G OW1
+  plato P L EY1 T OW0
+  potato P AH0 T EY1 T OW2
+  radio R EY1 D IY0 OW0
+  buffalo B AH1 F AH2 L OW0
+  oh OW0
+  although AO2 L DH OW1
+  """
+
 fn search(
   given: Str,
   marks: Str,
   large_branch: Size,
   style: Style = :spoken,
   end: Bool = false,
+  words: Str = sample,
 ) -> (List<Text>, Effort) {
-  var file = source.of(index.pack(parser.parse(sample), large_branch).file)
+  var file = source.of(index.pack(parser.parse(words), large_branch).file)
   head = index.read_head(edit file)
   packed = index.open(head, file.size)
   pattern = rhythm.parse(marks, style, end) else panic("a test's pattern is valid")
@@ -28,7 +39,7 @@ fn search(
   kin = families.parse("T D", packed.alphabet)
   number = packed.find(edit file, given) else panic("a test's word is in the sample")
   sounds = packed.pronunciations(edit file, number)
-  find(packed, edit file, sounds[0], pattern, kin, edit effort, (node, _, swaps) => {
+  find(packed, edit file, sounds[0], pattern, kin, edit effort, (node, _, _, swaps) => {
     for at in 0..node.entry_count { found.push((node.first_entry + at, swaps)) }
   })
 
@@ -59,6 +70,30 @@ test "a slot may take either beat, and a word may fill just the end" {
     == ["applied 1", "delight 0", "ite 0", "light 0"]
   expect search("light", "eeeeee", large_branch, :sung, end: true).0
     == ["applied 1", "dynamite 0", "ite 0", "knight 0", "night 0"]
+}
+
+test "a vowel is bent where the rhyme or the pattern calls for it" {
+  large_branch = each(1, 3, 1000)
+  for (given, marks, hits) in [
+    ("plato", "x/x", "potato 0"),
+    ("go", "x//", "potato 0"),
+    ("go", "x/", "although 0"),
+    ("go", "/x/", "radio 0"),
+    ("go", "//", "although 0"),
+    ("go", "///", ""),
+    ("go", "/", ""),
+  ] {
+    expect search(given, marks, large_branch, :sung, words: bendable).0.join(", ") == hits
+  }
+
+  expect search("go", "eee", large_branch, :sung, end: true, words: bendable).0
+    == ["although 0", "potato 0", "radio 0"]
+}
+
+test "masks skip branches that no bend could help" {
+  // No word has four syllables, which the root knows.
+  expect search("go", "eeee", 1, :sung, words: bendable).1 == Effort { visited: 1, skipped: 1 }
+  expect search("night", "e//", 1, :sung).1.visited < search("night", "e//", 1000, :sung).1.visited
 }
 
 test "the same sound before the tail ends a branch, where no lead can differ" {

@@ -97,7 +97,7 @@ fn search_each_way(
       request.pattern,
       request.families,
       edit effort,
-      (node, sounds, swaps) => hits.add(way, node, sounds, swaps),
+      (node, sounds, _, swaps) => hits.add(way, node, sounds, swaps),
     )
   }
 
