@@ -58,11 +58,27 @@ pub Pattern is Shown {
   fn text(self) -> Text { @slots.map(slot => slot.mark).join("") }
 }
 
-pub fn show(beats: [Beat]) -> Text {
-  beats.map(beat => if beat == :strong { "/" } else { "x" }).join("")
+pub spec fn marks_of(sounds: [Sound]) -> List<u8> {
+  claim not result.has('\n')
+
+  beats_of(sounds).map(beat => if beat == :strong { u8('/') } else { u8('x') })
 }
 
-pub fn of(sounds: [Sound]) -> List<Beat> { sounds.filter_map(sound => sound.kind.beat) }
+// Adds a mark for each vowel's beat.
+pub fn write(edit out: List<u8>, sounds: [Sound]) {
+  claim out == old out + marks_of(sounds)
+
+  for sound in sounds {
+    beat = sound.kind.beat else continue
+    out.push(if beat == :strong { '/' } else { 'x' })
+  }
+}
+
+pub fn show(sounds: [Sound]) -> Text {
+  var out = List<u8>()
+  write(edit out, sounds)
+  out.utf8_lossy()
+}
 
 pub spec fn beats_of(sounds: [Sound]) -> List<Beat> { sounds.filter_map(sound => sound.kind.beat) }
 
@@ -95,12 +111,6 @@ pub fn Pattern.left_before(self, sounds: [Sound]) -> Size? {
 
 // Whether a word may begin with this many slots left before it.
 pub inline fn Pattern.may_leave(self, left: Size) -> Bool { (left == 0) | @is_end_enough }
-
-pub fn fits(sounds: [Sound], pattern: Pattern) -> Bool {
-  claim result == pattern.is_filled_by(beats_of(sounds))
-
-  pattern.left_before(sounds) is some(left) and pattern.may_leave(left)
-}
 
 // A set of rhythms. Each rhythm of n syllables, up to four, has its own bit among the 2^n that
 // start at bit 2^n. All the longer ones share bit 0, so a mask may seem to have one of those and

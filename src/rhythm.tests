@@ -4,7 +4,7 @@ test "a pattern is written with slashes and crosses, or with digits" {
   style = each(Style.all)
   expect parse(each("x//", "011", "x1/"), style)?.slots == [Slot.weak, :strong, :strong]
   expect parse(each("", "x /", "2", "X/", "E"), style) is none
-  expect show([:weak, :strong, :strong]) == "x//"
+  expect parse("011", style) is some(pattern) and "{pattern}" == "x//"
 }
 
 test "only a pattern that's sung may have e" {
@@ -16,7 +16,9 @@ test "a word fills all of a pattern, or just its end if that's enough" {
   sounds = alphabet.of("D IH0 L AY1 T".words().list()).sounds
   for end in [false, true] {
     filled = ["x/", "e/", "ee", "//", "ex", "/", "e", "/x/", "xee", "x/e"].filter(marks => {
-      parse(marks, :sung, end) is some(pattern) and fits(sounds, pattern)
+      parse(marks, :sung, end) is some(pattern)
+        and pattern.left_before(sounds) is some(left)
+        and pattern.may_leave(left)
     })
 
     expect filled.join(" ") == if end { "x/ e/ ee /x/ xee" } else { "x/ e/ ee" }
@@ -25,7 +27,7 @@ test "a word fills all of a pattern, or just its end if that's enough" {
 
 test "each vowel is a syllable, and secondary stress is strong" {
   sounds = alphabet.of("D AY1 N AH0 M AY2 T".words().list()).sounds
-  expect show(of(sounds)) == "/x/"
+  expect show(sounds) == "/x/"
 }
 
 fn rhythms_up_to(syllables: Int) -> List<List<Beat>> {

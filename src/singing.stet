@@ -29,17 +29,20 @@ fn can_bend(sounds: [Sound], at: Size, style: Style) -> Bool {
   }
 }
 
-pub fn allows(sounds: [Sound], way: [Sound], style: Style) -> Bool {
-  claim result == is_way(sounds, way, style)
+// Counts the vowels that a way bends. Returns none if it isn't a way to sing these sounds.
+pub fn bends(sounds: [Sound], way: [Sound], style: Style) -> Size? {
+  claim (result is not none) == is_way(sounds, way, style)
+  claim if result is some(count) { count == bend_count(sounds, way) }
 
-  if way.size != sounds.size { return false }
+  if way.size != sounds.size { return none }
+  var count = 0
   for at, sound in sounds {
-    if way[at] != sound and not (way[at] == bent(sound) and can_bend(sounds, at, style)) {
-      return false
-    }
+    if way[at] == sound { continue }
+    if way[at] != bent(sound) or not can_bend(sounds, at, style) { return none }
+    count += 1
   }
 
-  true
+  count
 }
 
 // Returns each vowel that some way has as its last strong one, from the last to the first. Bending
@@ -94,6 +97,10 @@ pub spec fn is_way(sounds: [Sound], way: [Sound], style: Style) -> Bool {
   way.size == sounds.size and every at in 0..sounds.size {
     way[at] == sounds[at] or (way[at] == bent(sounds[at]) and may_bend(sounds, at, style))
   }
+}
+
+pub spec fn bend_count(sounds: [Sound], way: [Sound]) -> Int {
+  range_list(0, min(sounds.size, way.size)).count(at => way[at] != sounds[at])
 }
 
 // This vowel can be strong, and all the later ones weak.

@@ -12,11 +12,11 @@ fn all_ways(sounds: [Sound], style: Style) -> List<List<Sound>> {
     ways = ways.flat_map(way => choices.map(choice => way + [choice]))
   }
 
-  ways.filter(way => allows(sounds, way, style))
+  ways.filter(way => bends(sounds, way, style) is not none)
 }
 
 fn beats_when_sung(written: Str) -> Text {
-  all_ways(sounds_of(written), :sung).map(way => rhythm.show(rhythm.of(way))).join(" ")
+  all_ways(sounds_of(written), :sung).map(way => rhythm.show(way)).join(" ")
 }
 
 test beats_when_sung {
@@ -32,8 +32,8 @@ test beats_when_sung {
 
 test "a way has the same sounds" {
   [t, d, ow] = sounds_of("T D OW2")[..] else panic("there are three")
-  expect allows([t, ow], [t, bent(ow)], :sung)
-  expect not allows([t, ow], [d, ow], :sung) and not allows([t, ow], [t], :sung)
+  expect bends([t, ow], [t, ow], :sung) == 0 and bends([t, ow], [t, bent(ow)], :sung) == 1
+  expect bends([t, ow], [d, ow], :sung) is none and bends([t, ow], [t], :sung) is none
 }
 
 test "a spoken word bends nothing" {

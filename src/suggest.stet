@@ -11,6 +11,7 @@ import ./packed/source { Source }
 import ./rhyme
 import ./rhythm { Pattern }
 import ./search { Effort }
+import ./singing { Style }
 import ./sound { Sound }
 
 pub data Request {
@@ -21,21 +22,35 @@ pub data Request {
   families: Families,
 }
 
-// Words are numbered in the order of their spelling. A perfect rhyme swaps no sounds. `said` and
-// `spelled` are where its sounds and its spelling start in the list's text.
+// What a list is ordered by, ahead of spelling. A perfect rhyme swaps no sounds, and the word that
+// has the most syllables leaves the fewest slots unfilled.
+data Standing { swaps: Size, unfilled: Size, bends: Size }
+
+Standing is Ordered
+
+// Words are numbered in the order of their spelling. `said` and `spelled` are where its sounds and
+// its spelling start in the list's text. If it's sung, its beats follow its sounds.
 data Suggestion {
   entry: ProofOnly<Size>,
   word: Size,
   sounds: ProofOnly<List<Sound>>,
-  swaps: Size,
+  way: ProofOnly<List<Sound>>,
+  standing: Standing,
   said: Size,
   spelling: ProofOnly<List<u8>> = proof_only([]),
   spelled: Size = 0,
 }
 
-pub type Suggestions { ranked: List<Suggestion>, text: List<u8>, known: read Alphabet }
+pub type Suggestions {
+  ranked: List<Suggestion>,
+  text: List<u8>,
+  known: read Alphabet,
+  style: Style,
+}
   // The text has the very sounds and spellings that the proofs speak of.
-  claim every each in @ranked { is_said(each, @text, @known) and is_spelled(each, @text) }
+  claim every each in @ranked {
+    is_said(each, @text, @known, @style) and is_spelled(each, @text)
+  }
 
 pub fn list(
   packed: Index,
@@ -59,15 +74,18 @@ pub fn list(
   claim search_each_way.calls.size <= 1
   claim if succeeds {
     any search_each_way returned hits {
-      every hit in hits.found { is_dealt_with(hit.entry, hit.swaps, result.ranked, request) }
+      every hit in hits.found {
+        is_dealt_with(hit.entry, hit.standing, result.ranked, request)
+      }
     }
   }
 
   Hits { found, text: said, .. } = take search_each_way(packed, edit file, request, edit effort)
+  style = request.pattern.style
   var text = said
-  var kept = closest(look_up_words(found, packed, edit file, request))
+  var kept = closest(look_up_words(found, packed, edit file, request), text, style)
   spell(edit kept, packed, edit file, request, edit text)
-  Suggestions { ranked: rank(kept), text, known: packed.alphabet }
+  Suggestions { ranked: rank(kept, style), text, known: packed.alphabet, style }
 }
 
 fn search_each_way(
@@ -81,24 +99,32 @@ fn search_each_way(
   }
 
   claim if succeeds {
-    every way in request.pronunciations {
-      any search.find(_, _, given, pattern, kin) returned _ {
-        given == way and pattern == request.pattern and identical(kin, request.families)
+    every sounds in request.pronunciations, start in 0..sounds.size {
+      if singing.may_start_tail(sounds, start, request.pattern.style) {
+        any search.find(_, _, given, pattern, kin) returned _ {
+          singing.is_way(sounds, given, pattern.style)
+            and rhyme.starts_tail(given, start)
+            and pattern == request.pattern
+            and identical(kin, request.families)
+        }
       }
     }
   }
 
   var hits = Hits { request, known: packed.alphabet }
-  for way, given in request.pronunciations {
-    search.find(
-      packed,
-      edit file,
-      given,
-      request.pattern,
-      request.families,
-      edit effort,
-      (node, sounds, _, swaps) => hits.add(way, node, sounds, swaps),
-    )
+  for own in request.pronunciations {
+    for start in singing.tail_starts(own, request.pattern.style) {
+      given = singing.with_tail_at(own, start)
+      search.find(
+        packed,
+        edit file,
+        given,
+        request.pattern,
+        request.families,
+        edit effort,
+        (node, sounds, way, swaps) => hits.add(given, node, sounds, way, swaps),
+      )
+    }
   }
 
   hits
@@ -112,43 +138,62 @@ type Hits {
   found: List<Suggestion> = [],
   text: List<u8> = [],
 }
-  claim every each in @found { answers(each.sounds, each.swaps, @request) }
-  claim every each in @found { is_said(each, @text, @known) and each.word == each.entry }
+  claim every each in @found { answers(each.sounds, each.way, each.standing, @request) }
+  claim every each in @found {
+    is_said(each, @text, @known, @request.pattern.style) and each.word == each.entry
+  }
 
-fn Hits.add(edit self, way: Size, node: Branch, sounds: [Sound], swaps: Size) {
+fn Hits.add(edit self, given: [Sound], node: Branch, sounds: [Sound], way: [Sound], swaps: Size) {
+  proved require is_own_way(given, @request)
+
   claim @found.size == old @found.size + node.entry_count
   claim every at, was in old @found { identical(@found[at], was) }
   claim every at in old @found.size..@found.size {
     each = @found[at]
     each.entry == node.first_entry + at - old @found.size
-      and each.swaps == swaps
+      and each.standing.swaps == swaps
       and each.sounds == sounds
+      and each.way == way
   }
 
-  check(sounds, swaps, @request.pronunciations[way], @request)
-  said = add_sounds(edit @text, sounds, @known)
+  standing = check(sounds, way, swaps, given, @request)
+  said = add_sounds(edit @text, sounds, way, @known, @request.pattern.style)
   for at in 0..node.entry_count {
     entry: Size = node.first_entry + at
     @found.push(Suggestion {
       entry: proof_only(entry),
       word: entry,
       sounds: proof_only(sounds),
-      swaps,
+      way: proof_only(way),
+      standing,
       said,
     })
   }
 }
 
 // Returns where they start.
-fn add_sounds(edit text: List<u8>, sounds: [Sound], known: Alphabet) -> Size {
+fn add_sounds(
+  edit text: List<u8>,
+  sounds: [Sound],
+  way: [Sound],
+  known: Alphabet,
+  style: Style,
+) -> Size {
   require not sounds.is_empty()
 
   claim (old text).is_prefix_of(text)
-  claim has_field(text, result, shown(sounds, known), '\n')
+  claim has_field(text, result, shown(sounds, way, known, style), '\n')
 
   start = text.size
   known.write(edit text, sounds)
-  text[text.size - 1] = '\n'
+  if style == :sung {
+    text[text.size - 1] = '\t'
+    rhythm.write(edit text, way)
+    text.push('\n')
+  } else {
+    text[text.size - 1] = '\n'
+  }
+
   start
 }
 
@@ -172,7 +217,7 @@ fn look_up_words(
   }
 
   claim if succeeds {
-    every was in old found { is_dealt_with(was.entry, was.swaps, result, request) }
+    every was in old found { is_dealt_with(was.entry, was.standing, result, request) }
   }
 
   var count = 0
@@ -181,7 +226,7 @@ fn look_up_words(
 
     // No hit so far has been lost.
     invariant every was in (old found)[..at] {
-      is_dealt_with(was.entry, was.swaps, found[..count], request)
+      is_dealt_with(was.entry, was.standing, found[..count], request)
     }
 
     word = packed.word_of(edit file, found[at].word)
@@ -241,32 +286,41 @@ fn spell(
   if text.utf8() is none { fail Damaged {} }
 }
 
-// The fewest swaps come first, and ties stay in order of spelling.
-fn rank(take found: List<Suggestion>) -> List<Suggestion> {
-  claim if has_rising_spellings(old found) { is_ranked(result) }
+// Sorts by standing, and ties stay in order of spelling. Spoken words differ only in their swaps.
+fn rank(take found: List<Suggestion>, style: Style) -> List<Suggestion> {
+  claim if has_rising_spellings(old found) { is_ranked(result, style) }
   claim is_permutation(result, old found)
   claim are_among(result, old found) and are_among(old found, result)
 
-  found.sort_by_int(each => each.swaps)
+  if style == :sung {
+    found.sort_by_int(each => each.standing.bends)
+    found.sort_by_int(each => each.standing.unfilled)
+  }
+
+  found.sort_by_int(each => each.standing.swaps)
   found
 }
 
-fn check(sounds: [Sound], swaps: Size, given: [Sound], request: Request) {
-  claim rhymes_and_fits(sounds, swaps, given, request)
+fn check(sounds: [Sound], way: [Sound], swaps: Size, given: [Sound], request: Request) -> Standing {
+  claim result.swaps == swaps and rhymes_and_fits(sounds, way, result, given, request)
 
-  if not rhythm.fits(sounds, request.pattern)
-      or rhyme.swaps(given, sounds, request.families) != swaps {
-    panic("the search proposed a word that doesn't rhyme or doesn't fit")
+  if singing.bends(sounds, way, request.pattern.style) is some(bends)
+      and request.pattern.left_before(way) is some(unfilled)
+      and request.pattern.may_leave(unfilled)
+      and rhyme.swaps(given, way, request.families) == swaps {
+    return Standing { swaps, unfilled, bends }
   }
+
+  panic("the search proposed a word that doesn't rhyme or doesn't fit")
 }
 
-// Keeps the first of each word's closest rhymes, in order of spelling.
-fn closest(take found: List<Suggestion>) -> List<Suggestion> {
+// Keeps each word's closest rhyme, in order of spelling.
+fn closest(take found: List<Suggestion>, text: [u8], style: Style) -> List<Suggestion> {
   claim has_rising_words(result)
   claim are_among(result, old found)
 
   claim every each in old found {
-    any kept in result { kept.word == each.word and kept.swaps <= each.swaps }
+    any kept in result { kept.word == each.word and kept.standing <= each.standing }
   }
 
   found.sort_by_int(each => each.word)
@@ -279,14 +333,14 @@ fn closest(take found: List<Suggestion>) -> List<Suggestion> {
     invariant every k in 0..count, later in at..found.size { found[k].word <= sorted[later].word }
     invariant every done in 0..at {
       any k in 0..count {
-        found[k].word == sorted[done].word and found[k].swaps <= sorted[done].swaps
+        found[k].word == sorted[done].word and found[k].standing <= sorted[done].standing
       }
     }
 
     if count == 0 or found[count - 1].word != found[at].word {
       found[count] = found[at]
       count += 1
-    } else if found[at].swaps < found[count - 1].swaps {
+    } else if is_closer(found[at], found[count - 1], text, style) {
       found[count - 1] = found[at]
     }
   }
@@ -295,14 +349,23 @@ fn closest(take found: List<Suggestion>) -> List<Suggestion> {
   found
 }
 
+// Takes two hits for one word. If they tie, `sing` goes by their lines' bytes, which can only
+// differ from the sounds on, and `find` keeps the one that it found first.
+inline fn is_closer(a: Suggestion, b: Suggestion, text: [u8], style: Style) -> Bool {
+  if a.standing != b.standing { return a.standing < b.standing }
+  style == :sung and field(text, a.said, '\n') < field(text, b.said, '\n')
+}
+
 pub fn Suggestions.count(self) -> Size { @ranked.size }
 
 // The list, as the user should see it.
-pub spec fn Suggestions.lines(self) -> List<List<u8>> { @ranked.map(each => line(each, @known)) }
+pub spec fn Suggestions.lines(self) -> List<List<u8>> {
+  @ranked.map(each => line(each, @known, @style))
+}
 
-spec fn line(each: Suggestion, known: Alphabet) -> List<u8> {
-  kind = if each.swaps == 0 { "perfect" } else { "near" }
-  kind.bytes + ['\t'] + each.spelling + ['\t'] + shown(each.sounds, known) + ['\n']
+spec fn line(each: Suggestion, known: Alphabet, style: Style) -> List<u8> {
+  kind = if each.standing.swaps == 0 { "perfect" } else { "near" }
+  kind.bytes + ['\t'] + each.spelling + ['\t'] + shown(each.sounds, each.way, known, style) + ['\n']
 }
 
 pub inline fn Suggestions.write_line(self, at: Size, edit out: List<u8>) {
@@ -312,59 +375,85 @@ pub inline fn Suggestions.write_line(self, at: Size, edit out: List<u8>) {
 
   // Reading up to a field's end gives just that field.
   proof reads_field(@text, each.spelled, each.spelling, '\t')
-  proof reads_field(@text, each.said, shown(each.sounds, @known), '\n')
-  if each.swaps == 0 { out.extend("perfect\t") } else { out.extend("near\t") }
-  out.extend(@field(each.spelled, '\t'))
-  out.extend(@field(each.said, '\n'))
+  proof reads_field(@text, each.said, shown(each.sounds, each.way, @known, @style), '\n')
+  if each.standing.swaps == 0 { out.extend("perfect\t") } else { out.extend("near\t") }
+  out.extend(field(@text, each.spelled, '\t'))
+  out.extend(field(@text, each.said, '\n'))
 }
 
-inline fn Suggestions.field(self, start: Size, last: u8) -> [u8] {
-  @text[start..start + @text[start..].find_or_end(last) + 1]
+inline fn field(text: [u8], start: Size, last: u8) -> [u8] {
+  text[start..start + text[start..].find_or_end(last) + 1]
 }
 
 // Explains an empty list. Often the pattern is at fault, since a rhyme has the beats of the tail.
 pub fn why_none(request: Request) -> Text {
   word = "\"{request.spelling}\""
-  tails = request.pronunciations.filter_map(given => given[try rhyme.tail_start(given)..])
-  if tails.is_empty() {
+  var endings = Set<Text>()
+  for own in request.pronunciations {
+    for start in singing.tail_starts(own, request.pattern.style) {
+      given = singing.with_tail_at(own, start)
+      if request.pattern.left_before(given[start..]) is not none {
+        return "no rhyme for {word} fits {request.pattern}"
+      }
+
+      endings.add(rhythm.show(given[start..]))
+    }
+  }
+
+  if endings.is_empty() {
     return "{word} has no stressed vowel, so nothing rhymes with it"
   }
 
-  if tails.any(tail => request.pattern.left_before(tail) is not none) {
-    return "no rhyme for {word} fits {request.pattern}"
-  }
-
-  shown = Set.of(tails.map(tail => rhythm.show(rhythm.of(tail)))).keys()
-  "to rhyme with {word}, the pattern has to end in {shown.join(" or ")}"
+  "to rhyme with {word}, the pattern has to end in {endings.keys().join(" or ")}"
 }
 
-// One and the same pronunciation fits the rhythm, and is the kind of rhyme that it's said to be.
-spec fn rhymes_and_fits(sounds: [Sound], swaps: Size, given: [Sound], request: Request) -> Bool {
+// One and the same way to sing the sounds fits the pattern, is the kind of rhyme that it's said to
+// be, and has the syllables and bends that it's ranked by.
+spec fn rhymes_and_fits(
+  sounds: [Sound],
+  way: [Sound],
+  standing: Standing,
+  given: [Sound],
+  request: Request,
+) -> Bool {
   opaque
 
-  request.pattern.is_filled_by(rhythm.beats_of(sounds))
-    and if swaps == 0 {
-      rhyme.is_perfect(given, sounds)
+  singing.is_way(sounds, way, request.pattern.style)
+    and request.pattern.is_filled_by(rhythm.beats_of(way))
+    and standing.unfilled == request.pattern.slots.size - rhythm.beats_of(way).size
+    and standing.bends == singing.bend_count(sounds, way)
+    and if standing.swaps == 0 {
+      rhyme.is_perfect(given, way)
     } else {
-      rhyme.is_near(given, sounds, request.families)
+      rhyme.is_near(given, way, request.families)
     }
 }
 
-spec fn answers(sounds: [Sound], swaps: Size, request: Request) -> Bool {
+// Whether it's a way to sing the word that's being rhymed.
+spec fn is_own_way(given: [Sound], request: Request) -> Bool {
+  any own in request.pronunciations { singing.is_way(own, given, request.pattern.style) }
+}
+
+spec fn answers(sounds: [Sound], way: [Sound], standing: Standing, request: Request) -> Bool {
   opaque
 
-  any given in request.pronunciations { rhymes_and_fits(sounds, swaps, given, request) }
+  any given: List<Sound> {
+    is_own_way(given, request) and rhymes_and_fits(sounds, way, standing, given, request)
+  }
 }
 
 // Each line is just one line, and rhymes and fits. None is the word that's being rhymed, and
 // they're in order.
 pub spec fn Suggestions.is_answer_to(self, request: Request, known: Alphabet) -> Bool {
-  identical(@known, known) and is_ranked(@ranked) and every each in @ranked {
-    each.word != request.word
-      and each.spelling != request.spelling.bytes
-      and not (each.spelling + shown(each.sounds, known)).has('\n')
-      and answers(each.sounds, each.swaps, request)
-  }
+  identical(@known, known)
+    and @style == request.pattern.style
+    and is_ranked(@ranked, @style)
+    and every each in @ranked {
+      each.word != request.word
+        and each.spelling != request.spelling.bytes
+        and not (each.spelling + shown(each.sounds, each.way, known, @style)).has('\n')
+        and answers(each.sounds, each.way, each.standing, request)
+    }
 }
 
 spec fn are_hits(listed: [Suggestion], hits: [Suggestion]) -> Bool {
@@ -383,11 +472,17 @@ spec fn was_spelled(each: Suggestion) -> Bool {
   }
 }
 
-// The entry's word is the one that's being rhymed, or is listed with no more swaps than this.
-spec fn is_dealt_with(entry: Int, swaps: Int, listed: [Suggestion], request: Request) -> Bool {
+// The entry's word is the one that's being rhymed, or is listed with a standing that's no worse.
+spec fn is_dealt_with(
+  entry: Int,
+  standing: Standing,
+  listed: [Suggestion],
+  request: Request,
+) -> Bool {
   any Index.word_of(_, _, asked) returned word {
     asked == entry
-      and (word == request.word or any each in listed { each.word == word and each.swaps <= swaps })
+      and (word == request.word
+        or any each in listed { each.word == word and each.standing <= standing })
   }
 }
 
@@ -398,14 +493,15 @@ spec fn has_field(text: [u8], start: Int, field: [u8], last: u8) -> Bool {
   appears_at(text, field + [last], start) and not field.has(last)
 }
 
-// The sounds, with spaces between them.
-spec fn shown(sounds: [Sound], known: Alphabet) -> [u8] {
+// The sounds, with spaces between them, and then their beats if they're sung.
+spec fn shown(sounds: [Sound], way: [Sound], known: Alphabet, style: Style) -> [u8] {
   spoken = known.spoken(sounds)
-  spoken[..max(spoken.size - 1, 0)]
+  said = spoken[..max(spoken.size - 1, 0)]
+  if style == :sung { said + ['\t'] + rhythm.marks_of(way) } else { said }
 }
 
-spec fn is_said(each: Suggestion, text: [u8], known: Alphabet) -> Bool {
-  has_field(text, each.said, shown(each.sounds, known), '\n')
+spec fn is_said(each: Suggestion, text: [u8], known: Alphabet, style: Style) -> Bool {
+  has_field(text, each.said, shown(each.sounds, each.way, known, style), '\n')
 }
 
 spec fn is_spelled(each: Suggestion, text: [u8]) -> Bool {
@@ -413,13 +509,22 @@ spec fn is_spelled(each: Suggestion, text: [u8]) -> Bool {
 }
 
 spec fn is_same_rhyme(a: Suggestion, b: Suggestion) -> Bool {
-  a.entry == b.entry and a.swaps == b.swaps and a.said == b.said and identical(a.sounds, b.sounds)
+  a.entry == b.entry
+    and a.standing == b.standing
+    and a.said == b.said
+    and identical(a.sounds, b.sounds)
+    and identical(a.way, b.way)
 }
 
-// Perfect rhymes come before near ones, and no word appears twice.
-spec fn is_ranked(suggestions: [Suggestion]) -> Bool {
+// Perfect rhymes come before near ones, and no word appears twice. Sung ones are in the whole
+// order.
+spec fn is_ranked(suggestions: [Suggestion], style: Style) -> Bool {
   every later in 0..suggestions.size, earlier in 0..later {
-    suggestions[earlier].swaps <= suggestions[later].swaps
-      and suggestions[earlier].spelling != suggestions[later].spelling
+    (a, b) = (suggestions[earlier], suggestions[later])
+    a.standing.swaps <= b.standing.swaps
+      and a.spelling != b.spelling
+      and if style == :sung {
+        a.standing < b.standing or (a.standing == b.standing and a.spelling < b.spelling)
+      }
   }
 }

@@ -71,17 +71,24 @@ fn plain_hits(
 }
 
 fn Suggestions.part(self, start: Size, last: u8) -> Text {
-  @field(start, last).trim_end().utf8_lossy()
+  field(@text, start, last).trim_end().utf8_lossy()
 }
 
 // A dictionary's index, and the one that the plain packer makes in the first format.
 data Files { current: List<u8>, first: List<u8> }
 
-fn ask(bytes: [u8], spelling: Str, marks: Str, kin: Str) -> (List<(Int, Text, Text)>, Effort) {
+fn ask(
+  bytes: [u8],
+  spelling: Str,
+  marks: Str,
+  kin: Str,
+  style: Style = :spoken,
+  end: Bool = false,
+) -> (List<(Int, Text, Text)>, Effort) {
   var file = source.of(copy bytes), effort = Effort {}
   head = index.read_head(edit file)
   packed = index.open(head, file.size)
-  pattern = rhythm.parse(marks, :spoken) else panic("a test's pattern is valid")
+  pattern = rhythm.parse(marks, style, end) else panic("a test's pattern is valid")
   word = packed.find(edit file, spelling)
   request = Request {
     spelling,
@@ -99,7 +106,11 @@ fn ask(bytes: [u8], spelling: Str, marks: Str, kin: Str) -> (List<(Int, Text, Te
   file.finish()
   (
     found.ranked.map(
-      each => (Int(each.swaps), found.part(each.spelled, '\t'), found.part(each.said, '\n'))
+      each => (
+        Int(each.standing.swaps),
+        found.part(each.spelled, '\t'),
+        found.part(each.said, '\n'),
+      )
     ),
     effort,
   )
@@ -218,6 +229,124 @@ test "one pronunciation has to both rhyme and fit" {
   expect compare(files, lines, "bed", "x/", []) == 0
 }
 
+// The plain model of `sing`, which tries every way to sing both words.
+
+// Each way has 1 after its strong vowels and 0 after its weak ones, and comes with its bends.
+fn plain_ways(sounds: [Text]) -> List<(List<Text>, Int)> {
+  vowels = sounds.filter(written => mark_of(written) != "")
+  var ways: List<(List<Text>, Int)> = [([], 0)], passed = 0
+  for written in sounds {
+    (weak, strong) = ("{name_of(written)}0", "{name_of(written)}1")
+    passed += Int(mark_of(written) != "")
+    var choices: List<(Text, Int)> = [(written, 0)]
+    if written.ends_with("2") { choices = [(strong, 0), (weak, 1)] }
+    if written == weak and passed == vowels.size > 1 and vowels[passed - 2].ends_with("0") {
+      choices.push((strong, 1))
+    }
+
+    ways = ways.flat_map(way => choices.map(choice => (way.0 + [choice.0], way.1 + choice.1)))
+  }
+
+  ways
+}
+
+fn plain_fits(beats: Str, pattern: Str, end: Bool) -> Bool {
+  if beats.size > pattern.size or (beats.size < pattern.size and not end) { return false }
+  for at, mark in pattern.last_bytes(beats.size).bytes {
+    if mark != 'e' and mark != beats[at] { return false }
+  }
+
+  true
+}
+
+fn plain_sing(
+  lines: [Line],
+  word: Str,
+  pattern: Str,
+  kin: [List<Text>],
+  end: Bool,
+) -> List<(Int, Text, Text)> {
+  own_ways = lines.filter(line => line.word == word).flat_map(line => plain_ways(line.sounds))
+  var hits = List<(Int, Int, Int, Text, Text)>()
+  for line in lines.filter(line => line.word != word) {
+    for (way, bends) in plain_ways(line.sounds) {
+      beats = way.map(mark_of).join("")
+      if not plain_fits(beats, pattern, end) { continue }
+      for (given, _) in own_ways {
+        swaps = plain_swaps(given, way, kin) else continue
+        hits.push((swaps, -beats.size, bends, line.word, "{line.sounds.join(" ")}\t{beats}"))
+      }
+    }
+  }
+
+  var best = List<(Int, Text, Text)>()
+  for (swaps, _, _, other, rest) in hits.sorted() {
+    if not best.any(each => each.1 == other) { best.push((swaps, other, rest)) }
+  }
+
+  best
+}
+
+// Expects the program's list to be exactly the model's, in both formats, and returns its size.
+fn compare_sung(
+  files: Files,
+  lines: [Line],
+  word: Str,
+  pattern: Str,
+  kin: [List<Text>],
+  end: Bool,
+) -> Int {
+  kin_text = kin.map(family => family.join(" ")).join("\n")
+  (listed, effort) = ask(files.current, word, pattern, kin_text, :sung, end)
+  expect ask(files.first, word, pattern, kin_text, :sung, end) == (listed, effort)
+  expect listed == plain_sing(lines, word, pattern, kin, end)
+  if not pattern.has('e') {
+    for (swaps, other, _) in ask(files.current, word, pattern, kin_text).0 {
+      expect listed.any(each => each.1 == other and each.0 <= swaps)
+    }
+  }
+
+  listed.size
+}
+
+fn random_pattern(edit rng: random.Rng, size: Int) -> Text {
+  marks = ["x/", "x/e", "x/eeee"][rng.below(3)]
+  List.filled_by(size, _ => "{Char(marks[rng.below(marks.size)])}").join("")
+}
+
+test "sung suggestions agree with the plain model, and include the spoken ones" (seed: u64) {
+  var rng = random.new(seed)
+  lines = random_lines(edit rng, 1 + rng.below(60), 2 + rng.below(5))
+  kin = all_families.filter(_ => rng.below(2) == 0)
+  files = pack_lines(lines, 1 + rng.below(8))
+  for _ in 0..6 {
+    size = 1 + rng.below(5)
+    pattern = random_pattern(edit rng, size)
+    _ = compare_sung(
+      files,
+      lines,
+      lines[rng.below(lines.size)].word,
+      pattern,
+      kin,
+      rng.below(2) == 0,
+    )
+  }
+}
+
+test "long words, and words that are said in many ways, are sung as the plain model has it" {
+  var rng = random.new(11), total = 0
+  words = each(20, 300)
+  var lines = random_lines(edit rng, 300, 10)
+  for edit line in lines { line.word = "w{rng.below(words)}" }
+  files = pack_lines(lines, each(1, 16))
+  for at in 0..24 {
+    pattern = random_pattern(edit rng, 3 + at % 5)
+    total += compare_sung(files, lines, lines[at].word, pattern, all_families, at % 2 == 0)
+  }
+
+  expect total >= 100
+}
+
 // The first format has its words' letters as they are, so it's easy to get one wrong.
 test "an index whose spellings would break the list's rules is refused" {
   sound =
@@ -228,7 +357,7 @@ test "an index whose spellings would break the list's rules is refused" {
   wrong = each(twice, out_of_order, itself, cut_short, two_lines)
   var forged = sound[..sound.size - 4].replace("cat", wrong)
   forged.put_le32(crc.crc32c(0, forged))
-  expect ask(forged, "hat", "/", "") fails Damaged {}
+  expect ask(forged, "hat", "/", "", each(Style.all)) fails Damaged {}
 }
 
 // Somebody could mend the checksum of a damaged file. It may then give wrong words, but no panic.
@@ -257,8 +386,10 @@ fn search_all(bytes: [u8], lines: [Line]) {
   }
 
   kin = families.parse("T D N\nA E", packed.alphabet)
-  for marks in ["/", "x/", "/x"] {
-    pattern = rhythm.parse(marks, :spoken) else panic("a test's pattern is valid")
+  for marks in ["/", "x/", "/x", "eee"] {
+    is_sung = marks == "eee"
+    pattern = rhythm.parse(marks, if is_sung { :sung } else { :spoken }, is_sung)
+      else panic("a test's pattern is valid")
     request = Request { spelling: "", word: none, pronunciations, pattern, families: kin }
     _ = list(packed, edit file, request, edit effort)
   }
