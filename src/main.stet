@@ -11,6 +11,7 @@ import ./records { Records }
 import ./packed/damage { Damaged }
 import ./rhythm
 import ./search { Effort }
+import ./singing { Style }
 import ./sound { Sound }
 import ./suggest { Request, Suggestions }
 
@@ -23,6 +24,8 @@ type Command =
   | pack(dictionary: cli.File, PackOptions)  // pack a pronouncing dictionary into an index
   // list rhymes that fit a pattern, such as x/ for weak-strong
   | find(index: cli.File, word: Text, pattern: Text, FindOptions)
+  // like find, but better for a jingle: it bends stresses, and e takes either beat
+  | sing(index: cli.File, word: Text, pattern: Text, FindOptions, SingOptions)
 
 data PackOptions {
   out: cli.File,  // where to save the index
@@ -34,7 +37,12 @@ data FindOptions {
   stats: Bool,          // say how much of the tree was searched
 }
 
+data SingOptions {
+  end: Bool,  // also list shorter words, which fill just the pattern's end
+}
+
 Command is cli.Cli
+SingOptions is cli.Cli
 PackOptions is cli.Cli { out as "-o --out INDEX" }
 
 FindOptions is cli.Cli {
@@ -122,7 +130,8 @@ fn read_in_pieces(input: io.File, size: Size) -> Records {
   }
 }
 
-fn find(path: Path, word: Str, marks: Str, options: FindOptions) -> u8 {
+// Runs `find` if the style is spoken, and `sing` if it's sung.
+fn find(path: Path, word: Str, marks: Str, options: FindOptions, style: Style, end: Bool) -> u8 {
   // What's printed is the whole of a list that keeps the rules, for this word and this pattern.
   claim if succeeds and result == 0 {
     any suggest.list(packed, _, request, _) returned listed {
@@ -139,8 +148,8 @@ fn find(path: Path, word: Str, marks: Str, options: FindOptions) -> u8 {
         asked == request.spelling and found == request.word
       })
       and rhythm.is_pattern_of(marks, request.pattern.slots)
-      and request.pattern.style == :spoken
-      and not request.pattern.is_end_enough
+      and request.pattern.style == style
+      and request.pattern.is_end_enough == end
       and request.families.names == packed.alphabet.names
       and any read_families(named, _) returned kin {
         identical(named, options.families) and identical(kin, request.families)
@@ -160,8 +169,11 @@ fn find(path: Path, word: Str, marks: Str, options: FindOptions) -> u8 {
   claim if succeeds { Source.finish returned _ }
 
   var file = source.open(path)
-  pattern = rhythm.parse(marks, :spoken) else fail Trouble {
-    message: "a pattern has / or 1 for each strong syllable, and x or 0 for each weak one",
+  pattern = rhythm.parse(marks, style, end) else fail Trouble {
+    message: "a pattern has / or 1 for each strong syllable, " + match style {
+      :spoken => "and x or 0 for each weak one"
+      :sung => "x or 0 for each weak one, and e for one that can take either beat"
+    },
   }
 
   head = index.read_head(edit file)
@@ -267,7 +279,9 @@ fn run() -> u8 {
   command = cli.read<Command>("rhyme", prints_help: false) catch e { return cli.report(e) }
   match command {
     :pack(words, options) => pack(words.path(), words.text(), options.out.path())
-    :find(file, word, pattern, options) => find(file.path(), word, pattern, options)
+    :find(file, word, pattern, options) => find(file.path(), word, pattern, options, :spoken, false)
+    :sing(file, word, pattern, options, sing) =>
+      find(file.path(), word, pattern, options, :sung, sing.end)
   } catch failure {
     warn(match failure {
       Trouble(trouble) => trouble.message
