@@ -17,13 +17,16 @@ DELIGHT  D IH0 L AY1 T
 DITTO  D IH1 T OW0
 DREAM  D R IY1 M
 DYNAMITE  D AY1 N AH0 M AY2 T
+ENERGY  EH1 N ER0 JH IY0
 EXCITE  IH0 K S AY1 T
 EXTREME  IH0 K S T R IY1 M
+FREE  F R IY1
 FRESH  F R EH1 SH
 GASOLINE  G AE1 S AH0 L IY2 N
 GLEAM  G L IY1 M
 GOOD  G UH1 D
 GREEN  G R IY1 N
+GUARANTEE  G EH2 R AH0 N T IY1
 HIPPO  HH IH1 P OW0
 HOLIDAY  HH AA1 L AH0 D EY2
 INSIDE  IH0 N S AY1 D

@@ -4,6 +4,7 @@
 The words are made up from English syllables, and each list is compared with a scan of them all.
 An argument sets another number of words.
 """
+import itertools
 import os
 import random
 import subprocess
@@ -171,6 +172,51 @@ def check_every_word(entries):
     print(f"  {len(groups)} searches listed all {len(seen)} words that have a stress")
 
 
+def ways(sounds):
+    """Yields each way to sing the sounds, with 1 for strong and 0 for weak, and its bends."""
+    vowels = [at for at, sound in enumerate(sounds) if mark(sound)]
+    choices = [[(name(sound) + "1", 0), (name(sound) + "0", 1)] if sound[-1] == "2" else [(sound, 0)]
+               for sound in sounds]
+    if [sounds[at][-1] for at in vowels[-2:]] == ["0", "0"]:
+        choices[vowels[-1]].append((name(sounds[vowels[-1]]) + "1", 1))
+    for way in itertools.product(*choices):
+        yield [sound for sound, _ in way], sum(bend for _, bend in way)
+
+
+def check_sing(entries, queries):
+    write_families(FAMILIES)
+    by_shape = {}
+    for word, sounds in entries:
+        for way, bends in ways(sounds):
+            parts = split(way)
+            by_beats = by_shape.setdefault(tuple(map(mark, parts[1])), {})
+            by_beats.setdefault(pattern_of(way), []).append((word, " ".join(sounds), bends, parts))
+
+    total, slowest = 0, 0
+    for word, pattern, end in queries:
+        hits = []
+        for given in [split(way) for each, sounds in entries if each == word for way, _ in ways(sounds)]:
+            for beats, group in by_shape[tuple(map(mark, given[1]))].items():
+                slots = pattern[-len(beats):] if end else pattern
+                if len(slots) != len(beats) or any(a not in ("e", b) for a, b in zip(slots, beats)):
+                    continue
+                for other, said, bends, parts in group:
+                    count = swaps(given, parts)
+                    if count is not None and other != word:
+                        line = f"{'near' if count else 'perfect'}\t{other}\t{said}\t{beats}\n"
+                        hits.append((count, -len(beats), bends, other, line))
+        best = {}
+        for *_, other, line in sorted(hits):
+            best.setdefault(other, line)
+        listed, seconds = run("sing", "index", word, pattern, "-f", "families", *["--end"] * end)
+        assert listed == "".join(best.values()), (word, pattern, end)
+        total += len(best)
+        slowest = max(slowest, seconds)
+
+    assert total > 0
+    print(f"  {len(queries)} sung searches listed {total} rhymes, and the slowest took {slowest:.3f} s")
+
+
 # Each of these is far beyond any real dictionary in one way.
 for entries, pattern in [
     ([("a", ["K", "AE1", "T"]), ("long", ["S"] * 500_000 + ["AE1", "T"])], "/"),
@@ -181,6 +227,17 @@ for entries, pattern in [
 ]:
     pack(entries)
     check(entries, [("a", pattern)])
+    check_sing(entries, [("a", "e" * len(pattern), False), ("a", "e" + pattern, True)])
+
+# Each of these words has 2^40 ways. Word n differs from mine just before its nth syllable from the
+# end, so it's a perfect rhyme only if that's its last strong one.
+own = ["T", "AA2"] * 40
+others = [(f"w{n}", own[:-2 * n] + ["S"] + own[1 - 2 * n:]) for n in range(1, 41)]
+pack([("a", own)] + others)
+listed, seconds = run("sing", "index", "a", "e" * 40)
+assert listed == "".join(f"perfect\t{word}\t{' '.join(sounds)}\t{'/' * (40 - bends)}{'x' * bends}\n"
+                         for bends, (word, sounds) in enumerate(others))
+print(f"  words of 40 syllables took {seconds:.3f} s")
 
 # However many names have lost a digit, each gets its warning.
 with open("slips", "w") as file:
@@ -200,6 +257,10 @@ check(entries, [
     for word, sounds in rng.sample(entries, 60)
 ])
 check_every_word(entries)
+check_sing(entries, [
+    (word, "".join(rng.choices("x/ee", k=rng.randint(1, 5))), rng.random() < 0.5)
+    for word, _ in rng.sample(entries, 40)
+])
 
 # A search needs very little of the index, but damage to any part of it is refused.
 with open("index", "rb") as file:

@@ -56,6 +56,8 @@ test "$(cut -f2 out | paste -sd ' ' -)" = 'delight excite invite polite tonight 
 expect_exit 0 find jingle.index Zippo /x --sounds 'Z IH1 P OW0' -f "$examples/english.families"
 test "$(cut -f2 out | paste -sd ' ' -)" = 'hippo ditto veto'
 test ! -s err
+expect_exit 0 sing jingle.index guarantee e/x/ --end
+test "$(cut -f2 out | paste -sd ' ' -)" = 'energy free'
 
 expect_exit 2 pack . -o .
 expect_text err "it's a folder"
@@ -76,7 +78,7 @@ cmp words kept
 
 # Output that's lost is trouble like any other.
 if [ -e /dev/full ]; then
-  for command in 'find index night x/' 'pack words -o index' --help; do
+  for command in 'find index night x/' 'sing index night e/' 'pack words -o index' --help; do
     code=0
     "$PROGRAM" $command > /dev/full 2> err || code=$?
     test $code = 2 || { echo "$command: a full disk gave exit code $code"; exit 1; }
@@ -86,3 +88,4 @@ fi
 
 expect_exit 0 --help
 expect_text out usage
+expect_text out "sing INDEX WORD PATTERN"
