@@ -164,3 +164,21 @@ pub proof fn no_rhyme_just_repeats(word: [Sound], front: [Sound]) {
     not is_perfect(word, front + word)
   }
 }
+
+// Whether they differ at most in their vowels' stress.
+pub spec fn are_alike(a: [Sound], b: [Sound]) -> Bool {
+  a.size == b.size and every at in 0..a.size {
+    a[at].name == b[at].name and (a[at].kind == :consonant) == (b[at].kind == :consonant)
+  }
+}
+
+// So bending a vowel before the tail neither makes nor spoils a rhyme.
+pub proof fn stress_changes_no_head(other: [Sound], a: [Sound], b: [Sound]) {
+  require are_alike(a, b)
+
+  claim heads_differ(other, a) == heads_differ(other, b)
+  claim heads_differ(a, other) == heads_differ(b, other)
+
+  prove is_all_consonants(a) == is_all_consonants(b)
+  prove lead(a) == lead(b)
+}

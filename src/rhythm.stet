@@ -157,6 +157,8 @@ pub fn Mask.overlaps(self, other: Mask) -> Bool { @bits & other.bits != 0 }
 // Five beats are enough to choose a bit, and a proof's list may be too long to give to code.
 pub spec fn Mask.has(self, beats: [Beat]) -> Bool { @overlaps(mask(beats.first_items(5))) }
 
+pub spec fn Mask.includes(self, other: Mask) -> Bool { other.bits & ~@bits == 0 }
+
 // Adds a sound to the end of every rhythm in the set. Those of one length all move together, by one
 // step for a weak syllable, two for a strong one, and none for a consonant.
 pub inline fn Mask.followed_by(self, kind: Kind) -> Mask {
@@ -187,4 +189,25 @@ pub proof fn sound_keeps_rhythms(set: Mask, beats: [Beat], last: Kind, longer: [
 
 pub proof fn one_rhythm_moves_as_a_set_does(bit: Position, kind: Kind) {
   claim mask_at(position_after(bit, kind)) == mask_at(bit).followed_by(kind)
+}
+
+// These are the steps by which a search's masks are built and used.
+pub proof fn larger_set_keeps_rhythms(
+  set: Mask,
+  beats: [Beat],
+  last: Kind,
+  beat: Beat,
+  larger: Mask,
+) {
+  require set.has(beats), last.beat == beat, larger.includes(set.followed_by(last))
+
+  claim larger.has(beats + [beat])
+
+  short = beats.first_items(5)
+  sound_keeps_rhythms(set, short, last, short + [beat])
+  prove mask(short + [beat]) == mask((beats + [beat]).first_items(5))
+}
+
+pub proof fn shared_rhythm_overlaps(a: Mask, b: Mask, beats: [Beat]) {
+  claim if a.has(beats) and b.has(beats) { a.overlaps(b) }
 }

@@ -30,28 +30,44 @@ inline fn may_bend_at(left: Size, kind: Kind, pattern: Pattern) -> Bool {
     and (kind == :secondary or (kind == :unstressed and left == pattern.slots.size))
 }
 
-// Returns a gap for each number of syllables that may be left.
-fn gaps(pattern: Pattern) -> List<Gap> {
-  claim result.size == pattern.slots.size + 1
-  claim every left, each in result { is_gap(each, left, pattern) }
+// `shorter` has the rhythms of the gap that has one syllable fewer.
+fn gap(left: Size, shorter: Mask, pattern: Pattern) -> Gap {
+  require left <= pattern.slots.size
 
-  var found = List<Gap>()
-  for left in 0..=pattern.slots.size {
-    var rhythms = if pattern.may_leave(left) { rhythm.mask([]) } else { rhythm.no_rhythms }
-    var left_after = [misfit; 4]
-    for kind in Kind.all {
-      if kind.beat is none {
-        left_after[Int(kind)] = left
-      } else if left > 0 and kind.beat is some(beat) and pattern.slots[left - 1].takes(beat) {
-        left_after[Int(kind)] = left - 1
-      }
+  claim is_gap(result, left, shorter, pattern)
 
-      if left > 0 and (left_after[Int(kind)] == left - 1 or may_bend_at(left, kind, pattern)) {
-        rhythms = rhythms.union(found[left - 1].rhythms.followed_by(kind))
+  var rhythms = if pattern.may_leave(left) { rhythm.mask([]) } else { rhythm.no_rhythms }
+  var left_after = [misfit; 4]
+  for done, kind in Kind.all {
+    invariant if pattern.may_leave(left) { rhythms.has([]) }
+    invariant every each in Kind.all[..done] {
+      if each != :consonant and may_come_at(left, each, pattern) {
+        rhythms.includes(shorter.followed_by(each))
       }
     }
 
-    found.push(Gap { rhythms, left_after })
+    if kind.beat is some(beat) {
+      fits = left > 0 and pattern.slots[left - 1].takes(beat)
+      if fits { left_after[Int(kind)] = left - 1 }
+      if fits or may_bend_at(left, kind, pattern) {
+        rhythms = rhythms.union(shorter.followed_by(kind))
+      }
+    } else {
+      left_after[Int(kind)] = left
+    }
+  }
+
+  Gap { rhythms, left_after }
+}
+
+fn gaps(pattern: Pattern) -> List<Gap> {
+  claim result.size == pattern.slots.size + 1 and are_gaps(result, pattern)
+
+  var found: List<Gap> = [gap(0, rhythm.no_rhythms, pattern)]
+  for left in 0..pattern.slots.size {
+    invariant found.size == left + 1 and are_gaps(found, pattern)
+
+    found.push(gap(left + 1, found[left].rhythms, pattern))
   }
 
   found
@@ -72,8 +88,7 @@ type Goal {
   claim @opens_with_cluster
     == (@given.size - @tail_size > 1
       and rhyme.is_all_consonants(@given[..@given.size - @tail_size]))
-  claim @gaps.size == @pattern.slots.size + 1
-  claim every left, each in @gaps { is_gap(each, left, @pattern) }
+  claim @gaps.size == @pattern.slots.size + 1 and are_gaps(@gaps, @pattern)
 
 // Bends a vowel only if the tail or the pattern calls for that. So a search follows just one way to
 // sing each word, and it's the one with the fewest bends.
@@ -88,20 +103,8 @@ inline fn Goal.sing(self, from: Step, depth: Size, heard: Sound) -> Sound {
   if is_wrong { singing.bent(heard) } else { heard }
 }
 
-// Goes down to the node whose sounds are `ending`. Returns none if nothing that's wanted ends so.
-inline fn Goal.step(
-  self,
-  from: Step,
-  depth: Size,
-  heard: Sound,
-  sung: Sound,
-  ending: ProofOnly<List<Sound>>,
-) -> Step? {
-  proved require ending.size == depth, ending.first() == sung, @is_step(from, ending[1..])
-
-  claim if result is some(step) { @is_step(step, ending) } else { not @may_end_with(ending) }
-
-  proof beats_of_both([sung], ending[1..])
+// Goes down to a node, whose sound is sung so. Returns none if nothing that's wanted is beneath it.
+inline fn Goal.step(self, from: Step, depth: Size, heard: Sound, sung: Sound) -> Step? {
   left = @gaps[from.beats_left].left_after[Int(sung.kind)]
   if left == misfit { return none }
   var step = Step { ..from, beats_left: left }
@@ -137,7 +140,9 @@ inline fn Goal.begins_differently(self, sounds: [Sound]) -> Bool {
 // `sung` has them as they're sung.
 type Trail { goal: Goal, depth: Size = 0, path: List<Step>, ending: List<Sound>, sung: List<Sound> }
   claim @depth < @path.size and @path.size == @ending.size and @path.size == @sung.size
-  claim every depth in 0..=@depth { @goal.is_step(@path[depth], @sung[@sung.size - depth..]) }
+  claim every depth in 0..=@depth {
+    @goal.is_step(@path[depth], @ending[@ending.size - depth..], @sung[@sung.size - depth..])
+  }
 
 inline fn Trail.sounds(self) -> [Sound] { @ending[@ending.size - @depth..] }
 
@@ -167,20 +172,27 @@ inline fn Trail.enter(edit self, node: Branch, heard: Sound, edit effort: Effort
   }
 
   depth = node.depth
+  spec var way: List<Sound> = []
   var step = @path[0], sung = heard
   if depth > 0 {
     prove sounds[1..] == @ending[@ending.size - (depth - 1)..]
-    sung = @goal.sing(@path[depth - 1], depth, heard)
-    step = @goal.step(@path[depth - 1], depth, heard, sung, proof_only(sounds)) else {
-      proof wrong_ending_is_hopeless(@goal, sounds, node.rhythms)
+    from = @path[depth - 1]
+    sung = @goal.sing(from, depth, heard)
+    spec way = [sung] + @sung[@sung.size - (depth - 1)..]
+    prove way[1..] == @sung[@sung.size - (depth - 1)..]
+    step = @goal.step(from, depth, heard, sung) else {
+      proof wrong_ending_is_hopeless(@goal, from, depth, sounds, way[1..], node.rhythms)
       return :hopeless
     }
+
+    proof step_follows_ending(@goal, from, step, depth, sounds, way)
   }
 
+  prove @goal.is_step(step, sounds, way)
   effort.visited += 1
   if not node.rhythms.overlaps(@goal.gaps[step.beats_left].rhythms) {
     // Whatever is wanted beneath here would have a rhythm that the mask lacks.
-    proof missing_rhythm_is_hopeless(@goal, step, sounds, node.rhythms)
+    proof missing_rhythm_is_hopeless(@goal, step, sounds, way, node.rhythms)
     effort.skipped += 1
     return :hopeless
   }
@@ -194,7 +206,7 @@ inline fn Trail.enter(edit self, node: Branch, heard: Sound, edit effort: Effort
     (@ending[@ending.size - depth], @sung[@sung.size - depth]) = (heard, sung)
   }
 
-  proof when_an_ending_is_wanted(@goal, step, sounds)
+  proof when_an_ending_is_wanted(@goal, step, sounds, way)
   if (node.entry_count > 0)
       & @goal.pattern.may_leave(step.beats_left)
       & (depth >= @goal.tail_size) {

@@ -1,5 +1,6 @@
 // The ways to sing a pronunciation. A way is written as the same sounds, with another stress on
 // each vowel that's bent, so the rules for rhyme and rhythm apply to it as they are.
+import ./families { Families }
 import ./rhyme
 import ./sound { Sound }
 
@@ -8,6 +9,13 @@ pub type Style = spoken | sung
 
 // Returns a vowel with its other beat. Only one that's marked 0 or 2 ever has one.
 pub inline fn bent(sound: Sound) -> Sound {
+  claim result.name == sound.name
+  claim match sound.kind {
+    :unstressed => result.kind.beat == :strong
+    :secondary => result.kind.beat == :weak
+    :consonant | :primary => result == sound
+  }
+
   match sound.kind {
     :unstressed => Sound { ..sound, kind: :primary }
     :secondary => Sound { ..sound, kind: :unstressed }
@@ -110,4 +118,33 @@ pub spec fn may_start_tail(sounds: [Sound], at: Int, style: Style) -> Bool {
     and every later in at + 1..sounds.size {
       sounds[later].kind is :consonant | :unstressed or may_bend(sounds, later, style)
     }
+}
+
+// Trying one way for each of `tail_starts` loses no rhyme: any way's tail starts at one of them,
+// and two ways whose tails start together have the same rhymes.
+pub proof fn one_way_for_each_tail(
+  sounds: [Sound],
+  style: Style,
+  way: [Sound],
+  start: Int,
+  tried: [Sound],
+  other: [Sound],
+  kin: Families,
+) {
+  require is_way(sounds, way, style), rhyme.starts_tail(way, start)
+
+  claim may_start_tail(sounds, start, style)
+  claim if is_way(sounds, tried, style) and rhyme.starts_tail(tried, start) {
+    rhyme.is_perfect(way, other) == rhyme.is_perfect(tried, other)
+      and rhyme.is_near(way, other, kin) == rhyme.is_near(tried, other, kin)
+  }
+
+  if is_way(sounds, tried, style) and rhyme.starts_tail(tried, start) {
+    prove way[start..] == tried[start..]
+    prove every j in 0..other.size {
+      rhyme.heads_differ(way[..start], other[..j]) == rhyme.heads_differ(tried[..start], other[..j])
+    } by {
+      rhyme.stress_changes_no_head(other[..j], way[..start], tried[..start])
+    }
+  }
 }

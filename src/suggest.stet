@@ -99,21 +99,25 @@ fn search_each_way(
   }
 
   claim if succeeds {
-    every sounds in request.pronunciations, start in 0..sounds.size {
-      if singing.may_start_tail(sounds, start, request.pattern.style) {
-        any search.find(_, _, given, pattern, kin) returned _ {
-          singing.is_way(sounds, given, pattern.style)
-            and rhyme.starts_tail(given, start)
-            and pattern == request.pattern
-            and identical(kin, request.families)
-        }
+    every own in request.pronunciations, start in 0..own.size {
+      if singing.may_start_tail(own, start, request.pattern.style) {
+        was_searched(own, start, request)
       }
     }
   }
 
   var hits = Hits { request, known: packed.alphabet }
-  for own in request.pronunciations {
-    for start in singing.tail_starts(own, request.pattern.style) {
+  for done, own in request.pronunciations {
+    invariant every was in request.pronunciations[..done], start in 0..was.size {
+      if singing.may_start_tail(was, start, request.pattern.style) {
+        was_searched(was, start, request)
+      }
+    }
+
+    starts = singing.tail_starts(own, request.pattern.style)
+    for tried, start in starts {
+      invariant every was in starts[..tried] { was_searched(own, was, request) }
+
       given = singing.with_tail_at(own, start)
       search.find(
         packed,
@@ -292,12 +296,11 @@ fn rank(take found: List<Suggestion>, style: Style) -> List<Suggestion> {
   claim is_permutation(result, old found)
   claim are_among(result, old found) and are_among(old found, result)
 
-  if style == :sung {
-    found.sort_by_int(each => each.standing.bends)
-    found.sort_by_int(each => each.standing.unfilled)
+  match style {
+    :spoken => found.sort_by_int(each => each.standing.swaps)
+    :sung => found.sort_by(each => each.standing)
   }
 
-  found.sort_by_int(each => each.standing.swaps)
   found
 }
 
@@ -459,6 +462,16 @@ pub spec fn Suggestions.is_answer_to(self, request: Request, known: Alphabet) ->
 spec fn are_hits(listed: [Suggestion], hits: [Suggestion]) -> Bool {
   every each in listed {
     any hit in hits { is_same_rhyme(each, hit) }
+  }
+}
+
+// A search was made for a way to say or sing the word that has its tail there.
+spec fn was_searched(own: [Sound], start: Int, request: Request) -> Bool {
+  any search.find(_, _, given, pattern, kin) returned _ {
+    singing.is_way(own, given, request.pattern.style)
+      and rhyme.starts_tail(given, start)
+      and pattern == request.pattern
+      and identical(kin, request.families)
   }
 }
 
