@@ -178,7 +178,4 @@ pub proof fn stress_changes_no_head(other: [Sound], a: [Sound], b: [Sound]) {
 
   claim heads_differ(other, a) == heads_differ(other, b)
   claim heads_differ(a, other) == heads_differ(b, other)
-
-  prove is_all_consonants(a) == is_all_consonants(b)
-  prove lead(a) == lead(b)
 }

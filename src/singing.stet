@@ -140,7 +140,6 @@ pub proof fn one_way_for_each_tail(
   }
 
   if is_way(sounds, tried, style) and rhyme.starts_tail(tried, start) {
-    prove way[start..] == tried[start..]
     prove every j in 0..other.size {
       rhyme.heads_differ(way[..start], other[..j]) == rhyme.heads_differ(tried[..start], other[..j])
     } by {

@@ -73,6 +73,7 @@ spec fn is_owed(ending: [Sound], way: [Sound]) -> Bool {
   any at in 0..min(ending.size, way.size) { is_lone_weak(ending, at) and way[at] != ending[at] }
 }
 
+// The step is right for this ending, sung in this way.
 spec fn Goal.is_step(self, step: Step, ending: [Sound], way: [Sound]) -> Bool {
   opaque
 
@@ -88,20 +89,12 @@ spec fn Goal.is_wanted_way(self, sounds: [Sound], way: [Sound]) -> Bool {
   singing.is_way(sounds, way, @pattern.style) and @accepts(way)
 }
 
-proof fn no_vowel_no_beat(sounds: [Sound]) {
-  claim rhythm.beats_of(sounds).is_empty() == rhyme.is_all_consonants(sounds)
-}
-
 proof fn same_syllables(a: [Sound], b: [Sound]) {
   require rhyme.are_alike(a, b)
 
   claim rhythm.beats_of(a).size == rhythm.beats_of(b).size
 
   if a.size > 0 { same_syllables(a[..a.size - 1], b[..b.size - 1]) }
-}
-
-proof fn beats_of_both(before: [Sound], ending: [Sound]) {
-  claim rhythm.beats_of(before + ending) == rhythm.beats_of(before) + rhythm.beats_of(ending)
 }
 
 // The rule for a rhyme, read from the last sound back.
@@ -122,30 +115,6 @@ proof fn gap_at(goal: Goal, left: Size, kind: Kind) {
   }
 }
 
-// A pattern takes an ending one sound at a time.
-proof fn fits_backward(goal: Goal, way: [Sound]) {
-  require way.size > 0
-
-  spec left = left_after(goal.left_before(way[1..]), way[0].kind, goal.pattern)
-
-  claim goal.pattern.may_end_in(rhythm.beats_of(way))
-    == (goal.pattern.may_end_in(rhythm.beats_of(way[1..])) and left != misfit)
-  claim if left != misfit { left == goal.left_before(way) }
-
-  prove way == [way[0]] + way[1..]
-  beats_of_both([way[0]], way[1..])
-}
-
-proof fn every_ending_fits(goal: Goal, way: [Sound], cut: Int) {
-  require goal.pattern.may_end_in(rhythm.beats_of(way)), 0 <= cut <= way.size
-
-  claim goal.pattern.may_end_in(rhythm.beats_of(way[cut..]))
-
-  prove way == way[..cut] + way[cut..]
-
-  beats_of_both(way[..cut], way[cut..])
-}
-
 // What the search asks of a sound, every wanted way does.
 proof fn wanted_sound(goal: Goal, sounds: [Sound], way: [Sound], at: Int) {
   require goal.is_wanted_way(sounds, way), 0 <= at < sounds.size
@@ -156,13 +125,9 @@ proof fn wanted_sound(goal: Goal, sounds: [Sound], way: [Sound], at: Int) {
   claim left_after(left, way[at].kind, goal.pattern) == goal.left_before(way[at..])
   claim way[at] == sounds[at]
     or (way[at] == singing.bent(sounds[at]) and may_bend_at(left, sounds[at].kind, goal.pattern))
-
-  every_ending_fits(goal, way, at)
-  prove way[at..][1..] == way[at + 1..]
-  fits_backward(goal, way[at..])
-  no_vowel_no_beat(way[at + 1..])
 }
 
+// Wherever a wanted word is cut, the gap that's left has the rhythm of what comes before.
 proof fn gap_has_rhythm(goal: Goal, sounds: [Sound], way: [Sound], cut: Int) {
   require goal.is_wanted_way(sounds, way), 0 <= cut <= sounds.size
   decreases cut
@@ -172,19 +137,11 @@ proof fn gap_has_rhythm(goal: Goal, sounds: [Sound], way: [Sound], cut: Int) {
   claim 0 <= left <= goal.pattern.slots.size
     and goal.gaps[left].rhythms.has(rhythm.beats_of(sounds[..cut]))
 
-  if cut == 0 {
-    prove way[0..] == way
-    gap_at(goal, left, :consonant)
-  } else {
+  if cut > 0 {
     kind = sounds[cut - 1].kind
     gap_has_rhythm(goal, sounds, way, cut - 1)
     wanted_sound(goal, sounds, way, cut - 1)
-    gap_at(goal, left, kind)
-    prove sounds[..cut] == sounds[..cut - 1] + [sounds[cut - 1]]
-    beats_of_both(sounds[..cut - 1], [sounds[cut - 1]])
     if kind.beat is some(beat) {
-      prove goal.left_before(way[cut - 1..]) == left - 1
-      prove rhythm.beats_of(sounds[..cut]) == rhythm.beats_of(sounds[..cut - 1]) + [beat]
       rhythm.larger_set_keeps_rhythms(
         goal.gaps[left - 1].rhythms,
         rhythm.beats_of(sounds[..cut - 1]),
@@ -214,29 +171,7 @@ proof fn step_suits_any_way(
   }
 
   rhymes_backward(goal, other)
-  prove rhyme.are_alike(way, other[before.size..])
   same_syllables(way, other[before.size..])
-  if step.is_owed {
-    prove every at in 0..ending.size {
-      if is_lone_weak(ending, at) and way[at] != ending[at] {
-        before.size > 0 and before[before.size - 1].kind is :consonant | :unstressed
-      }
-    } by {
-      prove ending.size - at <= goal.tail_size by {
-        prove rhyme.have_same_role(
-          goal.given[goal.given.size - goal.tail_size],
-          way[max(way.size - goal.tail_size, 0)],
-        ) or ending.size < goal.tail_size
-      }
-
-      prove rhyme.have_same_role(goal.given[goal.given.size - (ending.size - at)], way[at])
-      prove rhyme.have_same_role(
-        goal.given[goal.given.size - (ending.size - at)],
-        other[before.size + at],
-      )
-      prove singing.may_bend(before + ending, before.size + at, goal.pattern.style)
-    }
-  }
 }
 
 proof fn step_follows_ending(
@@ -254,13 +189,7 @@ proof fn step_follows_ending(
 
   claim goal.is_step(step, ending, way)
 
-  gap_at(goal, from.beats_left, way[0].kind)
-  fits_backward(goal, way)
-  no_vowel_no_beat(way[1..])
-  prove rhyme.is_all_consonants(way[1..]) == rhyme.is_all_consonants(ending[1..])
   way_grows(ending, way, goal.pattern.style)
-  prove goal.is_like_tail(way)
-  prove (step.swaps == 0) == goal.swaps_nothing(way)
 }
 
 proof fn way_grows(ending: [Sound], way: [Sound], style: singing.Style) {
@@ -284,22 +213,9 @@ proof fn way_grows(ending: [Sound], way: [Sound], style: singing.Style) {
   claim if style == :spoken {
     not is_owed(ending, way) and not is_owed(ending[1..], way[1..])
   }
-
-  prove every at in 1..ending.size {
-    if singing.may_bend(ending[1..], at - 1, style) { singing.may_bend(ending, at, style) }
-  }
-
-  prove every at in 1..ending.size {
-    is_lone_weak(ending, at) == (is_lone_weak(ending[1..], at - 1) and ending[0].kind == :consonant)
-  }
-
-  prove every at in 1..ending.size {
-    if is_lone_weak(ending[1..], at - 1) and ending[0].kind == :unstressed and style == :sung {
-      singing.may_bend(ending, at, style)
-    }
-  }
 }
 
+// If any way to sing a word is wanted, the one way that the search follows doesn't fail.
 proof fn wanted_way_is_followed(
   goal: Goal,
   from: Step,
@@ -342,10 +258,6 @@ proof fn echo_needs_leads(goal: Goal, way: [Sound]) {
 
   claim way[at].kind == :consonant
   claim goal.opens_with_cluster or rhythm.beats_of(way[at..]) == rhythm.beats_of(way)
-
-  prove way == way[..at] + way[at..]
-  beats_of_both(way[..at], way[at..])
-  no_vowel_no_beat(way[..at])
 }
 
 proof fn wrong_ending_is_hopeless(
@@ -386,7 +298,6 @@ proof fn missing_rhythm_is_hopeless(
   } by {
     step_suits_any_way(goal, step, before, ending, way, other)
     gap_has_rhythm(goal, before + ending, other, before.size)
-    prove (before + ending)[..before.size] == before
     rhythm.shared_rhythm_overlaps(
       rhythms,
       goal.gaps[step.beats_left].rhythms,
@@ -414,10 +325,8 @@ proof fn when_an_ending_is_wanted(goal: Goal, step: Step, ending: [Sound], way: 
   prove every other: List<Sound> {
     if goal.is_wanted_way(ending, other) { is_hit }
   } by {
-    prove [] + ending == ending and other[0..] == other
     step_suits_any_way(goal, step, [], ending, way, other)
     rhymes_backward(goal, other)
-    heads_stay(goal, ending, other)
   }
 }
 
@@ -425,11 +334,4 @@ proof fn heads_stay(goal: Goal, sounds: [Sound], way: [Sound]) {
   require rhyme.are_alike(sounds, way), sounds.size >= goal.tail_size
 
   claim goal.has_other_head(sounds) == goal.has_other_head(way)
-
-  size = sounds.size - goal.tail_size
-  rhyme.stress_changes_no_head(
-    goal.given[..goal.given.size - goal.tail_size],
-    sounds[..size],
-    way[..size],
-  )
 }
