@@ -1,5 +1,11 @@
 # Notes
 
+## Open question
+Should a favorite that's only a near rhyme pass the perfect rhymes? The ticket for `--prefer` moves a
+favorite "past words that aren't favorites", but SPEC.md says that perfect rhymes always come before
+near ones, and none of the ticket's cases has both. Rule 4 is kept, so it goes to the top of the near
+rhymes, and no further.
+
 ## Rules that must always hold
 1. A word that's called a perfect rhyme sounds the same as mine from the last stressed vowel onward,
    and its syllable begins differently, by the rule below.
@@ -11,6 +17,7 @@
 7. The beats on a line of `sing` are a way to sing the pronunciation on that line, and sung in that
    very way it both fits my pattern and is the kind of rhyme that the line says.
 8. No word that can be sung to rhyme and fit is missed, so `sing` lists every word that `find` would.
+9. With `--prefer`, I get exactly the same lines as without it. Only their order changes.
 
 For `sing`, here and below, "stressed" means sung strong, and "unstressed" sung weak.
 
@@ -42,6 +49,15 @@ still rhyme, so "red" can be a near rhyme for "read", said as "reed".
   If no way's beats from its last strong one could end the pattern, it names all those endings.
 - `--stats` adds up a search for each pronunciation of my word, and in `sing` for each vowel that can
   be its last strong one. So a node may be counted more than once.
+
+## Favorites
+- With `--prefer`, a list has the perfect favorites, the other perfect rhymes, the near favorites,
+  and then the other near rhymes. The orders that are given elsewhere hold within each of those four.
+  So a near favorite passes near rhymes that have fewer swaps.
+- The file is read as the families are, so one that isn't UTF-8 is refused, and a word that has a `#`
+  can't be a favorite. It's refused even if there's no rhyme to list.
+- A favorite is matched as my own word is, whole and whatever its case. One that the dictionary
+  doesn't have is ignored without a warning, and so is a repeat.
 
 ## Other rules
 - For `find`, secondary stress counts as stress, for both rhyme and rhythm. So "dynamite" is
