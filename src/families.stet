@@ -33,8 +33,7 @@ spec fn family_on(line: Str) -> List<List<u8>> {
 pub fn parse(text: Str, known: Alphabet) -> Families {
   claim result.members == members_of(text) and result.names == known.names
 
-  // A line may end in CR alone. Were that only a space, the whole file would be one family.
-  written = text.lines().flat_map(line => line.split_text("\r")).map(line => read_family(line))
+  written = words_by_line(text)
   var lines_by_name = List.filled(known.names.size, List<Size>()), strangers = Set<Text>()
   for at, family in written {
     invariant every name in 0..known.names.size, line: Size {
@@ -65,6 +64,13 @@ pub fn parse(text: Str, known: Alphabet) -> Families {
     lines_by_name,
     strangers,
   }
+}
+
+pub fn words_by_line(text: Str) -> List<List<Str>> {
+  claim result == members_of(text)
+
+  // A line may end in CR alone. Were that only a space, the whole file would be one family.
+  text.lines().flat_map(line => line.split_text("\r")).map(line => read_family(line))
 }
 
 fn read_family(line: Str) -> List<Str> {
