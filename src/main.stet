@@ -4,6 +4,7 @@ import io
 import system
 import ./dictionary
 import ./families { Families }
+import ./favorites { Favorites }
 import ./index { Index }
 import ./packed/source { Source }
 import ./parser { Parser }
@@ -33,6 +34,7 @@ data PackOptions {
 
 data FindOptions {
   families: cli.File?,  // list near rhymes too, using these sound families
+  prefer: cli.File?,    // list this file's words first, among the perfect rhymes and the near ones
   sounds: Text?,        // say the word this way, as in "Z IH1 P OW0", in place of the dictionary's
   stats: Bool,          // say how much of the tree was searched
 }
@@ -46,7 +48,7 @@ SingOptions is cli.Cli
 PackOptions is cli.Cli { out as "-o --out INDEX" }
 
 FindOptions is cli.Cli {
-  families as "-f --families FILE", sounds as "-s --sounds SOUNDS"
+  families as "-f --families FILE", prefer as "--prefer FILE", sounds as "-s --sounds SOUNDS"
 }
 
 // Why a command couldn't do its job, in words for the user.
@@ -192,8 +194,9 @@ fn find(path: Path, word: Str, marks: Str, options: FindOptions, style: Style, e
   }
 
   var effort = Effort {}
-  suggestions = suggest.list(packed, edit file, request, edit effort)
+  ranked = suggest.list(packed, edit file, request, edit effort)
   file.finish()
+  suggestions = ranked.with_first(read_favorites(options.prefer))
 
   strangers = request.families.strangers
   if options.families is some(named) and not strangers.is_empty() {
@@ -273,6 +276,11 @@ fn read_families(file: cli.File?, packed: Index) -> Families {
 
   named = file else return families.parse("", packed.alphabet)
   families.parse(io.read_text(named.path()), packed.alphabet)
+}
+
+fn read_favorites(file: cli.File?) -> Favorites {
+  named = file else return favorites.parse("")
+  favorites.parse(io.read_text(named.path()))
 }
 
 fn run() -> u8 {

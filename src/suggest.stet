@@ -5,6 +5,7 @@ part proofs/suggest
 import ./alphabet { Alphabet }
 import ./branch { Branch }
 import ./families { Families }
+import ./favorites { Favorites }
 import ./index { Index }
 import ./packed/damage { Damaged }
 import ./packed/source { Source }
@@ -358,6 +359,21 @@ inline fn is_closer(a: Suggestion, b: Suggestion, text: [u8], style: Style) -> B
   if a.standing != b.standing { return a.standing < b.standing }
   style == :sung and field(text, a.said, '\n') < field(text, b.said, '\n')
 }
+
+// Moves the favorites to the top of their kind of rhyme, so a near one never passes a perfect one.
+// The list is already made, so they can't change what's in it.
+pub fn Suggestions.with_first(take self, liked: Favorites) -> Suggestions {
+  if liked.is_empty() { return self }
+  var ranked = take @ranked
+  ranked.sort_by_int(each => tier(each.standing, liked.has(spelling_of(each, @text))))
+  Suggestions { ranked, text: take @text, known: @known, style: @style }
+}
+
+fn tier(standing: Standing, is_favorite: Bool) -> Int {
+  2 * Int(standing.swaps > 0) + Int(not is_favorite)
+}
+
+fn spelling_of(each: Suggestion, text: [u8]) -> [u8] { text[each.spelled..].cut('\t').0 }
 
 pub fn Suggestions.count(self) -> Size { @ranked.size }
 
