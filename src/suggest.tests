@@ -84,6 +84,7 @@ fn ask(
   kin: Str,
   style: Style = :spoken,
   end: Bool = false,
+  liked: Str = "",
 ) -> (List<(Int, Text, Text)>, Effort) {
   var file = source.of(copy bytes), effort = Effort {}
   head = index.read_head(edit file)
@@ -102,7 +103,7 @@ fn ask(
     families: families.parse(kin, packed.alphabet),
   }
 
-  found = list(packed, edit file, request, edit effort)
+  found = list(packed, edit file, request, edit effort).with_first(favorites.parse(liked))
   file.finish()
   (
     found.ranked.map(
@@ -345,6 +346,28 @@ test "long words, and words that are said in many ways, are sung as the plain mo
   }
 
   expect total >= 100
+}
+
+test "favorites only move up, and only within their kind of rhyme" (seed: u64) {
+  var rng = random.new(seed)
+  lines = random_lines(edit rng, 1 + rng.below(150), 3)
+  files = pack_lines(lines, 4)
+  liked = List.filled_by(rng.below(lines.size), _ => "w{rng.below(lines.size)}")
+  written = liked.join(" ").upper_ascii()
+  word = lines[rng.below(lines.size)].word
+  for (marks, style) in [("/", Style.spoken), ("/x", :spoken), ("eee", :sung)] {
+    (usual, effort) = ask(files.current, word, marks, "T D N\nA E", style, style == :sung)
+    var expected = List<(Int, Text, Text)>()
+    for kind in [usual.filter(each => each.0 == 0), usual.filter(each => each.0 > 0)] {
+      expected += kind.filter(each => liked.has(each.1))
+      expected += kind.filter(each => not liked.has(each.1))
+    }
+
+    for file in [files.current, files.first] {
+      expect ask(file, word, marks, "T D N\nA E", style, style == :sung, written)
+        == (expected, effort)
+    }
+  }
 }
 
 // The first format has its words' letters as they are, so it's easy to get one wrong.

@@ -217,6 +217,30 @@ def check_sing(entries, queries):
     print(f"  {len(queries)} sung searches listed {total} rhymes, and the slowest took {slowest:.3f} s")
 
 
+def check_prefer(entries, queries):
+    """Expects the lines that come without favorites, with the favorites first in each kind."""
+    write_families(FAMILIES)
+    words = sorted({word for word, _ in entries})
+    liked = random.Random(2).sample(words, min(20_000, (len(words) + 1) // 2))
+    with open("liked", "w") as file:
+        file.writelines(f"{word.upper()}\n" for word in liked)
+
+    liked, moved, slowest = set(liked), 0, 0
+    for command, word, *rest in queries:
+        arguments = [command, "index", word, *rest, "-f", "families"]
+        usual = run(*arguments)[0].splitlines()
+        listed, seconds = run(*arguments, "--prefer", "liked")
+        assert listed.splitlines() == [
+            line for kind in ("perfect", "near") for is_liked in (True, False) for line in usual
+            if line.startswith(kind) and (line.split("\t")[1] in liked) == is_liked
+        ], arguments
+        moved += listed.splitlines() != usual
+        slowest = max(slowest, seconds)
+
+    assert moved > 0
+    print(f"  {len(liked)} favorites changed {moved} lists, and the slowest took {slowest:.3f} s")
+
+
 # Each of these is far beyond any real dictionary in one way.
 for entries, pattern in [
     ([("a", ["K", "AE1", "T"]), ("long", ["S"] * 500_000 + ["AE1", "T"])], "/"),
@@ -228,6 +252,9 @@ for entries, pattern in [
     pack(entries)
     check(entries, [("a", pattern)])
     check_sing(entries, [("a", "e" * len(pattern), False), ("a", "e" + pattern, True)])
+
+# The last of those has 70,000 rhymes in one list.
+check_prefer(entries, [("find", "a", "/"), ("sing", "a", "e")])
 
 # Each of these words has 2^40 ways. Word n differs from mine just before its nth syllable from the
 # end, so it's a perfect rhyme only if that's its last strong one.
@@ -260,6 +287,10 @@ check_every_word(entries)
 check_sing(entries, [
     (word, "".join(rng.choices("x/ee", k=rng.randint(1, 5))), rng.random() < 0.5)
     for word, _ in rng.sample(entries, 40)
+])
+check_prefer(entries, [
+    query for word, sounds in entries[:20]
+    for query in [("find", word, pattern_of(sounds)), ("sing", word, "eeeee", "--end")]
 ])
 
 # A search needs very little of the index, but damage to any part of it is refused.

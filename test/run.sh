@@ -58,6 +58,10 @@ test "$(cut -f2 out | paste -sd ' ' -)" = 'hippo ditto veto'
 test ! -s err
 expect_exit 0 sing jingle.index guarantee e/x/ --end
 test "$(cut -f2 out | paste -sd ' ' -)" = 'energy free'
+expect_exit 0 find jingle.index bright x/ -f "$examples/english.families" \
+  --prefer "$examples/brand.words"
+test "$(cut -f2 out | paste -sd ' ' -)" = 'invite tonight delight excite polite inside alike'
+test ! -s err
 
 expect_exit 2 pack . -o .
 expect_text err "it's a folder"

@@ -1,0 +1,4 @@
+# Words that suit the brand
+tonight inside
+Invite
+sparkle
