@@ -8,7 +8,15 @@ import ./families
 
 pub type Favorites { spellings: Set<List<u8>> }
 
+pub spec fn is_named_in(text: Str, spelling: [u8]) -> Bool {
+  any line in families.words_by_line(text), word in line {
+    dictionary.spelling(word).bytes == spelling
+  }
+}
+
 pub fn parse(text: Str) -> Favorites {
+  claim every spelling: List<u8> { result.has(spelling) == is_named_in(text, spelling) }
+
   var spellings = Set<List<u8>>()
   for line in families.words_by_line(text) {
     for word in line { spellings.put(dictionary.spelling(word).into_bytes()) }

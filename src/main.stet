@@ -134,11 +134,17 @@ fn read_in_pieces(input: io.File, size: Size) -> Records {
 
 // Runs `find` if the style is spoken, and `sing` if it's sung.
 fn find(path: Path, word: Str, marks: Str, options: FindOptions, style: Style, end: Bool) -> u8 {
-  // What's printed is the whole of a list that keeps the rules, for this word and this pattern.
+  // What's printed is the whole of a list that keeps the rules, for this word and this pattern,
+  // with the user's favorites moved up.
   claim if succeeds and result == 0 {
     any suggest.list(packed, _, request, _) returned listed {
-      io.printed() == listed.lines().flat_map(line => line)
-        and listed.is_answer_to(request, packed.alphabet)
+      listed.is_answer_to(request, packed.alphabet) and any read_favorites(named) returned liked {
+        identical(named, options.prefer)
+          and any Suggestions.with_first returned shown {
+            shown.is_reordering_of(listed, liked)
+              and io.printed() == shown.lines().flat_map(line => line)
+          }
+      }
     }
   } else {
     Stdout.write never called
@@ -279,6 +285,18 @@ fn read_families(file: cli.File?, packed: Index) -> Families {
 }
 
 fn read_favorites(file: cli.File?) -> Favorites {
+  claim if succeeds {
+    if file is some(named) {
+      any io.read_text(from, _) returned text {
+        from == named.path() and every spelling: List<u8> {
+          result.has(spelling) == favorites.is_named_in(text, spelling)
+        }
+      }
+    } else {
+      result.is_empty()
+    }
+  }
+
   named = file else return favorites.parse("")
   favorites.parse(io.read_text(named.path()))
 }
