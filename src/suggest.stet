@@ -377,7 +377,6 @@ fn move_up(take found: List<Suggestion>, text: [u8], liked: Favorites) -> List<S
   claim has_favorites_first(result, old found, liked)
 
   found.sort_by(each => (each.standing.swaps > 0, not liked.has(spelling_of(each, text))))
-  prove every each in found { spelling_of(each, text) == each.spelling }
   found
 }
 

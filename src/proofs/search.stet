@@ -170,7 +170,6 @@ proof fn step_suits_any_way(
     before.size > 0 and before[before.size - 1].kind is :consonant | :unstressed
   }
 
-  rhymes_backward(goal, other)
   same_syllables(way, other[before.size..])
 }
 
