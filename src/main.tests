@@ -651,3 +651,26 @@ test "only find and sing take --prefer" with scenarios {
     expect run_command("pack words -o index --prefer liked").exit_code == 2
   })
 }
+
+test "a curly apostrophe is a plain one, in the dictionary, my word and my favorites"
+    with scenarios {
+  with_tool(() => {
+    write_file(
+      "words",
+      """
+        DON'T  D OW1 N T
+        WON’T  W OW1 N T
+        WON'T  W OW1 N T
+        BAKES  B EY1 K S
+        JAKE'S  JH EY1 K S
+        SHAKES  SH EY1 K S
+
+        """,
+    )
+    write_file("liked", "Jake‘s\n")
+    expect run_command("pack words -o index").exit_code == 0
+    expect run_command("find index Don’t /") == listed(["perfect\twon't\tW OW1 N T"])
+    expect run_command("find index shakes / --prefer liked")
+      == listed(["perfect\tjake's\tJH EY1 K S", "perfect\tbakes\tB EY1 K S"])
+  })
+}
