@@ -1,5 +1,6 @@
 // These tests run the real main on a simulated machine.
 import codec
+import random
 import server/scenarios {
   CommandResult, check_all_or_nothing, read_file, read_file_bytes, run_command, write_file,
 }
@@ -672,5 +673,54 @@ test "a curly apostrophe is a plain one, in the dictionary, my word and my favor
     expect run_command("find index Don’t /") == listed(["perfect\twon't\tW OW1 N T"])
     expect run_command("find index shakes / --prefer liked")
       == listed(["perfect\tjake's\tJH EY1 K S", "perfect\tbakes\tB EY1 K S"])
+  })
+}
+
+// The ways to write a character that shouldn't make any difference.
+fn ways_to_write(c: Char) -> List<Text> {
+  match c {
+    '\'' => ["'", "’", "‘"]
+    'é' => ["é", "e\u{301}"]
+    'É' => ["É", "E\u{301}"]
+    'ậ' => ["ậ", "a\u{323}\u{302}", "a\u{302}\u{323}", "â\u{323}", "ạ\u{302}"]
+    else => ["{c}"]
+  }
+}
+
+fn retyped(text: Str, edit rng: random.Rng) -> Text {
+  text.char_list().map(c => one_of(ways_to_write(c), edit rng)).join("")
+}
+
+fn one_of(choices: [Text], edit rng: random.Rng) -> Text { choices[rng.below(choices.size)] }
+
+test "no answer depends on how apostrophes and accents were typed" (seed: u64) with scenarios {
+  var rng = random.new(seed), spellings = List<Text>(), entries = ""
+  for _ in 0..24 {
+    word =
+      List.filled_by(1 + rng.below(3), _ => one_of(["'", "é", "É", "ậ", "z"], edit rng)).join("")
+    sounds = "{one_of(["B", "K", "S"], edit rng)} {one_of(["AY1", "IY1"], edit rng)}"
+    entries.add("{word}{one_of(["", "(2)"], edit rng)}  {sounds}\n")
+    spellings.push(word)
+  }
+
+  files: List<(Text, Text)> = [
+    ("words", entries),
+    ("kin", "AY IY\n"),
+    ("liked", spellings[..8].join("\n")),
+  ]
+  commands: List<Text> = [
+    "pack words -o index",
+    "find index \"{spellings[8]}\" / -f kin",
+    "sing index \"{spellings[9]}\" e -f kin --prefer liked",
+    "find index \"{spellings[10]}\" / -f kin --sounds \"B AY1\"",
+  ]
+
+  with_tool(() => {
+    for (name, text) in files { write_file(name, text) }
+    usual = commands.map(command => run_command(command))
+    expect usual[0].exit_code == 0 and usual[1].exit_code != 2
+
+    for (name, text) in files { write_file(name, retyped(text, edit rng)) }
+    expect commands.map(command => run_command(retyped(command, edit rng))) == usual
   })
 }
