@@ -18,6 +18,7 @@ rhymes, and no further.
    very way it both fits my pattern and is the kind of rhyme that the line says.
 8. No word that can be sung to rhyme and fit is missed, so `sing` lists every word that `find` would.
 9. With `--prefer`, I get exactly the same lines as without it. Only their order changes.
+10. The kind of apostrophe in a word never changes a list.
 
 For `sing`, here and below, "stressed" means sung strong, and "unstressed" sung weak.
 
@@ -73,6 +74,8 @@ still rhyme, so "red" can be a near rhyme for "read", said as "reed".
 - A word with no stressed vowel rhymes with nothing.
 - `find` lists rhymes with the same number of swaps in the order of their spelling's bytes.
 - Words are looked up and listed in lower case, and can't contain spaces.
+- In a word, `’` and `‘` count as `'`, and it's listed and ordered with that. No other mark does,
+  such as `ʼ` (U+02BC) or `´`.
 - A sound may be in several families, which doesn't relate their other members. A family never
   swaps a vowel for a consonant, or a stressed vowel for an unstressed one.
 - If an option is given twice, as in `-f a -f b`, only the last counts.

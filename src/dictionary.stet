@@ -47,7 +47,12 @@ pub fn has_odd_space(field: Str) -> Bool {
 // The form in which a word is stored, looked up and listed. Case folding wouldn't do, since it
 // respells words such as "Straße".
 pub fn spelling(word: Str) -> Text {
-  if word.is_ascii() { word.lower_ascii() } else { unicode.nfc(unicode.lower(word)) }
+  if word.is_ascii() { return word.lower_ascii() }
+  var lower = unicode.lower(word)
+
+  // Both curly apostrophes begin with this byte, and looking for it saves copying most words.
+  if lower.bytes.has(0xe2) { lower = lower.replace("’", "'").replace("‘", "'") }
+  unicode.nfc(lower)
 }
 
 // A word's later pronunciations are numbered, as in READ(2). This measures it without the number.

@@ -96,6 +96,10 @@ test "a file may be in UTF-8 or Latin-1" {
   expect entries_of("DÉJÀ D EY2 ZH AA1") == ["déjà: D EY2 ZH AA1"]
 }
 
+test "a word's apostrophes are made plain, and a sound's are kept" {
+  expect entries_of("‘N’ k’ k‘ k' a1\nʼ´ a1") == ["'n': k’ k‘ k' a1", "ʼ´: a1"]
+}
+
 test "a word is put in lower case, and otherwise keeps its spelling" {
   expect spelling("Straße") == "straße" and spelling("ΛΟΓΟΣ") == "λογος"
   expect spelling("CAFE\u{301}") == "caf\u{e9}"

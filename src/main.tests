@@ -697,7 +697,7 @@ test "no answer depends on how apostrophes and accents were typed" (seed: u64) w
   var rng = random.new(seed), spellings = List<Text>(), entries = ""
   for _ in 0..24 {
     word =
-      List.filled_by(1 + rng.below(3), _ => one_of(["'", "é", "É", "ậ", "z"], edit rng)).join("")
+      List.filled_by(1 + rng.below(3), _ => one_of(["'", "é", "É", "ậ", "Σ"], edit rng)).join("")
     sounds = "{one_of(["B", "K", "S"], edit rng)} {one_of(["AY1", "IY1"], edit rng)}"
     entries.add("{word}{one_of(["", "(2)"], edit rng)}  {sounds}\n")
     spellings.push(word)
