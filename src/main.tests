@@ -724,3 +724,19 @@ test "no answer depends on how apostrophes and accents were typed" (seed: u64) w
     expect commands.map(command => run_command(retyped(command, edit rng))) == usual
   })
 }
+
+test "a note in a dictionary is neither a word nor a sound" with scenarios {
+  with_tool(() => {
+    write_file("words", "BRIGHT  B R AY1 T\nKITE  K AY1 T ;;; new\n;; NIGHT  N AY1 T\n")
+    expect run_command("pack words -o index").exit_code == 0
+    expect run_command("find index bright /") == listed(["perfect\tkite\tK AY1 T"])
+  })
+}
+
+test "a pronunciation's number that's apart from its word is refused" with scenarios {
+  with_tool(() => {
+    write_file("words", "BRIGHT  B R AY1 T\nBRITE (2)  B R AY1 T\nKITE  K AY1 T\n")
+    expect run_command("pack words -o index")
+      == trouble("words: line 2: a number such as (2) isn't a sound, so join it to its word")
+  })
+}
