@@ -58,6 +58,38 @@ test "a line says the same however it's laid out" (lines: List<(Start, Gap, List
   expect entries_of(file + "a ey1") == expected + ["a: ey1"]
 }
 
+// What a comment may be made of. That includes whole entries, and what would make one bad.
+const remarks: List<Text> = [" ", "\t", ";", "#", "K", " K AE1 T", "3", "(2)", "é", "\u{a0}"]
+
+test "a dictionary says the same with any comments as without" (lines: List<(u8, List<u8>)>) {
+  var plain = "", noted = List<u8>()
+  for at, (place, picks) in lines {
+    entry = "{["W", ";W", "#W", "W;;", "W#"][at % 5]}{at}  K; AE1{[" T", " T;T"][at % 2]}"
+    remark = concat(picks.map(pick => remarks[pick % remarks.size].bytes))
+    mark = ["#", ";;"][place % 2]
+    plain.add("{entry}\n")
+    noted.extend(match place / 2 % 5 {
+      0 => concat([entry, mark, remark, "\n"])
+      1 => concat([entry, " ", mark, remark, "\n"])
+      else => {
+        start = ["", " \t", "\u{feff}"][place / 2 % 5 - 2]
+        concat([start, if mark == "#" { "# " } else { mark }, remark, "\n", entry, "\n"])
+      }
+    })
+  }
+
+  filler = "CAT K AE1 T\n".repeat(12)  // So that the vector code tries each line too.
+  expect entries_of(concat([filler, noted, filler])) == entries_of(filler + plain + filler)
+}
+
+test "digits in parentheses are never a sound" (digits: List<u8>, place: u8) {
+  number = "({digits.map(digit => "{digit % 10}").join("")}{place % 10})"
+  var sounds: List<Text> = ["K", "AE1", "T"]
+  sounds.insert(place % 4, number)
+  filler = "CAT K AE1 T\n".repeat(12)
+  expect parse("{filler}CAT {sounds.join(" ")}{each("", "#", ";;")}\n{filler}") fails :line(13, _)
+}
+
 test "no other space gets into a word or a sound" {
   line = "CAT K AE1 T"
   filler = "{line}\n".repeat(12)  // So that the vector code tries the line too.
