@@ -19,6 +19,7 @@ rhymes, and no further.
 8. No word that can be sung to rhyme and fit is missed, so `sing` lists every word that `find` would.
 9. With `--prefer`, I get exactly the same lines as without it. Only their order changes.
 10. The kind of apostrophe in a word never changes a list.
+11. A dictionary's comment never becomes a word or a sound.
 
 For `sing`, here and below, "stressed" means sung strong, and "unstressed" sung weak.
 
@@ -84,8 +85,10 @@ still rhyme, so "red" can be a near rhyme for "read", said as "reed".
 - A sound that the dictionary doesn't have gets a warning in the families, and is refused in
   `--sounds`.
 - In a dictionary, `(2)` after a word marks another pronunciation, and a repeated one is kept once.
-  A comment is a line that begins with `;;;` or `# `, or the rest of a line from a `#` after the
-  word, even one that touches a sound.
+  Digits alone in parentheses, where a sound should be, make a line bad.
+- A dictionary's comment is a line that begins with `;;` or `# `, even after an indent, or the rest
+  of a line from a `;;` or a `#` after the word, even one that touches a sound. Inside the word,
+  they're part of it.
 - Any line of a dictionary may begin with a byte-order mark, so files can be joined. Outside a
   comment, a no-break, zero-width or other such space makes a line bad.
 - A dictionary's line that isn't UTF-8 is read as Latin-1.

@@ -1,8 +1,8 @@
 // The rules of a pronouncing dictionary, which parser.stet reads. It has the form of CMUdict:
 //
-//   ;;; a comment
-//   READ     R EH1 D
-//   READ(2)  R IY1 D  # another comment
+//   ;; a comment
+//   READ     R EH1 D  ;; another
+//   READ(2)  R IY1 D  # and another
 import unicode
 
 // A sound's position in the alphabet.
@@ -13,6 +13,7 @@ pub table Mistake   | message: Str {
   odd_space         | "there's a no-break or other odd space, so use a plain one"
   no_sounds         | "expected a word, and then its sounds"
   bad_sound         | "expected each sound to be a name, with 0, 1 or 2 after it if it's a vowel"
+  stray_number      | "a number such as (2) isn't a sound, so join it to its word"
 }
 
 pub type Invalid = line(Int, Mistake) | no_stress_marks
@@ -60,6 +61,15 @@ pub fn stem_size(word: [u8]) -> Size {
   (stem, some(number)) =
     (word.strip_suffix(")") else return word.size).cut_last('(') else return word.size
   if stem.is_empty() or number.parse_digits(10) is none { word.size } else { stem.size }
+}
+
+// Whether it's digits alone in parentheses. An older index may have such a sound, so `sound.parse`
+// still takes one.
+pub fn is_number(field: Str) -> Bool {
+  field.size > 2
+    and field.starts_with("(")
+    and field.ends_with(")")
+    and field.bytes[1..field.size - 1].all(byte => byte.is_digit())
 }
 
 // Older releases of CMUdict are in Latin-1, so that's assumed of any line that isn't UTF-8.

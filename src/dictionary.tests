@@ -106,9 +106,16 @@ test "a word may be made of punctuation" {
   expect entries_of("{word} EY1") == ["{word}: EY1"]
 }
 
+test "a sound may have parentheses or a semicolon" {
+  written = each("()", "(r)", "(2)1", "(2a)", "(2)(3)", "a(2)", ";", ";a;")
+  expect entries_of("a EY1 {written}") == ["a: EY1 {written}"]
+}
+
 test "a mistake is reported with its line" {
   expect parse("a EY1\n\nb\n") fails :line(3, :no_sounds)
   expect parse("b # B IY1") fails :line(1, :no_sounds)
+  expect parse("b ;; B IY1") fails :line(1, :no_sounds)
+  expect parse("b (12345678901234567890) B IY1") fails :line(1, :stray_number)
   expect parse("a EY1\nb B IY3") fails :line(2, :bad_sound)
   expect parse("a 0.5 EY1") fails :line(1, :bad_sound)
   expect parse("a EY1\rb B IY1") fails :line(1, :control_character)

@@ -20,6 +20,7 @@ pub type Parser {
   line_count: Size = 0,
   known: Map<Text, Label> = Map(),
   // A hash table of the short sounds with short labels. A slot is a key plus the label's byte.
+  // No key has a comment's mark, so a field that's found here needs no other check.
   slots: List<u64>,
   labels: List<Label> = [],  // Scratch space.
 }
@@ -75,18 +76,23 @@ fn Parser.add_any_line(edit self, whole: Str) fails Mistake {
   word = fields.next() else return
 
   // CMUdict has words such as #HASH-MARK and ;SEMI-COLON, so only these begin a comment.
-  if word == "#" or word.starts_with(";;;") { return }
+  if word == "#" or word.starts_with(";;") { return }
   if dictionary.has_odd_space(word) { fail :odd_space }
 
   @labels.clear()
   while fields.next() is some(field) {
-    (written, comment) = field.cut('#')
+    if @label_in_slots(field) is some(label) {
+      @labels.push(label)
+      continue
+    }
+
+    written = field.cut('#').0.cut_text(";;").0
     if not written.is_empty() {
       label = @label_of(written)
       @labels.push(label)
     }
 
-    if comment is not none { break }
+    if written.size < field.size { break }  // A comment has begun.
   }
 
   if @labels.is_empty() { fail :no_sounds }
@@ -104,14 +110,15 @@ fn Parser.add_any_line(edit self, whole: Str) fails Mistake {
 
 inline fn padding(word_size: Size) -> Size { max(records.number_size - 1 - word_size, 0) }
 
-fn Parser.label_of(edit self, written: Str) -> Label fails Mistake {
-  if written.size < 8
-      and find(@slots, key_of(written.bytes.load_le64_padded(), written.size)) is some(byte) {
-    return records.short_label(byte)
-  }
+inline fn Parser.label_in_slots(self, field: Str) -> Label? {
+  if field.size >= 8 { return none }
+  records.short_label(try find(@slots, key_of(field.bytes.load_le64_padded(), field.size)))
+}
 
+fn Parser.label_of(edit self, written: Str) -> Label fails Mistake {
   if @known.get(written) is some(label) { return label }
   if dictionary.has_odd_space(written) { fail :odd_space }
+  if dictionary.is_number(written) { fail :stray_number }
   if sound.parse(written) is none { fail :bad_sound }
   label = Label(@known.size)
   @known[written] = label

@@ -65,14 +65,18 @@ const some_words: List<Text> = [
   "a(b)",
   "#",
   "#a",
+  ";;",
   ";;;",
+  "a;;",
   ";a",
   " b",
   "DÉJÀ",
   "\u{feff}c",
 ]
 
-const some_ends: List<Text> = ["\n", "\n", "\r\n", " \n", " # K\n", "#K\n", "\n\n", "\t#\n"]
+const some_ends: List<Text> = [
+  "\n", "\n", "\r\n", " \n", " # K\n", "#K\n", "\n\n", "\t#\n", ";\n", ";;K\n", " ;; K\n",
+]
 
 test "generated files are read as the plain parser reads them" (seed: u64, tail: List<u8>) {
   var rng = random.new(seed), file = List<u8>()

@@ -34,13 +34,21 @@ fn Dictionary.add_line(edit self, line: Str, edit known: Map<Text, Label>) fails
   word = line.words().first() else return
 
   // CMUdict has words such as #HASH-MARK and ;SEMI-COLON, so only these begin a comment.
-  if word == "#" or word.starts_with(";;;") { return }
+  if word == "#" or word.starts_with(";;") { return }
   if has_odd_space(word) { fail :odd_space }
 
   start = @labels.size
-  for written in line.trim_start()[word.size..].cut('#').0.words() {
+  rest = line.trim_start()[word.size..].replace(";;", "#")
+  for written in rest.cut('#').0.words() {
     @labels.push(known.get_or_insert_by(written, () => {
       if has_odd_space(written) { fail Mistake.odd_space }
+      if written != "()"
+          and written.bytes.filter(byte => not byte.is_digit()) == "()".bytes
+          and written.starts_with("(")
+          and written.ends_with(")") {
+        fail Mistake.stray_number
+      }
+
       if sound.parse(written) is none { fail Mistake.bad_sound }
       @alphabet.push(written)
       Label(@alphabet.size - 1)
