@@ -740,3 +740,17 @@ test "a pronunciation's number that's apart from its word is refused" with scena
       == trouble("words: line 2: a number such as (2) isn't a sound, so join it to its word")
   })
 }
+
+fn cut_short(line: Int) -> Text {
+  "rhyme: words: line {line}: there's no line feed at the end, so the file may be cut short\n"
+}
+
+test "pack warns of a dictionary that doesn't end in a line feed" with scenarios {
+  with_tool(() => {
+    write_file("words", "SKY  S K AY1\nBRIGHT  B R AY1 T\nNIGHT  N AY1")
+    expect run_command("pack words -o index") == CommandResult {
+      stdout: "3 words, 3 pronunciations, 9 nodes, 165 bytes\n",
+      stderr: cut_short(3),
+    }
+  })
+}
