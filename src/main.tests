@@ -754,3 +754,33 @@ test "pack warns of a dictionary that doesn't end in a line feed" with scenarios
     }
   })
 }
+
+// The line feed that would end the last line changes nothing but the warning.
+fn expect_cut_noticed(cut: [u8]) {
+  write_file("words", concat([cut, "\n"]))
+  (ended, saved) = (run_command("pack words -o index"), read_file_bytes("index"))
+  write_file("index", "")
+  write_file("words", cut)
+  packed = run_command("pack words -o index")
+  if ended.exit_code != 0 or cut.ends_with("\n") {
+    expect packed == ended
+  } else if cut.ends_with("\r") {
+    expect packed.exit_code == 2 and packed.stderr.count("\n") == 1
+  } else {
+    last_line = cut.count(byte => byte == '\n') + 1
+    expect packed == CommandResult { ..ended, stderr: ended.stderr + cut_short(last_line) }
+    expect read_file_bytes("index") == saved
+  }
+}
+
+test "wherever a line is cut, pack either refuses the dictionary or warns" with scenarios {
+  whole = "SKY  S K AY1\n\n ;; a\nÉH(2)  AY õ1 # b\r\n\u{feff}I  AY1 T\n"
+  with_tool(() => {
+    for size in 0..=whole.size { expect_cut_noticed(whole.bytes[..size]) }
+  })
+}
+
+test "a cut is noticed at the end of a piece that the file is read in" with scenarios {
+  whole = "CAT  K AE1 T  T\n".repeat(4100)
+  with_tool(() => expect_cut_noticed(whole[..64 * 1024 + each(-1, 0, 1, 6)]))
+}
