@@ -97,6 +97,9 @@ still rhyme, so "red" can be a near rhyme for "read", said as "reed".
   on standard error, with the first line that has it without one. Warnings come in the order of
   those first uses, and comments don't count. They change neither the index, the summary nor the
   exit code.
+- If a dictionary doesn't end in a line feed, `pack` then warns once that it may be cut short, with
+  the number of its last line, even if that's a comment or blank. That too changes nothing else. One
+  that's cut between a CR and its LF is refused, as any lone CR is.
 - `pack` warns only once the index is saved, so a refused dictionary or `--out` gets just its refusal.
 - `pack` replaces a file only if it's empty or begins as an index does. Any other, including an
   index whose first seven bytes are damaged, has to be removed first.

@@ -72,7 +72,7 @@ fn pack(words: Path, words_name: Str, out: Path) -> u8 {
     fail Trouble { message: "{words_name}: {e}" }
   }
 
-  lost_digits = parsed.lost_digits()
+  (lost_digits, unended_line) = (parsed.lost_digits(), parsed.unended_line)
   packed = index.pack(parsed)
   if not may_replace(out) {
     fail Trouble { message: "--out isn't an index, so remove it first if you mean to replace it" }
@@ -80,6 +80,10 @@ fn pack(words: Path, words_name: Str, out: Path) -> u8 {
 
   io.save(out, packed.file)
   for each in lost_digits { warn("{words_name}: {each}") }
+  if unended_line is some(line) {
+    warn("{words_name}: line {line}: there's no line feed at the end, so the file may be cut short")
+  }
+
   if io.is_same_file(out, standard_output()) { return 0 }
 
   sizes = [

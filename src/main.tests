@@ -13,6 +13,7 @@ const words = """
   NIGHT  N AY1 T
   READ  R EH1 D
   READ(1)  R IY1 D
+
   """
 
 fn with_tool(scene: fn()) {
@@ -58,6 +59,7 @@ test "pack warns once of a sound that seems to have lost its digit" with scenari
         DELITE  D IH L AY1 T
         INVITE  IH0 N V AY1 T
         EXCITE  IH K S AY1 T
+
         """,
     )
     expect run_command("pack words -o index") == CommandResult {
@@ -183,6 +185,7 @@ const clusters = """
   RETREAT  R IH0 T R IY1 T
   DISCREET  D IH0 S K R IY1 T
   COMPLETE  K AH0 M P L IY1 T
+
   """
 
 test "words rhyme after the same consonant, if their syllables begin differently" with scenarios {
@@ -233,7 +236,7 @@ test "a word that was added from a file with a byte-order mark is listed once" w
 
 test "a line that was pasted with a no-break space is refused" with scenarios {
   with_tool(() => {
-    write_file("words", "{words}\nLIGHT\u{a0} L AY1 T\n")
+    write_file("words", "{words}LIGHT\u{a0} L AY1 T\n")
     expect run_command("pack words -o index")
       == trouble("words: line 8: there's a no-break or other odd space, so use a plain one")
   })
@@ -400,6 +403,7 @@ const song = """
   FAMILY  F AE1 M L IY0
   FAMILY(2)  F AE1 M AH0 L IY0
   GUARANTEE  G EH2 R AH0 N T IY1
+
   """
 
 fn with_song(scene: fn()) {
@@ -539,6 +543,7 @@ const brand = """
   BALLET  B AE0 L EY1
   CAFÉ  K AE0 F EY1
   TODAY  T AH0 D EY1
+
   """
 
 fn with_brand(scene: fn()) {

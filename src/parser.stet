@@ -50,6 +50,7 @@ pub fn Parser.add_lines(edit self, text: [u8]) fails Invalid {
     line = if end < text.size {
       text[at..end].strip_suffix("\r") else text[at..end]
     } else {
+      @records.unended_line = @line_count
       text[at..]
     }
 

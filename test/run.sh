@@ -48,6 +48,10 @@ expect_text err 'line 2: IH '
 cmp slip.index out
 if [ -e /dev/full ]; then "$PROGRAM" pack slip -o slip.index > out 2> /dev/full; fi
 
+# A download that's piped in may be cut short too.
+printf 'SKY  S K AY1\nNIGHT  N AY1' | expect_exit 0 pack /dev/stdin -o /dev/stdout
+expect_text err "line 2: there's no line feed"
+
 # The examples in README.md.
 examples=$(dirname "$0")/../examples
 expect_exit 0 pack "$examples/jingle.dict" -o jingle.index
