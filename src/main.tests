@@ -789,3 +789,11 @@ test "a cut is noticed at the end of a piece that the file is read in" with scen
   whole = "CAT  K AE1 T  T\n".repeat(4100)
   with_tool(() => expect_cut_noticed(whole[..64 * 1024 + each(-1, 0, 1, 6)]))
 }
+
+test "a sound is the same whether its accents are joined or apart" with scenarios {
+  with_tool(() => {
+    write_file("words", "BON  b \u{f5}1\nSON  s o\u{303}1\nTON  t \u{d5}1\n")
+    expect run_command("pack words -o index").exit_code == 0
+    expect run_command("find index bon /") == listed(["perfect\tson\ts \u{f5}1"])
+  })
+}
