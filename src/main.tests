@@ -703,21 +703,24 @@ test "no answer depends on how apostrophes and accents were typed" (seed: u64) w
   for _ in 0..24 {
     word =
       List.filled_by(1 + rng.below(3), _ => one_of(["'", "é", "É", "ậ", "Σ"], edit rng)).join("")
-    sounds = "{one_of(["B", "K", "S"], edit rng)} {one_of(["AY1", "IY1"], edit rng)}"
+
+    // There's a long name, one in capitals, and one that has lost its digit.
+    sounds = "{one_of(["B", "K", "É", "é"], edit rng)} {one_of(["é1", "ậ1", "ậậậ1"], edit rng)}"
     entries.add("{word}{one_of(["", "(2)"], edit rng)}  {sounds}\n")
     spellings.push(word)
   }
 
   files: List<(Text, Text)> = [
     ("words", entries),
-    ("kin", "AY IY\n"),
+    ("kin", "é ậ\nậậậ ậ éé\n"),
     ("liked", spellings[..8].join("\n")),
   ]
   commands: List<Text> = [
     "pack words -o index",
     "find index \"{spellings[8]}\" / -f kin",
     "sing index \"{spellings[9]}\" e -f kin --prefer liked",
-    "find index \"{spellings[10]}\" / -f kin --sounds \"B AY1\"",
+    "find index \"{spellings[10]}\" / -f kin --sounds \"É é1\"",
+    "find index new / --sounds ééé1",
   ]
 
   with_tool(() => {
