@@ -18,7 +18,7 @@ rhymes, and no further.
    very way it both fits my pattern and is the kind of rhyme that the line says.
 8. No word that can be sung to rhyme and fit is missed, so `sing` lists every word that `find` would.
 9. With `--prefer`, I get exactly the same lines as without it. Only their order changes.
-10. The kind of apostrophe in a word never changes a list.
+10. The kind of apostrophe in a word, and whether an accent is joined or apart, never change a list.
 11. A dictionary's comment never becomes a word or a sound.
 
 For `sing`, here and below, "stressed" means sung strong, and "unstressed" sung weak.
@@ -71,7 +71,8 @@ still rhyme, so "red" can be a near rhyme for "read", said as "reed".
 - A word that has several pronunciations rhymes by any of them, and is never suggested for itself.
 - Just before the last stressed vowel, a stress mark makes no difference, so `IY0` and `IY2` are the
   same there. So are `N` and `N0`, and since `N0` isn't a consonant, no lead tells those two apart.
-- Sounds' names are compared byte for byte, so `ay1` isn't `AY1`.
+- Sounds' names are compared and shown with their accents joined (NFC), in the dictionary, the
+  families and `--sounds`. Otherwise they go byte for byte, so `ay1` isn't `AY1`, nor is `k’` `k'`.
 - A word with no stressed vowel rhymes with nothing.
 - `find` lists rhymes with the same number of swaps in the order of their spelling's bytes.
 - Words are looked up and listed in lower case, and can't contain spaces.

@@ -7,7 +7,7 @@ import ./alphabet { Alphabet }
 import ./sound { Name }
 
 pub type Families {
-  // The families as they were written, and the alphabet's names by number.
+  // The families as they were written but with accents joined, and the alphabet's names by number.
   pub readonly members: ProofOnly<List<List<List<u8>>>>,
   pub readonly names: ProofOnly<List<List<u8>>>,
   lines_by_name: List<List<Size>>,
@@ -31,9 +31,10 @@ spec fn family_on(line: Str) -> List<List<u8>> {
 }
 
 pub fn parse(text: Str, known: Alphabet) -> Families {
-  claim result.members == members_of(text) and result.names == known.names
+  claim result.members == members_of(sound.joined(text)) and result.names == known.names
 
-  written = words_by_line(text)
+  joined = sound.joined(text)
+  written = words_by_line(joined)
   var lines_by_name = List.filled(known.names.size, List<Size>()), strangers = Set<Text>()
   for at, family in written {
     invariant every name in 0..known.names.size, line: Size {

@@ -265,7 +265,7 @@ fn pronunciations(
 // A mistyped sound is refused, since it would differ from every other and so make false rhymes.
 fn read_sounds(written: Str, packed: Index) -> List<Sound> {
   if written.is_blank() { fail Trouble { message: "--sounds is empty" } }
-  written.words().map(each => {
+  sound.joined(written).words().map(each => {
     packed.alphabet.find(each) else fail Trouble {
       message: "--sounds: the dictionary has no sound {each} (a vowel needs 0, 1 or 2 after it)",
     }
@@ -277,7 +277,7 @@ fn read_families(file: cli.File?, packed: Index) -> Families {
   claim if succeeds {
     if file is some(named) {
       any io.read_text(from, _) returned text {
-        from == named.path() and result.members == families.members_of(text)
+        from == named.path() and result.members == families.members_of(sound.joined(text))
       }
     } else {
       result.members.is_empty()

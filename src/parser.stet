@@ -18,10 +18,11 @@ pub type Parser {
   records: Records = Records {},
   used: Size = 0,  // The pool has spare room after this.
   line_count: Size = 0,
-  known: Map<Text, Label> = Map(),
+  known: Map<Text, Label> = Map(),  // By each way that a sound was written, and by its joined form.
   // A hash table of the short sounds with short labels. A slot is a key plus the label's byte.
   // No key has a comment's mark, so a field that's found here needs no other check.
   slots: List<u64>,
+  key_count: Size = 0,
   labels: List<Label> = [],  // Scratch space.
 }
 
@@ -117,19 +118,32 @@ inline fn Parser.label_in_slots(self, field: Str) -> Label? {
 }
 
 fn Parser.label_of(edit self, written: Str) -> Label fails Mistake {
-  if @known.get(written) is some(label) { return label }
-  if dictionary.has_odd_space(written) { fail :odd_space }
-  if dictionary.is_number(written) { fail :stray_number }
-  if sound.parse(written) is none { fail :bad_sound }
-  label = Label(@known.size)
-  @known[written] = label
-  @records.alphabet.push(written)
-  @records.first_lines.push(@line_count)
-  if written.size < 8 and label < records.short_labels {
+  if @label_in_slots(written) is some(label) { return label }
+  label = @known.get(written) else @learn(written)
+
+  // A sound may be written in many ways, and a search of the slots only ends at an empty one.
+  if written.size < 8 and label < records.short_labels and @key_count < slot_count / 2 {
     key = key_of(written.bytes.load_le64_padded(), written.size)
     var slot = home(key)
     while @slots[slot] != 0 { slot = (slot + 1) % slot_count }
     @slots[slot] = key | u64(records.short_byte(label))
+    @key_count += 1
+  }
+
+  label
+}
+
+// Takes a sound that hasn't been written in this way before.
+fn Parser.learn(edit self, written: Str) -> Label fails Mistake {
+  if dictionary.has_odd_space(written) { fail :odd_space }
+  if dictionary.is_number(written) { fail :stray_number }
+  if sound.parse(written) is none { fail :bad_sound }
+  joined = sound.joined(written)
+  label = copy @known.get_or_insert(joined, Label(@records.alphabet.size))
+  if joined != written { @known[written] = label }
+  if label == @records.alphabet.size {
+    @records.alphabet.push(joined)
+    @records.first_lines.push(@line_count)
   }
 
   label

@@ -1,4 +1,5 @@
 import random
+import unicode
 import ./plain_parser
 
 type Outcome = read(alphabet: List<Text>, entries: List<(Text, List<Label>)>) | refused(Invalid)
@@ -84,7 +85,8 @@ test "generated files are read as the plain parser reads them" (seed: u64, tail:
   for _ in 0..rng.below(150) {
     file.extend(some_words[rng.below(some_words.size)])
     for _ in 0..=rng.below(6) {
-      file.extend(" S{rng.below(kinds)}s{["", "1"][rng.below(2)]}")
+      letter = ["s", "s", "õ", "o\u{303}"][rng.below(4)]
+      file.extend(" S{rng.below(kinds)}{letter}{["", "1"][rng.below(2)]}")
     }
 
     file.extend(some_ends[rng.below(some_ends.size)])
@@ -92,6 +94,30 @@ test "generated files are read as the plain parser reads them" (seed: u64, tail:
 
   if rng.below(3) == 0 { file.extend(tail) }
   expect outcome(file, 1 + rng.below(200)) == plain_outcome(file)
+}
+
+test "a sound that's only like a comment once it's joined doesn't hide a real one" {
+  file = ordinary + "a \u{37e}\u{37e}\nb K ;; T\n" + ordinary  // Those are Greek question marks.
+  expect outcome(file, 100) == plain_outcome(file)
+}
+
+test "sounds may be written in more ways than there are slots" {
+  var ways = Set<Text>()
+  for letter in "aeiouAEIOU".chars {
+    for below in "\u{31c}\u{31d}\u{31e}\u{31f}\u{329}\u{32a}\u{32b}\u{32c}\u{32e}\u{32f}\u{331}\u{332}".chars {
+      for above in "\u{300}\u{340}\u{301}\u{341}".chars {
+        marks = [below, above, '\u{328}']
+        for (a, b, c) in [(0, 1, 2), (0, 2, 1), (1, 0, 2), (1, 2, 0), (2, 0, 1), (2, 1, 0)] {
+          (start, rest) = ("{letter}{marks[a]}", "{marks[b]}{marks[c]}")
+          ways.extend([start + rest, unicode.nfc(start) + rest])
+        }
+      }
+    }
+  }
+
+  expect ways.size > slot_count
+  file = ordinary + ways.map(way => "w {way}\n").join("") + ordinary
+  expect outcome(file, 100) == plain_outcome(file)
 }
 
 test "each lost digit is found once, with the first line that lacks it" (seed: u64) {

@@ -1,4 +1,5 @@
 // The plain parser, which the tests compare the fast one with.
+import unicode
 import ./dictionary { Invalid, Label, Mistake, has_odd_space, spelling }
 import ./sound
 
@@ -6,7 +7,7 @@ import ./sound
 pub data Entry { word: Text, start: Size, end: Size }
 
 pub type Dictionary {
-  pub readonly alphabet: List<Text> = [],  // Each distinct sound, as it's written.
+  pub readonly alphabet: List<Text> = [],  // Each distinct sound, with its accents joined.
   pub readonly labels: List<Label> = [],
   pub readonly entries: List<Entry> = [],
 }
@@ -39,7 +40,8 @@ fn Dictionary.add_line(edit self, line: Str, edit known: Map<Text, Label>) fails
 
   start = @labels.size
   rest = line.trim_start()[word.size..].replace(";;", "#")
-  for written in rest.cut('#').0.words() {
+  for field in rest.cut('#').0.words() {
+    written = unicode.nfc(field)
     @labels.push(known.get_or_insert_by(written, () => {
       if has_odd_space(written) { fail Mistake.odd_space }
       if written != "()"

@@ -20,7 +20,7 @@ const long_marker = 1
 const long_size = 6
 
 pub data Records {
-  alphabet: List<Text> = [],     // Each distinct sound, as it's written, in order of first use.
+  alphabet: List<Text> = [],     // Each distinct sound, with accents joined, in order of first use.
   first_lines: List<Size> = [],  // The line of each of those uses.
   unended_line: Size? = none,    // The last line's number, if it has no line feed.
   pool: List<u8> = [],

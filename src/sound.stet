@@ -1,4 +1,5 @@
 // One sound of a pronunciation, and how a dictionary writes it.
+import unicode
 
 pub type Beat = weak | strong
 
@@ -23,6 +24,12 @@ pub Written is Shown {
 }
 
 pub spec fn has_mark(written: [u8]) -> Bool { written.last() is some('0') | some('1') | some('2') }
+
+// The form in which sounds are stored, looked up and shown, which has their accents joined. It
+// takes one sound or several, since nothing joins with a space.
+pub fn joined(written: Str) -> Text {
+  if written.is_ascii() { written } else { unicode.nfc(written) }
+}
 
 // Reads a sound such as "K" or "AE1". Returns none if it has no name, or an unknown stress mark.
 pub fn parse(written: Str) -> Written? {
