@@ -800,3 +800,27 @@ test "a sound is the same whether its accents are joined or apart" with scenario
     expect run_command("find index bon /") == listed(["perfect\tson\ts \u{f5}1"])
   })
 }
+
+test "a dictionary that was saved on Windows gives the right words" with scenarios {
+  with_tool(() => {
+    write_file("words", concat([
+      "C",
+      [0x8c],
+      "UR  K ER1\nFUR  F ER1\nWON",
+      [0x92],
+      "T  W OW1 N T\nDON'T  D OW1 N T\n",
+    ]))
+    expect run_command("pack words -o index").exit_code == 0
+    expect run_command("find index fur /") == listed(["perfect\tcœur\tK ER1"])
+    expect run_command("find index cœur /") == listed(["perfect\tfur\tF ER1"])
+    expect run_command("find index don’t /") == listed(["perfect\twon't\tW OW1 N T"])
+
+    write_file("words", concat([
+      "FUR  F ER1\nC",
+      each(concat([[0x81]]), concat(["\u{8c}"])),
+      "UR  K ER1\n",
+    ]))
+    expect run_command("pack words -o index")
+      == trouble("words: line 2: there's a garbled character, so type it again")
+  })
+}
