@@ -59,13 +59,25 @@ test "a line says the same however it's laid out" (lines: List<(Start, Gap, List
 }
 
 // What a comment may be made of. That includes whole entries, and what would make one bad.
-const remarks: List<Text> = [" ", "\t", ";", "#", "K", " K AE1 T", "3", "(2)", "é", "\u{a0}"]
+const remarks: List<List<u8>> = [
+  " ",
+  "\t",
+  ";",
+  "#",
+  "K",
+  " K AE1 T",
+  "3",
+  "(2)",
+  "é",
+  "\u{a0}",
+  "\u{8c}",
+].map(text => concat([text])) + [[0x81], [0x92], [0xe9]]
 
 test "a dictionary says the same with any comments as without" (lines: List<(u8, List<u8>)>) {
   var plain = "", noted = List<u8>()
   for at, (place, picks) in lines {
     entry = "{["W", ";W", "#W", "W;;", "W#"][at % 5]}{at}  K; AE1{[" T", " T;T"][at % 2]}"
-    remark = concat(picks.map(pick => remarks[pick % remarks.size].bytes))
+    remark = concat(picks.map(pick => remarks[pick % remarks.size]))
     mark = ["#", ";;"][place % 2]
     plain.add("{entry}\n")
     noted.extend(match place / 2 % 5 {
@@ -133,6 +145,61 @@ test "a file may be in UTF-8 or Latin-1" {
   // A UTF-8 line was added to an old file.
   expect entries_of(concat([[0xc9], " EY1\nÉ EY1"])) == ["é: EY1", "é: EY1"]
   expect entries_of("DÉJÀ D EY2 ZH AA1") == ["déjà: D EY2 ZH AA1"]
+}
+
+// Where Windows-1252 differs from Latin-1, by Python's codec.
+const windows_only: List<(u8, Char)> = [
+  (0x80, '€'),
+  (0x82, '‚'),
+  (0x83, 'ƒ'),
+  (0x84, '„'),
+  (0x85, '…'),
+  (0x86, '†'),
+  (0x87, '‡'),
+  (0x88, 'ˆ'),
+  (0x89, '‰'),
+  (0x8a, 'Š'),
+  (0x8b, '‹'),
+  (0x8c, 'Œ'),
+  (0x8e, 'Ž'),
+  (0x91, '‘'),
+  (0x92, '’'),
+  (0x93, '“'),
+  (0x94, '”'),
+  (0x95, '•'),
+  (0x96, '–'),
+  (0x97, '—'),
+  (0x98, '˜'),
+  (0x99, '™'),
+  (0x9a, 'š'),
+  (0x9b, '›'),
+  (0x9c, 'œ'),
+  (0x9e, 'ž'),
+  (0x9f, 'Ÿ'),
+]
+
+test "each byte of Windows-1252 says what its character does in UTF-8, or is refused" {
+  (before, after) = each(("W", "D K EY1"), ("W K", " EY1"), ("\u{feff}W", " EY1"))
+  filler = "CAT K AE1 T\n".repeat(12)  // So that the vector code tries the line too.
+  for byte in u8(0x80)..=0xff {
+    file = concat([filler, before, [byte], after, "\n", filler])
+    c = windows_only.first_where(pair => pair.0 == byte)?.1 else Char(byte)
+    if c is '\u{80}'..='\u{a0}' {
+      expect parse(file) fails :line(13, _)
+    } else {
+      expect entries_of(file) == entries_of("{filler}{before}{c}{after}\n{filler}")
+    }
+  }
+}
+
+test "no control character gets into a word or a sound" {
+  line = "CAT(2) K AE1 T"
+  filler = "{line}\n".repeat(12)
+  for code in u8(0x7f)..=0x9f {
+    for at in 0..=line.size {
+      expect parse("{filler}{line[..at]}{Char(code)}{line[at..]}\n{filler}") fails :line(13, _)
+    }
+  }
 }
 
 test "a word's apostrophes are made plain, and a sound's are kept" {
