@@ -92,7 +92,9 @@ still rhyme, so "red" can be a near rhyme for "read", said as "reed".
   they're part of it.
 - Any line of a dictionary may begin with a byte-order mark, so files can be joined. Outside a
   comment, a no-break, zero-width or other such space makes a line bad.
-- A dictionary's line that isn't UTF-8 is read as Latin-1.
+- A dictionary's line that isn't UTF-8, even if only in its comment, is read as Windows-1252, apart
+  from any byte-order mark. Outside a comment, a byte that Windows-1252 doesn't define, or a
+  character from U+0080 to U+009F, makes a line bad.
 - One bad line, or having no stressed vowel at all, refuses the whole dictionary, and saves nothing.
 - If a dictionary uses a name both with and without a stress digit, `pack` warns once for that name,
   on standard error, with the first line that has it without one. Warnings come in the order of

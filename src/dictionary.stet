@@ -11,6 +11,7 @@ pub type Label = u32
 pub table Mistake   | message: Str {
   control_character | "there's a control character, so this isn't a dictionary"
   odd_space         | "there's a no-break or other odd space, so use a plain one"
+  garbled           | "there's a garbled character, so type it again"
   no_sounds         | "expected a word, and then its sounds"
   bad_sound         | "expected each sound to be a name, with 0, 1 or 2 after it if it's a vowel"
   stray_number      | "a number such as (2) isn't a sound, so join it to its word"
@@ -39,10 +40,14 @@ pub LostDigit is Shown {
 
 pub const control_characters = ascii_set_where(c => (c < ' ' and c != '\t') or c == 0x7f)
 
-// Such a space may have been meant to end a word or a sound, or to be a part of it.
-pub fn has_odd_space(field: Str) -> Bool {
-  not field.is_ascii()
-    and field.chars.any(c => c.is_space() or c is '\u{200b}' | '\u{2060}' | '\u{feff}')
+// Refuses what a comment may have, but a word or a sound may not.
+pub fn check_characters(field: Str) fails Mistake {
+  if field.is_ascii() { return }
+  for c in field.chars {
+    // Such a space may have been meant to end a word or a sound, or to be a part of it.
+    if c.is_space() or c is '\u{200b}' | '\u{2060}' | '\u{feff}' { fail :odd_space }
+    if c is '\u{80}'..='\u{9f}' { fail :garbled }
+  }
 }
 
 // The form in which a word is stored, looked up and listed. Case folding wouldn't do, since it
@@ -72,10 +77,21 @@ pub fn is_number(field: Str) -> Bool {
     and field.bytes[1..field.size - 1].all(byte => byte.is_digit())
 }
 
-// Older releases of CMUdict are in Latin-1, so that's assumed of any line that isn't UTF-8.
-pub fn decode(line: [u8]) -> Text {
+// The bytes from 0x80 to 0x9f, which are all that differ from Latin-1. The five that aren't defined
+// become control characters, so they're refused outside a comment.
+const windows_1252: List<Char> =
+  "€\u{81}‚ƒ„…†‡ˆ‰Š‹Œ\u{8d}Ž\u{8f}\u{90}‘’“”•–—˜™š›œ\u{9d}žŸ".char_list()
+
+// A line that isn't UTF-8 is taken for Windows-1252. That covers older releases of CMUdict, which
+// are in Latin-1.
+pub fn decode(whole: [u8]) -> Text {
+  // Any line may have begun a file, before files were joined.
+  line = whole.strip_prefix("\u{feff}") else whole
   if line.utf8() is some(text) { return text }
   var text = ""
-  for byte in line { text.push_char(Char(byte)) }
+  for byte in line {
+    text.push_char(if byte is 0x80..=0x9f { windows_1252[byte - 0x80] } else { Char(byte) })
+  }
+
   text
 }

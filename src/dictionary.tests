@@ -1,4 +1,5 @@
 import ./parser { parse }
+import ./plain_parser
 import ./records
 
 fn entries_of(file: [u8]) -> List<Text> {
@@ -59,19 +60,9 @@ test "a line says the same however it's laid out" (lines: List<(Start, Gap, List
 }
 
 // What a comment may be made of. That includes whole entries, and what would make one bad.
-const remarks: List<List<u8>> = [
-  " ",
-  "\t",
-  ";",
-  "#",
-  "K",
-  " K AE1 T",
-  "3",
-  "(2)",
-  "é",
-  "\u{a0}",
-  "\u{8c}",
-].map(text => concat([text])) + [[0x81], [0x92], [0xe9]]
+const remarks: List<List<u8>> = " ,\t,;,#,K, K AE1 T,3,(2),é,\u{a0},\u{8c}".split(',')
+    .map(text => concat([text]))
+  + [[0x81], [0x92], [0xe9]]
 
 test "a dictionary says the same with any comments as without" (lines: List<(u8, List<u8>)>) {
   var plain = "", noted = List<u8>()
@@ -147,43 +138,12 @@ test "a file may be in UTF-8 or Latin-1" {
   expect entries_of("DÉJÀ D EY2 ZH AA1") == ["déjà: D EY2 ZH AA1"]
 }
 
-// Where Windows-1252 differs from Latin-1, by Python's codec.
-const windows_only: List<(u8, Char)> = [
-  (0x80, '€'),
-  (0x82, '‚'),
-  (0x83, 'ƒ'),
-  (0x84, '„'),
-  (0x85, '…'),
-  (0x86, '†'),
-  (0x87, '‡'),
-  (0x88, 'ˆ'),
-  (0x89, '‰'),
-  (0x8a, 'Š'),
-  (0x8b, '‹'),
-  (0x8c, 'Œ'),
-  (0x8e, 'Ž'),
-  (0x91, '‘'),
-  (0x92, '’'),
-  (0x93, '“'),
-  (0x94, '”'),
-  (0x95, '•'),
-  (0x96, '–'),
-  (0x97, '—'),
-  (0x98, '˜'),
-  (0x99, '™'),
-  (0x9a, 'š'),
-  (0x9b, '›'),
-  (0x9c, 'œ'),
-  (0x9e, 'ž'),
-  (0x9f, 'Ÿ'),
-]
-
 test "each byte of Windows-1252 says what its character does in UTF-8, or is refused" {
   (before, after) = each(("W", "D K EY1"), ("W K", " EY1"), ("\u{feff}W", " EY1"))
   filler = "CAT K AE1 T\n".repeat(12)  // So that the vector code tries the line too.
   for byte in u8(0x80)..=0xff {
     file = concat([filler, before, [byte], after, "\n", filler])
-    c = windows_only.first_where(pair => pair.0 == byte)?.1 else Char(byte)
+    c = plain_parser.from_windows(byte)
     if c is '\u{80}'..='\u{a0}' {
       expect parse(file) fails :line(13, _)
     } else {

@@ -71,15 +71,14 @@ pub fn Parser.finish(take self) -> Records fails Invalid {
   done
 }
 
-fn Parser.add_any_line(edit self, whole: Str) fails Mistake {
-  line = whole.trim_prefix("\u{feff}")  // Any line may have begun a file, before files were joined.
+fn Parser.add_any_line(edit self, line: Str) fails Mistake {
   if line.find_in(dictionary.control_characters) is not none { fail :control_character }
   var fields = line.words()
   word = fields.next() else return
 
   // CMUdict has words such as #HASH-MARK and ;SEMI-COLON, so only these begin a comment.
   if word == "#" or word.starts_with(";;") { return }
-  if dictionary.has_odd_space(word) { fail :odd_space }
+  dictionary.check_characters(word)
 
   @labels.clear()
   while fields.next() is some(field) {
@@ -135,7 +134,7 @@ fn Parser.label_of(edit self, written: Str) -> Label fails Mistake {
 
 // Takes a sound that hasn't been written in this way before.
 fn Parser.learn(edit self, written: Str) -> Label fails Mistake {
-  if dictionary.has_odd_space(written) { fail :odd_space }
+  dictionary.check_characters(written)
   if dictionary.is_number(written) { fail :stray_number }
   if sound.parse(written) is none { fail :bad_sound }
   joined = sound.joined(written)

@@ -1,6 +1,6 @@
 // The plain parser, which the tests compare the fast one with.
 import unicode
-import ./dictionary { Invalid, Label, Mistake, has_odd_space, spelling }
+import ./dictionary { Invalid, Label, Mistake, check_characters, spelling }
 import ./sound
 
 // One way to say a word. Its sounds are the labels from start up to end.
@@ -36,14 +36,14 @@ fn Dictionary.add_line(edit self, line: Str, edit known: Map<Text, Label>) fails
 
   // CMUdict has words such as #HASH-MARK and ;SEMI-COLON, so only these begin a comment.
   if word == "#" or word.starts_with(";;") { return }
-  if has_odd_space(word) { fail :odd_space }
+  check_characters(word)
 
   start = @labels.size
   rest = line.trim_start()[word.size..].replace(";;", "#")
   for field in rest.cut('#').0.words() {
     written = unicode.nfc(field)
     @labels.push(known.get_or_insert_by(written, () => {
-      if has_odd_space(written) { fail Mistake.odd_space }
+      check_characters(written)
       if written != "()"
           and written.bytes.filter(byte => not byte.is_digit()) == "()".bytes
           and written.starts_with("(")
@@ -67,7 +67,25 @@ fn without_number(word: Str) -> Str {
   if stem.is_empty() or number.parse_digits(10) is none { word } else { stem }
 }
 
-// Older releases of CMUdict are in Latin-1, so that's assumed of any line that isn't UTF-8.
+// Where Windows-1252 differs from Latin-1, by Python's codec, in runs of bytes.
+const windows_runs: List<(u8, Text)> = [
+  (0x80, "€"),
+  (0x82, "‚ƒ„…†‡ˆ‰Š‹Œ"),
+  (0x8e, "Ž"),
+  (0x91, "‘’“”•–—˜™š›œ"),
+  (0x9e, "žŸ"),
+]
+
+// A byte that isn't defined gives the control character that has its number.
+pub fn from_windows(byte: u8) -> Char {
+  for (first, run) in windows_runs {
+    if run.char_list().get(Int(byte) - first) is some(c) { return c }
+  }
+
+  Char(byte)
+}
+
+// A line that isn't UTF-8 is in Windows-1252, apart from any byte-order mark.
 pub fn decode(file: [u8]) -> Text {
   if file.utf8() is some(text) { return text }
   var text = ""
@@ -75,7 +93,9 @@ pub fn decode(file: [u8]) -> Text {
     if line.utf8() is some(valid) {
       text.add(valid)
     } else {
-      for byte in line { text.push_char(Char(byte)) }
+      rest = line.strip_prefix("\u{feff}") else line
+      if rest.size < line.size { text.add("\u{feff}") }
+      for byte in rest { text.push_char(from_windows(byte)) }
     }
   }
 
