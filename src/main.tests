@@ -824,3 +824,74 @@ test "a dictionary that was saved on Windows gives the right words" with scenari
       == trouble("words: line 2: there's a garbled character, so type it again")
   })
 }
+
+const pasted = """
+  ;; Pasted from several places
+  BRIGHT  B R AY1 T
+  KITE  K AY1 T ;;; new
+  ;; NIGHT  N AY1 T
+  WHITE  W AY1 T;;check
+  ;SLIGHT  S L AY1 T
+  #TIGHT  T AY1 T
+  DON'T  D OW1 N T
+  WON’T  W OW1 N T
+  WON'T  W OW1 N T
+  OWNED  OW1 N D
+  BAKES  B EY1 K S
+  CAKES  K EY1 K S
+  JAKE'S  JH EY1 K S
+  DATES  D EY1 T S
+  KATE'S  K EY1 T S
+  SHAKES  SH EY1 K S
+  BON  b \u{f5}1
+  SON  s o\u{303}1
+  VIN  v \u{1ebd}1
+
+  """
+
+test "text that was pasted from several places gives the right rhymes" with scenarios {
+  with_tool(() => {
+    write_file("words", pasted)
+    write_file("kin", "T D\nT K\no\u{303} e\u{303}\n")
+    write_file("liked", "Kate’s\nJake‘s\n")
+    expect run_command("pack words -o index")
+      == CommandResult { stdout: "17 words, 17 pronunciations, 33 nodes, 386 bytes\n" }
+    expect run_command("find index bright /") == listed([
+      "perfect\t#tight\tT AY1 T",
+      "perfect\t;slight\tS L AY1 T",
+      "perfect\tkite\tK AY1 T",
+      "perfect\twhite\tW AY1 T",
+    ])
+
+    expect run_command("find index Don’t / -f kin")
+      == listed(["perfect\twon't\tW OW1 N T", "near\towned\tOW1 N D"])
+    expect run_command("find index shakes / -f kin --prefer liked") == listed([
+      "perfect\tjake's\tJH EY1 K S",
+      "perfect\tbakes\tB EY1 K S",
+      "perfect\tcakes\tK EY1 K S",
+      "near\tkate's\tK EY1 T S",
+      "near\tdates\tD EY1 T S",
+    ])
+
+    expect run_command("sing index Zon / --sounds \"s o\u{303}1\" -f kin")
+      == listed(["perfect\tbon\tb \u{f5}1\t/", "near\tvin\tv \u{1ebd}1\t/"])
+    expect run_command("find index bon /") == listed(["perfect\tson\ts \u{f5}1"])
+  })
+}
+
+test "an index still opens if it has words and sounds that pack no longer writes" with scenarios {
+  with_tool(() => {
+    saved =
+      "UkhZTUVTAAJ1AAAAAAAAAB1CIFIgQVkxIFQgKDIpIFcgSyA7OzsgbmV3IG/MgwYGDnIAEQIBAEEEAAAAAAAAAAAA"
+        + "AAAAAAAAAOYCZgEAAAAAAAAAACMAAAAAAAIBEAEAAAAAAAAAAAAAAuEAAQAAAAAAAgEAUQAAAAAAAAAAAAAAAAAA"
+        + "AAMABAACAAUAAAABAAAAAAAAAAAAAARDDkGSwTJlLJVIkAqBAAAAAAAAAAAcyAgAAgEgCQBwCAFA4ACkAGGEEYAq"
+        + "AkIAAWASApAJgHhAAFwDwcQQATICgQAAAAAAAAAAAIXDcfk="
+    write_file("index", codec.from_base64(saved) else panic("it's Base64"))
+    expect run_command("find index bright /") == listed([
+      "perfect\tbrite\t(2) B R AY1 T",
+      "perfect\tc\u{8c}ur\tK AY1 T",
+      "perfect\tson\to\u{303} AY1 T",
+      "perfect\twon’t\tW AY1 T",
+    ])
+  })
+}
