@@ -1,10 +1,9 @@
 # Notes
 
 ## Open question
-Should a favorite that's only a near rhyme pass the perfect rhymes? The ticket for `--prefer` moves a
-favorite "past words that aren't favorites", but SPEC.md says that perfect rhymes always come before
-near ones, and none of the ticket's cases has both. Rule 4 is kept, so it goes to the top of the near
-rhymes, and no further.
+Should one line that isn't UTF-8 make the whole dictionary Windows-1252? There, `CAFÉ’S` has the
+bytes C9 92, which are also UTF-8 for IPA's `ɒ`, so it's listed as "cafɒs". The ticket goes line by
+line, and so does the program, which lets files in the two encodings be joined.
 
 ## Rules that must always hold
 1. A word that's called a perfect rhyme sounds the same as mine from the last stressed vowel onward,
@@ -55,11 +54,12 @@ still rhyme, so "red" can be a near rhyme for "read", said as "reed".
 ## Favorites
 - With `--prefer`, a list has the perfect favorites, the other perfect rhymes, the near favorites,
   and then the other near rhymes. The orders that are given elsewhere hold within each of those four.
-  So a near favorite passes near rhymes that have fewer swaps.
+  So a near favorite passes near rhymes that have fewer swaps, but never a perfect rhyme.
 - The file is read as the families are, so one that isn't UTF-8 is refused, and a word that has a `#`
   can't be a favorite. It's refused even if there's no rhyme to list.
-- A favorite is matched as my own word is, whole and whatever its case. One that the dictionary
-  doesn't have is ignored without a warning, and so is a repeat.
+- A favorite is matched as my own word is, whole and whatever its case, apostrophes or way of
+  writing accents. One that the dictionary doesn't have is ignored without a warning, and so is a
+  repeat.
 
 ## Other rules
 - For `find`, secondary stress counts as stress, for both rhyme and rhythm. So "dynamite" is

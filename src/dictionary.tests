@@ -152,6 +152,11 @@ test "each byte of Windows-1252 says what its character does in UTF-8, or is ref
   }
 }
 
+test "a line that could be either is read as UTF-8, whatever the other lines are" {
+  expect entries_of(concat(["C", [0x8c], "UR ER1\nCAF", [0xc9, 0x92], "S EY1"]))
+    == ["cœur: ER1", "cafɒs: EY1"]
+}
+
 test "no control character gets into a word or a sound" {
   line = "CAT(2) K AE1 T"
   filler = "{line}\n".repeat(12)

@@ -102,9 +102,10 @@ test "a sound that's only like a comment once it's joined doesn't hide a real on
 }
 
 test "sounds may be written in more ways than there are slots" {
+  belows = "\u{31c}\u{31d}\u{31e}\u{31f}\u{329}\u{32a}\u{32b}\u{32c}\u{32e}\u{32f}\u{331}\u{332}"
   var ways = Set<Text>()
   for letter in "aeiouAEIOU".chars {
-    for below in "\u{31c}\u{31d}\u{31e}\u{31f}\u{329}\u{32a}\u{32b}\u{32c}\u{32e}\u{32f}\u{331}\u{332}".chars {
+    for below in belows.chars {
       for above in "\u{300}\u{340}\u{301}\u{341}".chars {
         marks = [below, above, '\u{328}']
         for (a, b, c) in [(0, 1, 2), (0, 2, 1), (1, 0, 2), (1, 2, 0), (2, 0, 1), (2, 1, 0)] {
