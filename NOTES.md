@@ -1,10 +1,5 @@
 # Notes
 
-## Open question
-Should one line that isn't UTF-8 make the whole dictionary Windows-1252? There, `CAFÉ’S` has the
-bytes C9 92, which are also UTF-8 for IPA's `ɒ`, so it's listed as "cafɒs". The ticket goes line by
-line, and so does the program, which lets files in the two encodings be joined.
-
 ## Rules that must always hold
 1. A word that's called a perfect rhyme sounds the same as mine from the last stressed vowel onward,
    and its syllable begins differently, by the rule below.
@@ -94,7 +89,7 @@ still rhyme, so "red" can be a near rhyme for "read", said as "reed".
   comment, a no-break, zero-width or other such space makes a line bad.
 - A dictionary's line that isn't UTF-8, even if only in its comment, is read as Windows-1252, apart
   from any byte-order mark. Outside a comment, a byte that Windows-1252 doesn't define, or a
-  character from U+0080 to U+009F, makes a line bad.
+  character from U+0080 to U+009F, makes a line bad. The encoding is chosen line by line.
 - One bad line, or having no stressed vowel at all, refuses the whole dictionary, and saves nothing.
 - If a dictionary uses a name both with and without a stress digit, `pack` warns once for that name,
   on standard error, with the first line that has it without one. Warnings come in the order of
