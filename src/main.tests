@@ -20,6 +20,27 @@ fn with_tool(scene: fn()) {
   scenarios.run(main, autostart: false, files: [("words", words)], scene)
 }
 
+// A dictionary, and the files that go with it.
+data Sample {
+  words: Text,
+  kin: Text = "",
+  liked: Text = "",
+  summary: Text? = none,  // If it's given, `pack` has to print just this, with no warning.
+}
+
+// Saves a sample as the files "words", "kin" and "liked", and packs it as "index".
+fn with_index(sample: Sample, scene: fn()) {
+  with_tool(() => {
+    write_file("words", sample.words)
+    write_file("kin", sample.kin)
+    write_file("liked", sample.liked)
+    packed = run_command("pack words -o index")
+    expect packed.exit_code == 0
+    if sample.summary is some(summary) { expect packed == CommandResult { stdout: "{summary}\n" } }
+    scene()
+  })
+}
+
 fn trouble(message: Str) -> CommandResult {
   CommandResult { exit_code: 2, stderr: "rhyme: {message}\n" }
 }
@@ -135,22 +156,16 @@ test "whatever fails, the index is the old one or the new one" with scenarios {
   })
 }
 
-const more_words = """
-  APPLIED  AH0 P L AY1 D
-  BED  B EH1 D
-  RIDE  R AY1 D
-  SEED  S IY1 D
-  THE  DH AH0
-  WRITER  R AY1 T ER0
-  """
-
-fn with_index(scene: fn()) {
-  with_tool(() => {
-    write_file("words", "{words}\n{more_words}")
-    write_file("kin", "T D\nAY IY\n")
-    expect run_command("pack words -o index").exit_code == 0
-    scene()
-  })
+const basic = Sample {
+  words: words + "\n" + """
+    APPLIED  AH0 P L AY1 D
+    BED  B EH1 D
+    RIDE  R AY1 D
+    SEED  S IY1 D
+    THE  DH AH0
+    WRITER  R AY1 T ER0
+    """,
+  kin: "T D\nAY IY\n",
 }
 
 fn listed(lines: [Text]) -> CommandResult { CommandResult { stdout: lines.join("\n") + "\n" } }
@@ -158,7 +173,7 @@ fn listed(lines: [Text]) -> CommandResult { CommandResult { stdout: lines.join("
 fn no_rhymes(message: Str) -> CommandResult { CommandResult { ..trouble(message), exit_code: 1 } }
 
 test "find lists perfect rhymes, and then near ones with the fewest swaps first" with scenarios {
-  with_index(() => {
+  with_index(basic, () => {
     perfect: List<Text> = ["perfect\tbite\tB AY1 T", "perfect\tlight\tL AY1 T"]
     expect run_command("find index Night /") == listed(perfect)
     expect run_command("find index night 1 -f kin")
@@ -168,32 +183,32 @@ test "find lists perfect rhymes, and then near ones with the fewest swaps first"
   })
 }
 
-const clusters = """
-  SPRITE  S P R AY1 T
-  BRIGHT  B R AY1 T
-  RIGHT  R AY1 T
-  WRITE  R AY1 T
-  LIGHT  L AY1 T
-  FLIGHT  F L AY1 T
-  RIDE  R AY1 D
-  DELIGHT  D IH0 L AY1 T
-  TONIGHT  T AH0 N AY1 T
-  MOONLIGHT  M UW1 N L AY2 T
-  TREAT  T R IY1 T
-  STREET  S T R IY1 T
-  GREET  G R IY1 T
-  RETREAT  R IH0 T R IY1 T
-  DISCREET  D IH0 S K R IY1 T
-  COMPLETE  K AH0 M P L IY1 T
+const clusters = Sample {
+  words: """
+    SPRITE  S P R AY1 T
+    BRIGHT  B R AY1 T
+    RIGHT  R AY1 T
+    WRITE  R AY1 T
+    LIGHT  L AY1 T
+    FLIGHT  F L AY1 T
+    RIDE  R AY1 D
+    DELIGHT  D IH0 L AY1 T
+    TONIGHT  T AH0 N AY1 T
+    MOONLIGHT  M UW1 N L AY2 T
+    TREAT  T R IY1 T
+    STREET  S T R IY1 T
+    GREET  G R IY1 T
+    RETREAT  R IH0 T R IY1 T
+    DISCREET  D IH0 S K R IY1 T
+    COMPLETE  K AH0 M P L IY1 T
 
-  """
+    """,
+  kin: "T D\n",
+  summary: "16 words, 16 pronunciations, 38 nodes, 390 bytes",
+}
 
 test "words rhyme after the same consonant, if their syllables begin differently" with scenarios {
-  with_tool(() => {
-    write_file("words", clusters)
-    write_file("kin", "T D\n")
-    expect run_command("pack words -o index")
-      == CommandResult { stdout: "16 words, 16 pronunciations, 38 nodes, 390 bytes\n" }
+  with_index(clusters, () => {
     expect run_command("find index right / -f kin") == listed([
       "perfect\tbright\tB R AY1 T",
       "perfect\tflight\tF L AY1 T",
@@ -218,7 +233,7 @@ test "words rhyme after the same consonant, if their syllables begin differently
 }
 
 test "a word rhymes by each of its pronunciations, but never with itself" with scenarios {
-  with_index(() => {
+  with_index(basic, () => {
     write_file("kin", "EH IY")
     expect run_command("find index read / -f kin")
       == listed(["perfect\tbed\tB EH1 D", "perfect\tseed\tS IY1 D"])
@@ -226,9 +241,8 @@ test "a word rhymes by each of its pronunciations, but never with itself" with s
 }
 
 test "a word that was added from a file with a byte-order mark is listed once" with scenarios {
-  with_tool(() => {
-    write_file("words", "{words}\n\u{feff}LIGHT  L AY1 T\n")
-    expect run_command("pack words -o index").exit_code == 0
+  sample = Sample { words: "{words}\n\u{feff}LIGHT  L AY1 T\n" }
+  with_index(sample, () => {
     expect run_command("find index night /")
       == listed(["perfect\tbite\tB AY1 T", "perfect\tlight\tL AY1 T"])
   })
@@ -243,32 +257,30 @@ test "a line that was pasted with a no-break space is refused" with scenarios {
 }
 
 test "a comment may come straight after a word's last sound" with scenarios {
-  with_tool(() => {
-    write_file("words", "NIGHT  N AY1 T\nKITE  K AY1 T# a toy\n")
-    expect run_command("pack words -o index").exit_code == 0
+  sample = Sample { words: "NIGHT  N AY1 T\nKITE  K AY1 T# a toy\n" }
+  with_index(sample, () => {
     expect run_command("find index night /") == listed(["perfect\tkite\tK AY1 T"])
   })
 }
 
 test "families whose lines end in CR alone are kept apart" with scenarios {
-  with_index(() => {
+  with_index(basic, () => {
     write_file("kin", "T B\rD L\r")
     expect run_command("find index night x/ -f kin") == listed(["perfect\tdelight\tD IH0 L AY1 T"])
   })
 }
 
 test "a list that takes several batches is printed whole" with scenarios {
-  with_tool(() => {
-    spellings = List.filled_by(50, at => "{100 + at}{"w".repeat(batch_bytes / 20)}")
-    write_file("words", "a K AE1 T\n" + spellings.map(word => "{word} B AE1 T\n").join(""))
-    expect run_command("pack words -o index").exit_code == 0
+  spellings = List.filled_by(50, at => "{100 + at}{"w".repeat(batch_bytes / 20)}")
+  sample = Sample { words: "a K AE1 T\n" + spellings.map(word => "{word} B AE1 T\n").join("") }
+  with_index(sample, () => {
     expect run_command("find index a /")
       == listed(spellings.map(word => "perfect\t{word}\tB AE1 T"))
   })
 }
 
 test "find says why it has nothing to list" with scenarios {
-  with_index(() => {
+  with_index(basic, () => {
     expect run_command("find index night xx/") == no_rhymes(`no rhyme for "night" fits xx/`)
     expect run_command("find index writer x/")
       == no_rhymes(`to rhyme with "writer", the pattern has to end in /x`)
@@ -278,7 +290,7 @@ test "find says why it has nothing to list" with scenarios {
 }
 
 test "find warns of a family's sound that the dictionary doesn't have" with scenarios {
-  with_index(() => {
+  with_index(basic, () => {
     write_file("kin", "T d AY1")
     expect run_command("find index night x/ -f kin") == CommandResult {
       stdout: "perfect\tdelight\tD IH0 L AY1 T\n",
@@ -288,7 +300,7 @@ test "find warns of a family's sound that the dictionary doesn't have" with scen
 }
 
 test "find refuses what it can't use" with scenarios {
-  with_index(() => {
+  with_index(basic, () => {
     expect run_command("find index zippo /")
       == trouble(`"zippo" isn't in the dictionary, so give its --sounds`)
     expect run_command("find index night da-DUM")
@@ -321,7 +333,7 @@ test "an index that the first release wrote is still searched" with scenarios {
 }
 
 test "damage anywhere is all that find reports" with scenarios {
-  with_index(() => {
+  with_index(basic, () => {
     write_file("kin", "T D stranger")
     request = each(
       "night / -f kin --stats",
@@ -350,7 +362,7 @@ test "a mistake has its line's number, however many pieces the file is read in" 
 }
 
 test "--sounds says a new name, or picks one way to say a word" with scenarios {
-  with_index(() => {
+  with_index(basic, () => {
     expect run_command(`find index Brite / --sounds "B R AY2 T"`)
       == listed(["perfect\tbite\tB AY1 T", "perfect\tlight\tL AY1 T", "perfect\tnight\tN AY1 T"])
     expect run_command(`find index read / -s "R EH1 D"`) == listed(["perfect\tbed\tB EH1 D"])
@@ -358,7 +370,7 @@ test "--sounds says a new name, or picks one way to say a word" with scenarios {
 }
 
 test "--sounds has to use the dictionary's sounds" with scenarios {
-  with_index(() => {
+  with_index(basic, () => {
     expect run_command(`find index x / -s " "`) == trouble("--sounds is empty")
     for wrong in ["r", "AY", "AY3", "T1"] {
       expect run_command("find index x / -s \"{wrong} AY1 T\"") == trouble(
@@ -369,55 +381,49 @@ test "--sounds has to use the dictionary's sounds" with scenarios {
 }
 
 test "--stats says how much was searched" with scenarios {
-  with_index(() => {
+  with_index(basic, () => {
     // The root's mask shows that no word has three syllables.
     expect run_command("find index night xx/ --stats").stderr
       .starts_with("rhyme: nodes visited: 1 of 26, branches skipped: 1\n")
   })
 }
 
-const song = """
-  BRIGHT  B R AY1 T
-  NIGHT  N AY1 T
-  RIDE  R AY1 D
-  DELIGHT  D IH0 L AY1 T
-  AIRTIGHT  EH2 R T AY1 T
-  POLITE  P L AY1 T
-  POLITE(2)  P AH0 L AY1 T
-  UPRIGHT  AH1 P R AY2 T
-  UPRIGHT(2)  AH0 P R AY1 T
-  MOONLIGHT  M UW1 N L AY2 T
-  INSIDE  IH0 N S AY1 D
-  OUTSIDE  AW1 T S AY1 D
-  DYNAMITE  D AY1 N AH0 M AY2 T
-  OVERNIGHT  OW2 V ER0 N AY1 T
-  ELECTROLYTE  IH0 L EH1 K T R AH0 L AY2 T
-  TOMATO  T AH0 M EY1 T OW2
-  POTATO  P AH0 T EY1 T OW2
-  TORNADO  T AO0 R N EY1 D OW2
-  PLATO  P L EY1 T OW0
-  GO  G OW1
-  FREE  F R IY1
-  HAPPY  HH AE1 P IY0
-  ENERGY  EH1 N ER0 JH IY0
-  FAMILY  F AE1 M L IY0
-  FAMILY(2)  F AE1 M AH0 L IY0
-  GUARANTEE  G EH2 R AH0 N T IY1
+const song = Sample {
+  words: """
+    BRIGHT  B R AY1 T
+    NIGHT  N AY1 T
+    RIDE  R AY1 D
+    DELIGHT  D IH0 L AY1 T
+    AIRTIGHT  EH2 R T AY1 T
+    POLITE  P L AY1 T
+    POLITE(2)  P AH0 L AY1 T
+    UPRIGHT  AH1 P R AY2 T
+    UPRIGHT(2)  AH0 P R AY1 T
+    MOONLIGHT  M UW1 N L AY2 T
+    INSIDE  IH0 N S AY1 D
+    OUTSIDE  AW1 T S AY1 D
+    DYNAMITE  D AY1 N AH0 M AY2 T
+    OVERNIGHT  OW2 V ER0 N AY1 T
+    ELECTROLYTE  IH0 L EH1 K T R AH0 L AY2 T
+    TOMATO  T AH0 M EY1 T OW2
+    POTATO  P AH0 T EY1 T OW2
+    TORNADO  T AO0 R N EY1 D OW2
+    PLATO  P L EY1 T OW0
+    GO  G OW1
+    FREE  F R IY1
+    HAPPY  HH AE1 P IY0
+    ENERGY  EH1 N ER0 JH IY0
+    FAMILY  F AE1 M L IY0
+    FAMILY(2)  F AE1 M AH0 L IY0
+    GUARANTEE  G EH2 R AH0 N T IY1
 
-  """
-
-fn with_song(scene: fn()) {
-  with_tool(() => {
-    write_file("words", song)
-    write_file("kin", "T D\n")
-    expect run_command("pack words -o index")
-      == CommandResult { stdout: "23 words, 26 pronunciations, 95 nodes, 673 bytes\n" }
-    scene()
-  })
+    """,
+  kin: "T D\n",
+  summary: "23 words, 26 pronunciations, 95 nodes, 673 bytes",
 }
 
 test "sing bends a 2 to weak, or a last 0 to strong" with scenarios {
-  with_song(() => {
+  with_index(song, () => {
     expect run_command("sing index tomato x/x --end -f kin") == listed([
       "perfect\tpotato\tP AH0 T EY1 T OW2\tx/x",
       "perfect\tplato\tP L EY1 T OW0\t/x",
@@ -433,7 +439,7 @@ test "sing bends a 2 to weak, or a last 0 to strong" with scenarios {
 }
 
 test "with --end, longer words come first, and then those with fewer bends" with scenarios {
-  with_song(() => {
+  with_index(song, () => {
     expect run_command("sing index bright x/x/ --end -f kin") == listed([
       "perfect\telectrolyte\tIH0 L EH1 K T R AH0 L AY2 T\tx/x/",
       "perfect\tdynamite\tD AY1 N AH0 M AY2 T\t/x/",
@@ -450,7 +456,7 @@ test "with --end, longer words come first, and then those with fewer bends" with
 }
 
 test "e takes either beat, and a word is shown with the way that comes first" with scenarios {
-  with_song(() => {
+  with_index(song, () => {
     expect run_command("sing index bright e/ -f kin") == listed([
       "perfect\tairtight\tEH2 R T AY1 T\t//",
       "perfect\tdelight\tD IH0 L AY1 T\tx/",
@@ -464,7 +470,7 @@ test "e takes either beat, and a word is shown with the way that comes first" wi
 }
 
 test "my own word may be sung in any of its ways" with scenarios {
-  with_song(() => {
+  with_index(song, () => {
     expect run_command(`sing index Tastily eee --end --sounds "T EY1 S T AH0 L IY0"`) == listed([
       "perfect\tguarantee\tG EH2 R AH0 N T IY1\t/x/",
       "perfect\tenergy\tEH1 N ER0 JH IY0\t/x/",
@@ -476,7 +482,7 @@ test "my own word may be sung in any of its ways" with scenarios {
 }
 
 test "sing says why it has nothing to list" with scenarios {
-  with_song(() => {
+  with_index(song, () => {
     expect run_command("sing index happy x/ --end")
       == no_rhymes(`to rhyme with "happy", the pattern has to end in /x`)
     expect run_command("sing index energy ex")
@@ -490,7 +496,7 @@ test "sing says why it has nothing to list" with scenarios {
 }
 
 test "only sing takes e and --end" with scenarios {
-  with_song(() => {
+  with_index(song, () => {
     expect run_command("find index bright e/")
       == trouble("a pattern has / or 1 for each strong syllable, and x or 0 for each weak one")
     expect run_command("find index bright / --end").exit_code == 2
@@ -504,61 +510,54 @@ test "only sing takes e and --end" with scenarios {
 }
 
 test "sing skips hopeless branches" with scenarios {
-  with_song(() => {
+  with_index(song, () => {
     expect run_command("sing index bright eeee/ --stats").stderr
       .starts_with("rhyme: nodes visited: 1 of 95, branches skipped: 1\n")
   })
 }
 
 test "of a word's lines that tie, sing shows the first by its bytes" with scenarios {
-  with_tool(() => {
-    write_file("words", "a K AE1 T\nb M AE1 T\nb B AE2 T\nb B AE1 T\nb S AE1 T\n")
-    expect run_command("pack words -o index").exit_code == 0
+  sample = Sample { words: "a K AE1 T\nb M AE1 T\nb B AE2 T\nb B AE1 T\nb S AE1 T\n" }
+  with_index(sample, () => {
     expect run_command("sing index a /") == listed(["perfect\tb\tB AE1 T\t/"])
   })
 }
 
-const brand = """
-  BRIGHT  B R AY1 T
-  BITE  B AY1 T
-  DWIGHT  D W AY1 T
-  KITE  K AY1 T
-  KNIGHT  N AY1 T
-  NIGHT  N AY1 T
-  WHITE  W AY1 T
-  DELIGHT  D IH0 L AY1 T
-  MCKNIGHT  M AH0 K N AY1 T
-  TONIGHT  T AH0 N AY1 T
-  DYNAMITE  D AY1 N AH0 M AY2 T
-  OVERNIGHT  OW2 V ER0 N AY1 T
-  BIKE  B AY1 K
-  LIKE  L AY1 K
-  SNAP  S N AE1 P
-  BACK  B AE1 K
-  CAT  K AE1 T
-  CHECK  CH EH1 K
-  JET  JH EH1 T
-  STEP  S T EH1 P
-  PLAY  P L EY1
-  BALLET  B AE0 L EY1
-  CAFÉ  K AE0 F EY1
-  TODAY  T AH0 D EY1
+const brand = Sample {
+  words: """
+    BRIGHT  B R AY1 T
+    BITE  B AY1 T
+    DWIGHT  D W AY1 T
+    KITE  K AY1 T
+    KNIGHT  N AY1 T
+    NIGHT  N AY1 T
+    WHITE  W AY1 T
+    DELIGHT  D IH0 L AY1 T
+    MCKNIGHT  M AH0 K N AY1 T
+    TONIGHT  T AH0 N AY1 T
+    DYNAMITE  D AY1 N AH0 M AY2 T
+    OVERNIGHT  OW2 V ER0 N AY1 T
+    BIKE  B AY1 K
+    LIKE  L AY1 K
+    SNAP  S N AE1 P
+    BACK  B AE1 K
+    CAT  K AE1 T
+    CHECK  CH EH1 K
+    JET  JH EH1 T
+    STEP  S T EH1 P
+    PLAY  P L EY1
+    BALLET  B AE0 L EY1
+    CAFÉ  K AE0 F EY1
+    TODAY  T AH0 D EY1
 
-  """
-
-fn with_brand(scene: fn()) {
-  with_tool(() => {
-    write_file("words", brand)
-    write_file("kin", "P T K\nAE EH\n")
-    write_file("liked", "white\ntonight\nnight\nbright\nsparkle\nnight\njet\ncat\n")
-    expect run_command("pack words -o index")
-      == CommandResult { stdout: "24 words, 24 pronunciations, 57 nodes, 516 bytes\n" }
-    scene()
-  })
+    """,
+  kin: "P T K\nAE EH\n",
+  liked: "white\ntonight\nnight\nbright\nsparkle\nnight\njet\ncat\n",
+  summary: "24 words, 24 pronunciations, 57 nodes, 516 bytes",
 }
 
 test "favorites come first, in the order that they had" with scenarios {
-  with_brand(() => {
+  with_index(brand, () => {
     expect run_command("find index bright / -f kin --prefer liked") == listed([
       "perfect\tnight\tN AY1 T",
       "perfect\twhite\tW AY1 T",
@@ -587,7 +586,7 @@ test "favorites come first, in the order that they had" with scenarios {
 }
 
 test "a near favorite passes near rhymes that have fewer swaps" with scenarios {
-  with_brand(() => {
+  with_index(brand, () => {
     expect run_command("find index snap / -f kin --prefer liked") == listed([
       "near\tcat\tK AE1 T",
       "near\tjet\tJH EH1 T",
@@ -599,7 +598,7 @@ test "a near favorite passes near rhymes that have fewer swaps" with scenarios {
 }
 
 test "a near favorite never passes a perfect rhyme" with scenarios {
-  with_brand(() => {
+  with_index(brand, () => {
     write_file("liked", "like white")
     printed = run_command("{each("find", "sing")} index bright / -f kin --prefer liked").stdout
     expect printed.lines().filter_map(line => line.split('\t').get(1))
@@ -608,7 +607,7 @@ test "a near favorite never passes a perfect rhyme" with scenarios {
 }
 
 test "the favorites' file is written like the families'" with scenarios {
-  with_brand(() => {
+  with_index(brand, () => {
     write_file(
       "messy",
       "\u{feff}# Words for the launch\r\nTODAY\tCafÉ  # not ballet\r\n\r\nball\r\n",
@@ -632,14 +631,14 @@ test "the favorites' file is written like the families'" with scenarios {
 }
 
 test "a favorite still has to rhyme and fit" with scenarios {
-  with_brand(() => {
+  with_index(brand, () => {
     expect run_command("sing index snap x/ -f kin --prefer liked")
       == no_rhymes(`no rhyme for "snap" fits x/`)
   })
 }
 
 test "favorites that can't be read are refused, as families are" with scenarios {
-  with_brand(() => {
+  with_index(brand, () => {
     write_file("latin", concat(["caf", [0xe9]]))
     request = "{each("find", "sing")} index bright {each("/", "xxx/")}"
     expect run_command("{request} --prefer missing.txt")
@@ -652,7 +651,7 @@ test "favorites that can't be read are refused, as families are" with scenarios 
 }
 
 test "only find and sing take --prefer" with scenarios {
-  with_brand(() => {
+  with_index(brand, () => {
     expect run_command("{each("find", "sing")} --help").stdout.contains("--prefer FILE")
     expect run_command("pack words -o index --prefer liked").exit_code == 2
   })
@@ -660,21 +659,20 @@ test "only find and sing take --prefer" with scenarios {
 
 test "a curly apostrophe is a plain one, in the dictionary, my word and my favorites"
     with scenarios {
-  with_tool(() => {
-    write_file(
-      "words",
-      """
-        DON'T  D OW1 N T
-        WON’T  W OW1 N T
-        WON'T  W OW1 N T
-        BAKES  B EY1 K S
-        JAKE'S  JH EY1 K S
-        SHAKES  SH EY1 K S
+  sample = Sample {
+    words: """
+      DON'T  D OW1 N T
+      WON’T  W OW1 N T
+      WON'T  W OW1 N T
+      BAKES  B EY1 K S
+      JAKE'S  JH EY1 K S
+      SHAKES  SH EY1 K S
 
-        """,
-    )
-    write_file("liked", "Jake‘s\n")
-    expect run_command("pack words -o index").exit_code == 0
+      """,
+    liked: "Jake‘s\n",
+  }
+
+  with_index(sample, () => {
     expect run_command("find index Don’t /") == listed(["perfect\twon't\tW OW1 N T"])
     expect run_command("find index shakes / --prefer liked")
       == listed(["perfect\tjake's\tJH EY1 K S", "perfect\tbakes\tB EY1 K S"])
@@ -734,9 +732,8 @@ test "no answer depends on how apostrophes and accents were typed" (seed: u64) w
 }
 
 test "a note in a dictionary is neither a word nor a sound" with scenarios {
-  with_tool(() => {
-    write_file("words", "BRIGHT  B R AY1 T\nKITE  K AY1 T ;;; new\n;; NIGHT  N AY1 T\n")
-    expect run_command("pack words -o index").exit_code == 0
+  sample = Sample { words: "BRIGHT  B R AY1 T\nKITE  K AY1 T ;;; new\n;; NIGHT  N AY1 T\n" }
+  with_index(sample, () => {
     expect run_command("find index bright /") == listed(["perfect\tkite\tK AY1 T"])
   })
 }
@@ -794,9 +791,8 @@ test "a cut is noticed at the end of a piece that the file is read in" with scen
 }
 
 test "a sound is the same whether its accents are joined or apart" with scenarios {
-  with_tool(() => {
-    write_file("words", "BON  b \u{f5}1\nSON  s o\u{303}1\nTON  t \u{d5}1\n")
-    expect run_command("pack words -o index").exit_code == 0
+  sample = Sample { words: "BON  b \u{f5}1\nSON  s o\u{303}1\nTON  t \u{d5}1\n" }
+  with_index(sample, () => {
     expect run_command("find index bon /") == listed(["perfect\tson\ts \u{f5}1"])
   })
 }
@@ -825,37 +821,37 @@ test "a dictionary that was saved on Windows gives the right words" with scenari
   })
 }
 
-const pasted = """
-  ;; Pasted from several places
-  BRIGHT  B R AY1 T
-  KITE  K AY1 T ;;; new
-  ;; NIGHT  N AY1 T
-  WHITE  W AY1 T;;check
-  ;SLIGHT  S L AY1 T
-  #TIGHT  T AY1 T
-  DON'T  D OW1 N T
-  WON’T  W OW1 N T
-  WON'T  W OW1 N T
-  OWNED  OW1 N D
-  BAKES  B EY1 K S
-  CAKES  K EY1 K S
-  JAKE'S  JH EY1 K S
-  DATES  D EY1 T S
-  KATE'S  K EY1 T S
-  SHAKES  SH EY1 K S
-  BON  b \u{f5}1
-  SON  s o\u{303}1
-  VIN  v \u{1ebd}1
+const pasted = Sample {
+  words: """
+    ;; Pasted from several places
+    BRIGHT  B R AY1 T
+    KITE  K AY1 T ;;; new
+    ;; NIGHT  N AY1 T
+    WHITE  W AY1 T;;check
+    ;SLIGHT  S L AY1 T
+    #TIGHT  T AY1 T
+    DON'T  D OW1 N T
+    WON’T  W OW1 N T
+    WON'T  W OW1 N T
+    OWNED  OW1 N D
+    BAKES  B EY1 K S
+    CAKES  K EY1 K S
+    JAKE'S  JH EY1 K S
+    DATES  D EY1 T S
+    KATE'S  K EY1 T S
+    SHAKES  SH EY1 K S
+    BON  b \u{f5}1
+    SON  s o\u{303}1
+    VIN  v \u{1ebd}1
 
-  """
+    """,
+  kin: "T D\nT K\no\u{303} e\u{303}\n",
+  liked: "Kate’s\nJake‘s\n",
+  summary: "17 words, 17 pronunciations, 33 nodes, 386 bytes",
+}
 
 test "text that was pasted from several places gives the right rhymes" with scenarios {
-  with_tool(() => {
-    write_file("words", pasted)
-    write_file("kin", "T D\nT K\no\u{303} e\u{303}\n")
-    write_file("liked", "Kate’s\nJake‘s\n")
-    expect run_command("pack words -o index")
-      == CommandResult { stdout: "17 words, 17 pronunciations, 33 nodes, 386 bytes\n" }
+  with_index(pasted, () => {
     expect run_command("find index bright /") == listed([
       "perfect\t#tight\tT AY1 T",
       "perfect\t;slight\tS L AY1 T",
