@@ -5,7 +5,7 @@ import server/scenarios {
   CommandResult, check_all_or_nothing, read_file, read_file_bytes, run_command, write_file,
 }
 
-const words = """
+pub const words = """
   ;;; A few words
   BITE  B AY1 T
   DELIGHT  D IH0 L AY1 T
@@ -16,12 +16,12 @@ const words = """
 
   """
 
-fn with_tool(scene: fn()) {
+pub fn with_tool(scene: fn()) {
   scenarios.run(main, autostart: false, files: [("words", words)], scene)
 }
 
 // A dictionary, and the files that go with it.
-data Sample {
+pub data Sample {
   words: Text,
   kin: Text = "",
   liked: Text = "",
@@ -29,7 +29,7 @@ data Sample {
 }
 
 // Saves a sample as the files "words", "kin" and "liked", and packs it as "index".
-fn with_index(sample: Sample, scene: fn()) {
+pub fn with_index(sample: Sample, scene: fn()) {
   with_tool(() => {
     write_file("words", sample.words)
     write_file("kin", sample.kin)
@@ -41,122 +41,11 @@ fn with_index(sample: Sample, scene: fn()) {
   })
 }
 
-fn trouble(message: Str) -> CommandResult {
+pub fn trouble(message: Str) -> CommandResult {
   CommandResult { exit_code: 2, stderr: "rhyme: {message}\n" }
 }
 
-test "pack says what it saved" with scenarios {
-  with_tool(() => {
-    expect run_command("pack words -o index")
-      == CommandResult { stdout: "5 words, 6 pronunciations, 13 nodes, 202 bytes\n" }
-  })
-}
-
-test "pack saves nothing if it can't read the dictionary" with scenarios {
-  with_tool(() => {
-    write_file("bad", "a EY1\nb\n")
-    expect run_command("pack bad -o index")
-      == trouble("bad: line 2: expected a word, and then its sounds")
-    write_file("flat", "cat K AE T\n")
-    expect run_command("pack flat -o index")
-      == trouble("flat: no word has a stressed vowel, such as AE1")
-    expect run_command("pack words").exit_code == 2
-    expect run_command("pack gone -o index") == trouble("gone: no such file or folder")
-    expect read_file("index") is none
-  })
-}
-
-fn lost_digit(line: Int, name: Str) -> Text {
-  "rhyme: words: line {line}: {name} has no stress digit here, but has one elsewhere\n"
-}
-
-test "pack warns once of a sound that seems to have lost its digit" with scenarios {
-  with_tool(() => {
-    write_file(
-      "words",
-      """
-        ;;; IH alone in a comment doesn't count
-        KITE  K AY1 T
-        DELITE  D IH L AY1 T
-        INVITE  IH0 N V AY1 T
-        EXCITE  IH K S AY1 T
-
-        """,
-    )
-    expect run_command("pack words -o index") == CommandResult {
-      stdout: "4 words, 4 pronunciations, 13 nodes, 192 bytes\n",
-      stderr: lost_digit(3, "IH"),
-    }
-
-    // It's still read as a consonant.
-    expect run_command("find index kite /")
-      == listed(["perfect\tdelite\tD IH L AY1 T", "perfect\texcite\tIH K S AY1 T"])
-  })
-}
-
-test "warnings come in the order of the first uses without a digit" with scenarios {
-  with_tool(() => {
-    write_file("words", "a AA1 EY2 IY0 K # K0 OW\n\nb IY EY OW1\nc AA IY\n")
-    expect run_command("pack words -o index").stderr
-      == lost_digit(3, "IY") + lost_digit(3, "EY") + lost_digit(4, "AA")
-  })
-}
-
-test "a pack that's refused has no warnings" with scenarios {
-  with_tool(() => {
-    write_file("bad", "a EY1 EY\nb\n")
-    expect run_command("pack bad -o index")
-      == trouble("bad: line 2: expected a word, and then its sounds")
-    write_file("flat", "a AH0 AH\n")
-    expect run_command("pack flat -o index")
-      == trouble("flat: no word has a stressed vowel, such as AE1")
-    write_file("slip", "a EY1 EY\n")
-    expect run_command("pack slip -o words")
-      == trouble("--out isn't an index, so remove it first if you mean to replace it")
-  })
-}
-
-test "the dictionary survives being named as the index" with scenarios {
-  with_tool(() => {
-    expect run_command("pack words -o ./words") == trouble("--out is the dictionary itself")
-    expect run_command("pack words -o index").exit_code == 0
-    expect run_command("pack index -o words")
-      == trouble("index: line 1: there's a control character, so this isn't a dictionary")
-    expect read_file("words") == words
-  })
-}
-
-test "pack never replaces a file of the user's" (first: u8, rest: List<u8>) with scenarios {
-  with_tool(() => {
-    own = each(concat([[first], rest]), concat([words]), concat(["RHYMES  R AY1 M Z\n", rest]))
-    write_file("own", own)
-    expect run_command("pack words -o own")
-      == trouble("--out isn't an index, so remove it first if you mean to replace it")
-    expect read_file_bytes("own") == own
-  })
-}
-
-test "pack replaces an empty file, or an index of any version, even a damaged one" with scenarios {
-  with_tool(() => {
-    expect run_command("pack words -o fresh").exit_code == 0
-    fresh = read_file_bytes("fresh") else panic("the index was packed")
-    for was in [[], fresh[..8], fresh[..100], fresh + [0], concat([fresh[..7], [1, 0]])] {
-      write_file("index", was)
-      expect run_command("pack words -o index").exit_code == 0
-      expect read_file_bytes("index") == fresh
-    }
-  })
-}
-
-test "whatever fails, the index is the old one or the new one" with scenarios {
-  with_tool(() => {
-    write_file("older", "a EY1")
-    expect run_command("pack older -o index").exit_code == 0
-    check_all_or_nothing("pack words -o index")
-  })
-}
-
-const basic = Sample {
+pub const basic = Sample {
   words: words + "\n" + """
     APPLIED  AH0 P L AY1 D
     BED  B EH1 D
@@ -168,9 +57,11 @@ const basic = Sample {
   kin: "T D\nAY IY\n",
 }
 
-fn listed(lines: [Text]) -> CommandResult { CommandResult { stdout: lines.join("\n") + "\n" } }
+pub fn listed(lines: [Text]) -> CommandResult { CommandResult { stdout: lines.join("\n") + "\n" } }
 
-fn no_rhymes(message: Str) -> CommandResult { CommandResult { ..trouble(message), exit_code: 1 } }
+pub fn no_rhymes(message: Str) -> CommandResult {
+  CommandResult { ..trouble(message), exit_code: 1 }
+}
 
 test "find lists perfect rhymes, and then near ones with the fewest swaps first" with scenarios {
   with_index(basic, () => {
@@ -350,14 +241,6 @@ test "damage anywhere is all that find reports" with scenarios {
       expect run_command("{command} index {request}")
         == trouble("the index is damaged, so pack the dictionary again")
     }
-  })
-}
-
-test "a mistake has its line's number, however many pieces the file is read in" with scenarios {
-  with_tool(() => {
-    write_file("bad", "a{" EY1".repeat(20_000)}\n{"cat K AE1 T\n".repeat(12_000)}b\n")
-    expect run_command("pack bad -o index")
-      == trouble("bad: line 12002: expected a word, and then its sounds")
   })
 }
 
@@ -744,50 +627,6 @@ test "a pronunciation's number that's apart from its word is refused" with scena
     expect run_command("pack words -o index")
       == trouble("words: line 2: a number such as (2) isn't a sound, so join it to its word")
   })
-}
-
-fn cut_short(line: Int) -> Text {
-  "rhyme: words: line {line}: there's no line feed at the end, so the file may be cut short\n"
-}
-
-test "pack warns of a dictionary that doesn't end in a line feed" with scenarios {
-  with_tool(() => {
-    write_file("words", "SKY  S K AY1\nBRIGHT  B R AY1 T\nNIGHT  N AY1")
-    expect run_command("pack words -o index") == CommandResult {
-      stdout: "3 words, 3 pronunciations, 9 nodes, 165 bytes\n",
-      stderr: cut_short(3),
-    }
-  })
-}
-
-// The line feed that would end the last line changes nothing but the warning.
-fn expect_cut_noticed(cut: [u8]) {
-  write_file("words", concat([cut, "\n"]))
-  (ended, saved) = (run_command("pack words -o index"), read_file_bytes("index"))
-  write_file("index", "")
-  write_file("words", cut)
-  packed = run_command("pack words -o index")
-  if ended.exit_code != 0 or cut.ends_with("\n") {
-    expect packed == ended
-  } else if cut.ends_with("\r") {
-    expect packed.exit_code == 2 and packed.stderr.count("\n") == 1
-  } else {
-    last_line = cut.count(byte => byte == '\n') + 1
-    expect packed == CommandResult { ..ended, stderr: ended.stderr + cut_short(last_line) }
-    expect read_file_bytes("index") == saved
-  }
-}
-
-test "wherever a line is cut, pack either refuses the dictionary or warns" with scenarios {
-  whole = "SKY  S K AY1\n\n ;; a\nÉH(2)  AY õ1 # b\r\n\u{feff}I  AY1 T\n"
-  with_tool(() => {
-    for size in 0..=whole.size { expect_cut_noticed(whole.bytes[..size]) }
-  })
-}
-
-test "a cut is noticed at the end of a piece that the file is read in" with scenarios {
-  whole = "CAT  K AE1 T  T\n".repeat(4100)
-  with_tool(() => expect_cut_noticed(whole[..64 * 1024 + each(-1, 0, 1, 6)]))
 }
 
 test "a sound is the same whether its accents are joined or apart" with scenarios {
