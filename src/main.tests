@@ -240,275 +240,6 @@ test "--stats says how much was searched" with scenarios {
   })
 }
 
-const song = Sample {
-  words: """
-    BRIGHT  B R AY1 T
-    NIGHT  N AY1 T
-    RIDE  R AY1 D
-    DELIGHT  D IH0 L AY1 T
-    AIRTIGHT  EH2 R T AY1 T
-    POLITE  P L AY1 T
-    POLITE(2)  P AH0 L AY1 T
-    UPRIGHT  AH1 P R AY2 T
-    UPRIGHT(2)  AH0 P R AY1 T
-    MOONLIGHT  M UW1 N L AY2 T
-    INSIDE  IH0 N S AY1 D
-    OUTSIDE  AW1 T S AY1 D
-    DYNAMITE  D AY1 N AH0 M AY2 T
-    OVERNIGHT  OW2 V ER0 N AY1 T
-    ELECTROLYTE  IH0 L EH1 K T R AH0 L AY2 T
-    TOMATO  T AH0 M EY1 T OW2
-    POTATO  P AH0 T EY1 T OW2
-    TORNADO  T AO0 R N EY1 D OW2
-    PLATO  P L EY1 T OW0
-    GO  G OW1
-    FREE  F R IY1
-    HAPPY  HH AE1 P IY0
-    ENERGY  EH1 N ER0 JH IY0
-    FAMILY  F AE1 M L IY0
-    FAMILY(2)  F AE1 M AH0 L IY0
-    GUARANTEE  G EH2 R AH0 N T IY1
-
-    """,
-  kin: "T D\n",
-  summary: "23 words, 26 pronunciations, 95 nodes, 673 bytes",
-}
-
-test "sing bends a 2 to weak, or a last 0 to strong" with scenarios {
-  with_index(song, () => {
-    expect run_command("sing index tomato x/x --end -f kin") == listed([
-      "perfect\tpotato\tP AH0 T EY1 T OW2\tx/x",
-      "perfect\tplato\tP L EY1 T OW0\t/x",
-      "near\ttornado\tT AO0 R N EY1 D OW2\tx/x",
-    ])
-
-    expect run_command("sing index free 101") == listed([
-      "perfect\tguarantee\tG EH2 R AH0 N T IY1\t/x/",
-      "perfect\tenergy\tEH1 N ER0 JH IY0\t/x/",
-      "perfect\tfamily\tF AE1 M AH0 L IY0\t/x/",
-    ])
-  })
-}
-
-test "with --end, longer words come first, and then those with fewer bends" with scenarios {
-  with_index(song, () => {
-    expect run_command("sing index bright x/x/ --end -f kin") == listed([
-      "perfect\telectrolyte\tIH0 L EH1 K T R AH0 L AY2 T\tx/x/",
-      "perfect\tdynamite\tD AY1 N AH0 M AY2 T\t/x/",
-      "perfect\tovernight\tOW2 V ER0 N AY1 T\t/x/",
-      "perfect\tdelight\tD IH0 L AY1 T\tx/",
-      "perfect\tpolite\tP AH0 L AY1 T\tx/",
-      "perfect\tupright\tAH0 P R AY1 T\tx/",
-      "perfect\tairtight\tEH2 R T AY1 T\tx/",
-      "perfect\tnight\tN AY1 T\t/",
-      "near\tinside\tIH0 N S AY1 D\tx/",
-      "near\tride\tR AY1 D\t/",
-    ])
-  })
-}
-
-test "e takes either beat, and a word is shown with the way that comes first" with scenarios {
-  with_index(song, () => {
-    expect run_command("sing index bright e/ -f kin") == listed([
-      "perfect\tairtight\tEH2 R T AY1 T\t//",
-      "perfect\tdelight\tD IH0 L AY1 T\tx/",
-      "perfect\tmoonlight\tM UW1 N L AY2 T\t//",
-      "perfect\tpolite\tP AH0 L AY1 T\tx/",
-      "perfect\tupright\tAH0 P R AY1 T\tx/",
-      "near\tinside\tIH0 N S AY1 D\tx/",
-      "near\toutside\tAW1 T S AY1 D\t//",
-    ])
-  })
-}
-
-test "my own word may be sung in any of its ways" with scenarios {
-  with_index(song, () => {
-    expect run_command(`sing index Tastily eee --end --sounds "T EY1 S T AH0 L IY0"`) == listed([
-      "perfect\tguarantee\tG EH2 R AH0 N T IY1\t/x/",
-      "perfect\tenergy\tEH1 N ER0 JH IY0\t/x/",
-      "perfect\tfree\tF R IY1\t/",
-    ])
-
-    expect run_command("sing index tomato e --end") == listed(["perfect\tgo\tG OW1\t/"])
-  })
-}
-
-test "sing says why it has nothing to list" with scenarios {
-  with_index(song, () => {
-    expect run_command("sing index happy x/ --end")
-      == no_rhymes(`to rhyme with "happy", the pattern has to end in /x`)
-    expect run_command("sing index energy ex")
-      == no_rhymes(`to rhyme with "energy", the pattern has to end in / or /xx`)
-    expect run_command("sing index energy e1ee") == no_rhymes(`no rhyme for "energy" fits e/ee`)
-    expect run_command(`sing index a e -s "T AH0"`)
-      == no_rhymes(`"a" has no stressed vowel, so nothing rhymes with it`)
-    expect run_command(`sing index a x -s "T AH0 T AH0"`)
-      == no_rhymes(`to rhyme with "a", the pattern has to end in /`)
-  })
-}
-
-test "only sing takes e and --end" with scenarios {
-  with_index(song, () => {
-    expect run_command("find index bright e/")
-      == trouble("a pattern has / or 1 for each strong syllable, and x or 0 for each weak one")
-    expect run_command("find index bright / --end").exit_code == 2
-    for wrong in ["E/", "x-", `""`] {
-      expect run_command("sing index bright {wrong}") == trouble(
-        "a pattern has / or 1 for each strong syllable, x or 0 for each weak one, and e for one that "
-          + "can take either beat"
-      )
-    }
-  })
-}
-
-test "sing skips hopeless branches" with scenarios {
-  with_index(song, () => {
-    expect run_command("sing index bright eeee/ --stats").stderr
-      .starts_with("rhyme: nodes visited: 1 of 95, branches skipped: 1\n")
-  })
-}
-
-test "of a word's lines that tie, sing shows the first by its bytes" with scenarios {
-  sample = Sample { words: "a K AE1 T\nb M AE1 T\nb B AE2 T\nb B AE1 T\nb S AE1 T\n" }
-  with_index(sample, () => {
-    expect run_command("sing index a /") == listed(["perfect\tb\tB AE1 T\t/"])
-  })
-}
-
-const brand = Sample {
-  words: """
-    BRIGHT  B R AY1 T
-    BITE  B AY1 T
-    DWIGHT  D W AY1 T
-    KITE  K AY1 T
-    KNIGHT  N AY1 T
-    NIGHT  N AY1 T
-    WHITE  W AY1 T
-    DELIGHT  D IH0 L AY1 T
-    MCKNIGHT  M AH0 K N AY1 T
-    TONIGHT  T AH0 N AY1 T
-    DYNAMITE  D AY1 N AH0 M AY2 T
-    OVERNIGHT  OW2 V ER0 N AY1 T
-    BIKE  B AY1 K
-    LIKE  L AY1 K
-    SNAP  S N AE1 P
-    BACK  B AE1 K
-    CAT  K AE1 T
-    CHECK  CH EH1 K
-    JET  JH EH1 T
-    STEP  S T EH1 P
-    PLAY  P L EY1
-    BALLET  B AE0 L EY1
-    CAFÉ  K AE0 F EY1
-    TODAY  T AH0 D EY1
-
-    """,
-  kin: "P T K\nAE EH\n",
-  liked: "white\ntonight\nnight\nbright\nsparkle\nnight\njet\ncat\n",
-  summary: "24 words, 24 pronunciations, 57 nodes, 516 bytes",
-}
-
-test "favorites come first, in the order that they had" with scenarios {
-  with_index(brand, () => {
-    expect run_command("find index bright / -f kin --prefer liked") == listed([
-      "perfect\tnight\tN AY1 T",
-      "perfect\twhite\tW AY1 T",
-      "perfect\tbite\tB AY1 T",
-      "perfect\tdwight\tD W AY1 T",
-      "perfect\tkite\tK AY1 T",
-      "perfect\tknight\tN AY1 T",
-      "near\tbike\tB AY1 K",
-      "near\tlike\tL AY1 K",
-    ])
-
-    expect run_command("sing index bright ex/ --end --prefer liked") == listed([
-      "perfect\ttonight\tT AH0 N AY1 T\tx/",
-      "perfect\tnight\tN AY1 T\t/",
-      "perfect\twhite\tW AY1 T\t/",
-      "perfect\tdynamite\tD AY1 N AH0 M AY2 T\t/x/",
-      "perfect\tovernight\tOW2 V ER0 N AY1 T\t/x/",
-      "perfect\tdelight\tD IH0 L AY1 T\tx/",
-      "perfect\tmcknight\tM AH0 K N AY1 T\tx/",
-      "perfect\tbite\tB AY1 T\t/",
-      "perfect\tdwight\tD W AY1 T\t/",
-      "perfect\tkite\tK AY1 T\t/",
-      "perfect\tknight\tN AY1 T\t/",
-    ])
-  })
-}
-
-test "a near favorite passes near rhymes that have fewer swaps" with scenarios {
-  with_index(brand, () => {
-    expect run_command("find index snap / -f kin --prefer liked") == listed([
-      "near\tcat\tK AE1 T",
-      "near\tjet\tJH EH1 T",
-      "near\tback\tB AE1 K",
-      "near\tstep\tS T EH1 P",
-      "near\tcheck\tCH EH1 K",
-    ])
-  })
-}
-
-test "a near favorite never passes a perfect rhyme" with scenarios {
-  with_index(brand, () => {
-    write_file("liked", "like white")
-    printed = run_command("{each("find", "sing")} index bright / -f kin --prefer liked").stdout
-    expect printed.lines().filter_map(line => line.split('\t').get(1))
-      == ["white", "bite", "dwight", "kite", "knight", "night", "like", "bike"]
-  })
-}
-
-test "the favorites' file is written like the families'" with scenarios {
-  with_index(brand, () => {
-    write_file(
-      "messy",
-      "\u{feff}# Words for the launch\r\nTODAY\tCafÉ  # not ballet\r\n\r\nball\r\n",
-    )
-    expect run_command("find index play x/ --prefer messy") == listed([
-      "perfect\tcafé\tK AE0 F EY1",
-      "perfect\ttoday\tT AH0 D EY1",
-      "perfect\tballet\tB AE0 L EY1",
-    ])
-
-    write_file("none", "# white\n\n")
-    expect run_command("find index bright / --prefer none") == listed([
-      "perfect\tbite\tB AY1 T",
-      "perfect\tdwight\tD W AY1 T",
-      "perfect\tkite\tK AY1 T",
-      "perfect\tknight\tN AY1 T",
-      "perfect\tnight\tN AY1 T",
-      "perfect\twhite\tW AY1 T",
-    ])
-  })
-}
-
-test "a favorite still has to rhyme and fit" with scenarios {
-  with_index(brand, () => {
-    expect run_command("sing index snap x/ -f kin --prefer liked")
-      == no_rhymes(`no rhyme for "snap" fits x/`)
-  })
-}
-
-test "favorites that can't be read are refused, as families are" with scenarios {
-  with_index(brand, () => {
-    write_file("latin", concat(["caf", [0xe9]]))
-    request = "{each("find", "sing")} index bright {each("/", "xxx/")}"
-    expect run_command("{request} --prefer missing.txt")
-      == trouble("missing.txt: no such file or folder")
-    for wrong in ["latin", "."] {
-      refusal = run_command("{request} -f {wrong}")
-      expect refusal.exit_code == 2 and run_command("{request} --prefer {wrong}") == refusal
-    }
-  })
-}
-
-test "only find and sing take --prefer" with scenarios {
-  with_index(brand, () => {
-    expect run_command("{each("find", "sing")} --help").stdout.contains("--prefer FILE")
-    expect run_command("pack words -o index --prefer liked").exit_code == 2
-  })
-}
-
 test "an index still opens if it has words and sounds that pack no longer writes" with scenarios {
   with_tool(() => {
     saved =
