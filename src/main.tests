@@ -42,6 +42,12 @@ pub fn trouble(message: Str) -> CommandResult {
   CommandResult { exit_code: 2, stderr: "rhyme: {message}\n" }
 }
 
+pub fn listed(lines: [Text]) -> CommandResult { CommandResult { stdout: lines.join("\n") + "\n" } }
+
+pub fn no_rhymes(message: Str) -> CommandResult {
+  CommandResult { ..trouble(message), exit_code: 1 }
+}
+
 pub const basic = Sample {
   words: words + "\n" + """
     APPLIED  AH0 P L AY1 D
@@ -54,10 +60,27 @@ pub const basic = Sample {
   kin: "T D\nAY IY\n",
 }
 
-pub fn listed(lines: [Text]) -> CommandResult { CommandResult { stdout: lines.join("\n") + "\n" } }
+// Its families form a chain: T and B are each related to D, but not to each other.
+pub const chain = Sample {
+  words: """
+    READ  R EH1 D
+    READ(2)  R IY1 D
+    READ(3)  R IY1 D
+    RED  R EH1 D
+    BED  B EH1 D
+    SEED  S IY1 D
+    BAT  B AE1 T
+    BAD  B AE1 D
+    CAB  K AE1 B
+    HAT  HH AE1 T
+    CATS  K AE1 T S
+    THE  DH AH0
+    ENERGY  EH1 N ER0 JH IY0
 
-pub fn no_rhymes(message: Str) -> CommandResult {
-  CommandResult { ..trouble(message), exit_code: 1 }
+    """,
+  kin: "T D\nD B\nEH IY\n",
+  liked: "cab hat\n",
+  summary: "11 words, 12 pronunciations, 28 nodes, 295 bytes",
 }
 
 // This one is here because it needs `batch_bytes`, which is private to main.

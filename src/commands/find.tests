@@ -1,6 +1,6 @@
 // What `find` lists, and what it says when it can't.
 import server/scenarios { CommandResult, read_file_bytes, run_command, write_file }
-import /src/main { Sample, basic, listed, no_rhymes, trouble, with_index }
+import /src/main { Sample, basic, chain, listed, no_rhymes, trouble, with_index }
 
 test "find lists perfect rhymes, and then near ones with the fewest swaps first" with scenarios {
   with_index(basic, () => {
@@ -70,6 +70,21 @@ test "a word rhymes by each of its pronunciations, but never with itself" with s
   })
 }
 
+test "a word that's said like one of my word's ways may be a near rhyme for another"
+    with scenarios {
+  with_index(chain, () => {
+    expect run_command("find index read / -f kin")
+      == listed(["perfect\tbed\tB EH1 D", "perfect\tseed\tS IY1 D", "near\tred\tR EH1 D"])
+  })
+}
+
+test "a near rhyme swaps sounds within one family, and never adds one" with scenarios {
+  with_index(chain, () => {
+    expect run_command("find index bat / -f kin")
+      == listed(["perfect\that\tHH AE1 T", "near\tbad\tB AE1 D"])
+  })
+}
+
 test "--sounds says a new name, or picks one way to say a word" with scenarios {
   with_index(basic, () => {
     expect run_command(`find index Brite / --sounds "B R AY2 T"`)
@@ -89,12 +104,26 @@ test "--sounds has to use the dictionary's sounds" with scenarios {
   })
 }
 
+test "--sounds is refused for a sound that the dictionary has never had" with scenarios {
+  with_index(chain, () => {
+    expect run_command(`find index Zat / --sounds "ZZ AE1 T"`)
+      == trouble("--sounds: the dictionary has no sound ZZ (a vowel needs 0, 1 or 2 after it)")
+  })
+}
+
 test "find says why it has nothing to list" with scenarios {
   with_index(basic, () => {
     expect run_command("find index night xx/") == no_rhymes(`no rhyme for "night" fits xx/`)
     expect run_command("find index writer x/")
       == no_rhymes(`to rhyme with "writer", the pattern has to end in /x`)
     expect run_command("find index the /")
+      == no_rhymes(`"the" has no stressed vowel, so nothing rhymes with it`)
+  })
+}
+
+test "a word with no stressed vowel has no rhyme, even for a pattern that it fits" with scenarios {
+  with_index(chain, () => {
+    expect run_command("find index the x")
       == no_rhymes(`"the" has no stressed vowel, so nothing rhymes with it`)
   })
 }

@@ -2,7 +2,7 @@
 import server/scenarios {
   CommandResult, check_all_or_nothing, read_file, read_file_bytes, run_command, write_file,
 }
-import /src/main { trouble, with_tool, words }
+import /src/main { chain, trouble, with_index, with_tool, words }
 
 test "pack says what it saved" with scenarios {
   with_tool(() => {
@@ -50,6 +50,14 @@ test "pack never replaces a file of the user's" (first: u8, rest: List<u8>) with
     expect run_command("pack words -o own")
       == trouble("--out isn't an index, so remove it first if you mean to replace it")
     expect read_file_bytes("own") == own
+  })
+}
+
+test "the families survive being named as the index" with scenarios {
+  with_index(chain, () => {
+    expect run_command("pack words -o kin")
+      == trouble("--out isn't an index, so remove it first if you mean to replace it")
+    expect read_file("kin") == chain.kin
   })
 }
 

@@ -1,6 +1,6 @@
 // What `sing` lists, and in what order.
-import server/scenarios { run_command }
-import /src/main { Sample, listed, no_rhymes, trouble, with_index }
+import server/scenarios { CommandResult, run_command, write_file }
+import /src/main { Sample, chain, listed, no_rhymes, trouble, with_index }
 
 const song = Sample {
   words: """
@@ -113,6 +113,23 @@ test "sing says why it has nothing to list" with scenarios {
       == no_rhymes(`"a" has no stressed vowel, so nothing rhymes with it`)
     expect run_command(`sing index a x -s "T AH0 T AH0"`)
       == no_rhymes(`to rhyme with "a", the pattern has to end in /`)
+  })
+}
+
+test "sing names each ending that would rhyme" with scenarios {
+  with_index(chain, () => {
+    expect run_command("sing index energy ex")
+      == no_rhymes(`to rhyme with "energy", the pattern has to end in / or /xx`)
+  })
+}
+
+test "if an option is given twice, only the last counts" with scenarios {
+  with_index(chain, () => {
+    write_file("typo", "T D\nT ZH\n")
+    expect run_command("sing index bad / -f kin -f typo --prefer liked") == CommandResult {
+      stdout: "near\that\tHH AE1 T\t/\nnear\tbat\tB AE1 T\t/\n",
+      stderr: "rhyme: typo: the dictionary has no sound named ZH\n",
+    }
   })
 }
 
