@@ -12,11 +12,48 @@ fn entries_of(file: [u8]) -> List<Text> {
   })
 }
 
+// The vector code only tries a line whose sounds it knows, and that isn't near the file's end. So
+// this puts ordinary lines on both sides of some others.
+fn among_ordinary(lines: [u8]) -> List<u8> {
+  filler = "CAT K AE1 T\n".repeat(filler_lines)
+  concat([filler, lines, filler])
+}
+
+const filler_lines = 12
+
+fn expect_bad_line(line: [u8]) {
+  expect parse(among_ordinary(concat([line, "\n"]))) fails :line(number, _)
+    and number == filler_lines + 1
+}
+
+// Entries.
+
 test "each line is a word and its sounds, and a number marks another pronunciation" {
   expect entries_of("READ  R EH1 D\nREAD(2)  R IY1 D\nthe\tDH AH0")
     == ["read: R EH1 D", "read: R IY1 D", "the: DH AH0"]
   expect parse("dad D AE1 D\nadd AE1 D").alphabet == ["D", "AE1"]
 }
+
+test "a word may be made of punctuation" {
+  word = each("#hash", ";semi", "(paren", ")paren", "(2)", "a(b)", "a()", "a2)")
+  expect entries_of("{word} EY1") == ["{word}: EY1"]
+}
+
+test "a sound may have parentheses or a semicolon" {
+  written = each("()", "(r)", "(2)1", "(2a)", "(2)(3)", "a(2)", ";", ";a;")
+  expect entries_of("a EY1 {written}") == ["a: EY1 {written}"]
+}
+
+test "a word is put in lower case, and otherwise keeps its spelling" {
+  expect spelling("Straße") == "straße" and spelling("ΛΟΓΟΣ") == "λογος"
+  expect spelling("CAFE\u{301}") == "caf\u{e9}"
+}
+
+test "a word's apostrophes are made plain, and a sound's are kept" {
+  expect entries_of("‘N’ k’ k‘ k' a1\nʼ´ a1") == ["'n': k’ k‘ k' a1", "ʼ´: a1"]
+}
+
+// Comments and layout.
 
 test "comments, blank lines, CR LF and a byte-order mark are passed over" {
   expect entries_of("\u{feff};;; old\r\n\r\n# new\r\n  \t\r\nParis P EH1 R IH0 S # place, 3\r\n")
@@ -81,38 +118,10 @@ test "a dictionary says the same with any comments as without" (lines: List<(u8,
     })
   }
 
-  filler = "CAT K AE1 T\n".repeat(12)  // So that the vector code tries each line too.
-  expect entries_of(concat([filler, noted, filler])) == entries_of(filler + plain + filler)
+  expect entries_of(among_ordinary(noted)) == entries_of(among_ordinary(plain))
 }
 
-test "digits in parentheses are never a sound" (digits: List<u8>, place: u8) {
-  number = "({digits.map(digit => "{digit % 10}").join("")}{place % 10})"
-  var sounds: List<Text> = ["K", "AE1", "T"]
-  sounds.insert(place % 4, number)
-  filler = "CAT K AE1 T\n".repeat(12)
-  expect parse("{filler}CAT {sounds.join(" ")}{each("", "#", ";;")}\n{filler}") fails :line(13, _)
-}
-
-test "no other space gets into a word or a sound" {
-  line = "CAT K AE1 T"
-  filler = "{line}\n".repeat(12)  // So that the vector code tries the line too.
-  wide = List.filled_by(0x3001 - 0x80, at => Char.of(u32(0x80 + at))).filter_map(c => c)
-  for space in wide.filter(c => c.is_space()) + ['\u{200b}', '\u{2060}', '\u{feff}'] {
-    for at in Int(space == '\u{feff}')..=line.size {
-      expect parse("{filler}{line[..at]}{space}{line[at..]}\n{filler}") fails :line(13, _)
-    }
-  }
-}
-
-test "a word may be made of punctuation" {
-  word = each("#hash", ";semi", "(paren", ")paren", "(2)", "a(b)", "a()", "a2)")
-  expect entries_of("{word} EY1") == ["{word}: EY1"]
-}
-
-test "a sound may have parentheses or a semicolon" {
-  written = each("()", "(r)", "(2)1", "(2a)", "(2)(3)", "a(2)", ";", ";a;")
-  expect entries_of("a EY1 {written}") == ["a: EY1 {written}"]
-}
+// Mistakes.
 
 test "a mistake is reported with its line" {
   expect parse("a EY1\n\nb\n") fails :line(3, :no_sounds)
@@ -129,6 +138,32 @@ test "a dictionary without stress marks is refused" {
   expect parse(each("", "cat K AE T", "the DH AH0")) fails :no_stress_marks
 }
 
+test "digits in parentheses are never a sound" (digits: List<u8>, place: u8) {
+  number = "({digits.map(digit => "{digit % 10}").join("")}{place % 10})"
+  var sounds: List<Text> = ["K", "AE1", "T"]
+  sounds.insert(place % 4, number)
+  expect_bad_line("CAT {sounds.join(" ")}{each("", "#", ";;")}")
+}
+
+test "no other space gets into a word or a sound" {
+  line = "CAT K AE1 T"
+  wide = List.filled_by(0x3001 - 0x80, at => Char.of(u32(0x80 + at))).filter_map(c => c)
+  for space in wide.filter(c => c.is_space()) + ['\u{200b}', '\u{2060}', '\u{feff}'] {
+    for at in Int(space == '\u{feff}')..=line.size {
+      expect_bad_line("{line[..at]}{space}{line[at..]}")
+    }
+  }
+}
+
+test "no control character gets into a word or a sound" {
+  line = "CAT(2) K AE1 T"
+  for code in u8(0x7f)..=0x9f {
+    for at in 0..=line.size { expect_bad_line("{line[..at]}{Char(code)}{line[at..]}") }
+  }
+}
+
+// Encodings.
+
 test "a file may be in UTF-8 or Latin-1" {
   expect decode("DÉJÀ") == "DÉJÀ"
   expect decode(['D', 0xc9, 'J', 0xc0]) == "DÉJÀ"
@@ -140,14 +175,14 @@ test "a file may be in UTF-8 or Latin-1" {
 
 test "each byte of Windows-1252 says what its character does in UTF-8, or is refused" {
   (before, after) = each(("W", "D K EY1"), ("W K", " EY1"), ("\u{feff}W", " EY1"))
-  filler = "CAT K AE1 T\n".repeat(12)  // So that the vector code tries the line too.
   for byte in u8(0x80)..=0xff {
-    file = concat([filler, before, [byte], after, "\n", filler])
+    line = concat([before, [byte], after])
     c = plain_parser.from_windows(byte)
     if c is '\u{80}'..='\u{a0}' {
-      expect parse(file) fails :line(13, _)
+      expect_bad_line(line)
     } else {
-      expect entries_of(file) == entries_of("{filler}{before}{c}{after}\n{filler}")
+      expect entries_of(among_ordinary(line + ['\n']))
+        == entries_of(among_ordinary("{before}{c}{after}\n"))
     }
   }
 }
@@ -155,23 +190,4 @@ test "each byte of Windows-1252 says what its character does in UTF-8, or is ref
 test "a line that could be either is read as UTF-8, whatever the other lines are" {
   expect entries_of(concat(["C", [0x8c], "UR ER1\nCAF", [0xc9, 0x92], "S EY1"]))
     == ["cœur: ER1", "cafɒs: EY1"]
-}
-
-test "no control character gets into a word or a sound" {
-  line = "CAT(2) K AE1 T"
-  filler = "{line}\n".repeat(12)
-  for code in u8(0x7f)..=0x9f {
-    for at in 0..=line.size {
-      expect parse("{filler}{line[..at]}{Char(code)}{line[at..]}\n{filler}") fails :line(13, _)
-    }
-  }
-}
-
-test "a word's apostrophes are made plain, and a sound's are kept" {
-  expect entries_of("‘N’ k’ k‘ k' a1\nʼ´ a1") == ["'n': k’ k‘ k' a1", "ʼ´: a1"]
-}
-
-test "a word is put in lower case, and otherwise keeps its spelling" {
-  expect spelling("Straße") == "straße" and spelling("ΛΟΓΟΣ") == "λογος"
-  expect spelling("CAFE\u{301}") == "caf\u{e9}"
 }
