@@ -13,18 +13,25 @@ fn packed_as(version: Version, text: Str) -> List<u8> {
   }
 }
 
-fn said(bytes: [u8], spelling: Str) -> List<Text> {
+// Opens an index that's in memory, lends it to `use`, and then checks its checksum, as main does.
+pub fn with_open<R: Owned, E>(bytes: [u8], use: fn(Index, edit Source) -> R fails E) -> R {
   var file = source.of(copy bytes)
   head = read_head(edit file)
-  packed = open(head, file.size)
-  spoken = if packed.find(edit file, spelling) is some(word) {
-    packed.pronunciations(edit file, word)
-  } else {
-    []
-  }
-
+  answer = use(open(head, file.size), edit file)
   file.finish()
-  spoken.map(sounds => packed.alphabet.show(sounds)).sorted()
+  answer
+}
+
+// There are none if the word isn't in the dictionary.
+pub fn ways_to_say(packed: Index, edit file: Source, spelling: Str) -> List<List<Sound>> {
+  word = packed.find(edit file, spelling) else return []
+  packed.pronunciations(edit file, word)
+}
+
+fn said(bytes: [u8], spelling: Str) -> List<Text> {
+  with_open(bytes, (packed, edit file) => {
+    ways_to_say(packed, edit file, spelling).map(sounds => packed.alphabet.show(sounds)).sorted()
+  })
 }
 
 test "a word's pronunciations are read back, each one once" {

@@ -1,5 +1,9 @@
 import ./alphabet
 
+pub fn valid_pattern(marks: Str, style: Style, end: Bool) -> Pattern {
+  parse(marks, style, end) else panic("a test's pattern is valid")
+}
+
 test "a pattern is written with slashes and crosses, or with digits" {
   style = each(Style.all)
   expect parse(each("x//", "011", "x1/"), style)?.slots == [Slot.weak, :strong, :strong]

@@ -22,6 +22,9 @@ const bendable = """
   although AO2 L DH OW1
   """
 
+// Each of `words` is a spelling and its count of swaps, and they're sorted.
+data Outcome { words: List<Text>, effort: Effort }
+
 fn search(
   given: Str,
   marks: Str,
@@ -29,46 +32,44 @@ fn search(
   style: Style = :spoken,
   end: Bool = false,
   words: Str = sample,
-) -> (List<Text>, Effort) {
-  var file = source.of(index.pack(parser.parse(words), large_branch).file)
-  head = index.read_head(edit file)
-  packed = index.open(head, file.size)
-  pattern = rhythm.parse(marks, style, end) else panic("a test's pattern is valid")
-  var effort = Effort {}
-  var found = List<(Size, Size)>(), speller = packed.speller()
-  kin = families.parse("T D", packed.alphabet)
-  number = packed.find(edit file, given) else panic("a test's word is in the sample")
-  sounds = packed.pronunciations(edit file, number)
-  find(packed, edit file, sounds[0], pattern, kin, edit effort, (node, _, _, swaps) => {
-    for at in 0..node.entry_count { found.push((node.first_entry + at, swaps)) }
-  })
+) -> Outcome {
+  pattern = rhythm.valid_pattern(marks, style, end)
+  index.with_open(index.pack(parser.parse(words), large_branch).file, (packed, edit file) => {
+    var effort = Effort {}
+    var found = List<(Size, Size)>(), speller = packed.speller()
+    kin = families.parse("T D", packed.alphabet)
+    sounds = index.ways_to_say(packed, edit file, given)
+    find(packed, edit file, sounds[0], pattern, kin, edit effort, (node, _, _, swaps) => {
+      for at in 0..node.entry_count { found.push((node.first_entry + at, swaps)) }
+    })
 
-  hits = found.map(((entry, swaps)) => {
-    var letters = List<u8>()
-    word = packed.word_of(edit file, entry)
-    speller.write(edit file, word, edit letters)
-    "{letters.utf8_lossy()} {swaps}"
-  })
+    hits = found.map(((entry, swaps)) => {
+      var letters = List<u8>()
+      word = packed.word_of(edit file, entry)
+      speller.write(edit file, word, edit letters)
+      "{letters.utf8_lossy()} {swaps}"
+    })
 
-  (hits.sorted(), effort)
+    Outcome { words: hits.sorted(), effort }
+  })
 }
 
 test "a walk finds the same words, however many branches have masks" {
   large_branch = each(1, 3, 1000)
-  expect search("night", "/", large_branch).0 == ["ite 0", "light 0"]
-  expect search("ite", "/", large_branch).0 == ["knight 0", "light 0", "night 0"]
-  expect search("night", "x/", large_branch).0 == ["applied 1", "delight 0"]
-  expect search("light", "x/", large_branch).0 == ["applied 1"]
-  expect search("night", "/x/", large_branch).0 == ["dynamite 0"]
-  expect search("night", "/x", large_branch).0.is_empty()
+  expect search("night", "/", large_branch).words == ["ite 0", "light 0"]
+  expect search("ite", "/", large_branch).words == ["knight 0", "light 0", "night 0"]
+  expect search("night", "x/", large_branch).words == ["applied 1", "delight 0"]
+  expect search("light", "x/", large_branch).words == ["applied 1"]
+  expect search("night", "/x/", large_branch).words == ["dynamite 0"]
+  expect search("night", "/x", large_branch).words.is_empty()
 }
 
 test "a slot may take either beat, and a word may fill just the end" {
   large_branch = each(1, 3, 1000)
-  expect search("night", "ee", large_branch, :sung).0 == ["applied 1", "delight 0"]
-  expect search("night", "x/", large_branch, :sung, end: true).0
+  expect search("night", "ee", large_branch, :sung).words == ["applied 1", "delight 0"]
+  expect search("night", "x/", large_branch, :sung, end: true).words
     == ["applied 1", "delight 0", "ite 0", "light 0"]
-  expect search("light", "eeeeee", large_branch, :sung, end: true).0
+  expect search("light", "eeeeee", large_branch, :sung, end: true).words
     == ["applied 1", "dynamite 0", "ite 0", "knight 0", "night 0"]
 }
 
@@ -83,32 +84,33 @@ test "a vowel is bent where the rhyme or the pattern calls for it" {
     ("go", "///", ""),
     ("go", "/", ""),
   ] {
-    expect search(given, marks, large_branch, :sung, words: bendable).0.join(", ") == hits
+    expect search(given, marks, large_branch, :sung, words: bendable).words.join(", ") == hits
   }
 
-  expect search("go", "eee", large_branch, :sung, end: true, words: bendable).0
+  expect search("go", "eee", large_branch, :sung, end: true, words: bendable).words
     == ["although 0", "potato 0", "radio 0"]
 }
 
 test "masks skip branches that no bend could help" {
   // No word has four syllables, which the root knows.
-  expect search("go", "eeee", 1, :sung, words: bendable).1 == Effort { visited: 1, skipped: 1 }
-  expect search("night", "e//", 1, :sung).1.visited < search("night", "e//", 1000, :sung).1.visited
+  expect search("go", "eeee", 1, :sung, words: bendable).effort == Effort { visited: 1, skipped: 1 }
+  expect search("night", "e//", 1, :sung).effort.visited
+    < search("night", "e//", 1000, :sung).effort.visited
 }
 
 test "the same sound before the tail ends a branch, where no lead can differ" {
   // Both of these turn back at L AY1 T, where a search for "ite" goes on for three nodes.
-  expect search(each("light", "delight"), "x/", 1000).1.visited
-    == search("ite", "x/", 1000).1.visited - 3
+  expect search(each("light", "delight"), "x/", 1000).effort.visited
+    == search("ite", "x/", 1000).effort.visited - 3
 }
 
 test "masks skip the hopeless branches" {
   // Without masks, it goes down to the first wrong syllable of every word in T and in D.
-  expect search("night", "/x/", 1000).1 == Effort { visited: 17, skipped: 0 }
+  expect search("night", "/x/", 1000).effort == Effort { visited: 17, skipped: 0 }
 
   // With them, it turns back at D and at AY1 T, and only follows "dynamite".
-  expect search("night", "/x/", 1).1 == Effort { visited: 10, skipped: 2 }
+  expect search("night", "/x/", 1).effort == Effort { visited: 10, skipped: 2 }
 
   // No word at all has this rhythm, which the root knows.
-  expect search("night", "xx/", 1).1 == Effort { visited: 1, skipped: 1 }
+  expect search("night", "xx/", 1).effort == Effort { visited: 1, skipped: 1 }
 }

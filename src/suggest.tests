@@ -8,6 +8,11 @@ import ./v1/packer
 
 data Line { word: Text, sounds: List<Text> }
 
+// A line of a list. `said` is all that follows the word.
+data Listed { swaps: Int, word: Text, said: Text }
+
+Listed is Ordered
+
 fn name_of(written: Str) -> Text { written.replace("0", "").replace("1", "").replace("2", "") }
 
 fn mark_of(written: Str) -> Text {
@@ -52,22 +57,26 @@ fn plain_swaps(a: [Text], b: [Text], kin: [List<Text>]) -> Int? {
 fn pattern_of(line: Line) -> Text { line.sounds.map(mark_of).join("") }
 
 // Returns every pronunciation that rhymes and fits, with the closest first.
-fn plain_hits(
-  lines: [Line],
-  word: Str,
-  pattern: Str,
-  kin: [List<Text>],
-) -> List<(Int, Text, Text)> {
-  var hits = List<(Int, Text, Text)>()
+fn plain_hits(lines: [Line], word: Str, pattern: Str, kin: [List<Text>]) -> List<Listed> {
+  var hits = List<Listed>()
   for given in lines.filter(line => line.word == word) {
     for line in lines {
       if line.word == word or pattern_of(line) != pattern { continue }
       swaps = plain_swaps(given.sounds, line.sounds, kin) else continue
-      hits.push((swaps, line.word, line.sounds.join(" ")))
+      hits.push(Listed { swaps, word: line.word, said: line.sounds.join(" ") })
     }
   }
 
   hits.sorted()
+}
+
+fn first_for_each_word(hits: [Listed]) -> List<Listed> {
+  var kept = List<Listed>()
+  for hit in hits {
+    if not kept.any(each => each.word == hit.word) { kept.push(hit) }
+  }
+
+  kept
 }
 
 fn Suggestions.part(self, start: Size, last: u8) -> Text {
@@ -77,6 +86,8 @@ fn Suggestions.part(self, start: Size, last: u8) -> Text {
 // A dictionary's index, and the one that the plain packer makes in the first format.
 data Files { current: List<u8>, first: List<u8> }
 
+data Answer { listed: List<Listed>, effort: Effort }
+
 fn ask(
   bytes: [u8],
   spelling: Str,
@@ -85,54 +96,40 @@ fn ask(
   style: Style = :spoken,
   end: Bool = false,
   liked: Str = "",
-) -> (List<(Int, Text, Text)>, Effort) {
-  var file = source.of(copy bytes), effort = Effort {}
-  head = index.read_head(edit file)
-  packed = index.open(head, file.size)
-  pattern = rhythm.parse(marks, style, end) else panic("a test's pattern is valid")
-  word = packed.find(edit file, spelling)
-  request = Request {
-    spelling,
-    word,
-    pronunciations: if word is some(number) {
-      packed.pronunciations(edit file, number)
-    } else {
-      []
-    },
-    pattern,
-    families: families.parse(kin, packed.alphabet),
-  }
+) -> Answer {
+  index.with_open(bytes, (packed, edit file) => {
+    request = Request {
+      spelling,
+      word: packed.find(edit file, spelling),
+      pronunciations: index.ways_to_say(packed, edit file, spelling),
+      pattern: rhythm.valid_pattern(marks, style, end),
+      families: families.parse(kin, packed.alphabet),
+    }
 
-  found = list(packed, edit file, request, edit effort).with_first(favorites.parse(liked))
-  file.finish()
-  (
-    found.ranked.map(
-      each => (
-        Int(each.standing.swaps),
-        found.part(each.spelled, '\t'),
-        found.part(each.said, '\n'),
-      )
-    ),
-    effort,
-  )
+    var effort = Effort {}
+    found = list(packed, edit file, request, edit effort).with_first(favorites.parse(liked))
+    listed = found.ranked.map(each => Listed {
+      swaps: each.standing.swaps,
+      word: found.part(each.spelled, '\t'),
+      said: found.part(each.said, '\n'),
+    })
+
+    Answer { listed, effort }
+  })
 }
 
 // Expects the program's list to be the model's, in both formats, and returns its size.
 fn compare(files: Files, lines: [Line], word: Str, pattern: Str, kin: [List<Text>]) -> Int {
   kin_text = kin.map(family => family.join(" ")).join("\n")
-  (listed, effort) = ask(files.current, word, pattern, kin_text)
-  expect ask(files.first, word, pattern, kin_text) == (listed, effort)
+  answer = ask(files.current, word, pattern, kin_text)
+  expect ask(files.first, word, pattern, kin_text) == answer
 
   hits = plain_hits(lines, word, pattern, kin)
-  var best = List<(Int, Text)>()
-  for (swaps, other, _) in hits {
-    if not best.any(each => each.1 == other) { best.push((swaps, other)) }
-  }
+  expect answer.listed.map(each => (each.swaps, each.word))
+    == first_for_each_word(hits).map(each => (each.swaps, each.word))
+  for each in answer.listed { expect hits.has(each) }
 
-  expect listed.map(each => (each.0, each.1)) == best
-  for each in listed { expect hits.has(each) }
-
-  listed.size
+  answer.listed.size
 }
 
 fn pack_lines(lines: [Line], large_branch: Size) -> Files {
@@ -245,7 +242,8 @@ fn plain_ways(sounds: [Text]) -> List<(List<Text>, Int)> {
       choices.push((strong, 1))
     }
 
-    ways = ways.flat_map(way => choices.map(choice => (way.0 + [choice.0], way.1 + choice.1)))
+    ways =
+      ways.flat_map(((way, bends)) => choices.map(((sung, bend)) => (way + [sung], bends + bend)))
   }
 
   ways
@@ -266,7 +264,7 @@ fn plain_sing(
   pattern: Str,
   kin: [List<Text>],
   end: Bool,
-) -> List<(Int, Text, Text)> {
+) -> List<Listed> {
   own_ways = lines.filter(line => line.word == word).flat_map(line => plain_ways(line.sounds))
   var hits = List<(Int, Int, Int, Text, Text)>()
   for line in lines.filter(line => line.word != word) {
@@ -280,12 +278,8 @@ fn plain_sing(
     }
   }
 
-  var best = List<(Int, Text, Text)>()
-  for (swaps, _, _, other, rest) in hits.sorted() {
-    if not best.any(each => each.1 == other) { best.push((swaps, other, rest)) }
-  }
-
-  best
+  first_for_each_word(hits.sorted()
+    .map(((swaps, _, _, other, said)) => Listed { swaps, word: other, said }))
 }
 
 // Expects the program's list to be exactly the model's, in both formats, and returns its size.
@@ -298,16 +292,16 @@ fn compare_sung(
   end: Bool,
 ) -> Int {
   kin_text = kin.map(family => family.join(" ")).join("\n")
-  (listed, effort) = ask(files.current, word, pattern, kin_text, :sung, end)
-  expect ask(files.first, word, pattern, kin_text, :sung, end) == (listed, effort)
-  expect listed == plain_sing(lines, word, pattern, kin, end)
+  answer = ask(files.current, word, pattern, kin_text, :sung, end)
+  expect ask(files.first, word, pattern, kin_text, :sung, end) == answer
+  expect answer.listed == plain_sing(lines, word, pattern, kin, end)
   if not pattern.has('e') {
-    for (swaps, other, _) in ask(files.current, word, pattern, kin_text).0 {
-      expect listed.any(each => each.1 == other and each.0 <= swaps)
+    for found in ask(files.current, word, pattern, kin_text).listed {
+      expect answer.listed.any(sung => sung.word == found.word and sung.swaps <= found.swaps)
     }
   }
 
-  listed.size
+  answer.listed.size
 }
 
 fn random_pattern(edit rng: random.Rng, size: Int) -> Text {
@@ -356,16 +350,17 @@ test "favorites only move up, and only within their kind of rhyme" (seed: u64) {
   written = liked.join(" ").upper_ascii()
   word = lines[rng.below(lines.size)].word
   for (marks, style) in [("/", Style.spoken), ("/x", :spoken), ("eee", :sung)] {
-    (usual, effort) = ask(files.current, word, marks, "T D N\nA E", style, style == :sung)
-    var expected = List<(Int, Text, Text)>()
-    for kind in [usual.filter(each => each.0 == 0), usual.filter(each => each.0 > 0)] {
-      expected += kind.filter(each => liked.has(each.1))
-      expected += kind.filter(each => not liked.has(each.1))
+    Answer { listed: usual, effort } =
+      ask(files.current, word, marks, "T D N\nA E", style, style == :sung)
+    var expected = List<Listed>()
+    for kind in [usual.filter(each => each.swaps == 0), usual.filter(each => each.swaps > 0)] {
+      expected += kind.filter(each => liked.has(each.word))
+      expected += kind.filter(each => not liked.has(each.word))
     }
 
     for file in [files.current, files.first] {
       expect ask(file, word, marks, "T D N\nA E", style, style == :sung, written)
-        == (expected, effort)
+        == Answer { listed: expected, effort }
     }
   }
 }
@@ -374,7 +369,7 @@ test "favorites only move up, and only within their kind of rhyme" (seed: u64) {
 test "an index whose spellings would break the list's rules is refused" {
   sound =
     packer.pack(plain_parser.parse("bat B A1 T\ncat K A1 T\nhat H A1 T\nmat M A1 T\nrat R A1 T"))
-  expect ask(sound, "hat", "/", "").0.size == 4
+  expect ask(sound, "hat", "/", "").listed.size == 4
 
   (twice, out_of_order, itself, cut_short, two_lines) = ("bat", "pat", "hat", "c\tt", "c\nt")
   wrong = each(twice, out_of_order, itself, cut_short, two_lines)
@@ -400,20 +395,14 @@ test "a forged index is either refused or searched" {
 }
 
 fn search_all(bytes: [u8], lines: [Line]) {
-  var file = source.of(copy bytes), effort = Effort {}, pronunciations = List<List<Sound>>()
-  head = index.read_head(edit file)
-  packed = index.open(head, file.size)
-  for line in lines {
-    word = packed.find(edit file, line.word) else continue
-    pronunciations.append(packed.pronunciations(edit file, word))
-  }
-
-  kin = families.parse("T D N\nA E", packed.alphabet)
-  for marks in ["/", "x/", "/x", "eee"] {
-    is_sung = marks == "eee"
-    pattern = rhythm.parse(marks, if is_sung { :sung } else { :spoken }, is_sung)
-      else panic("a test's pattern is valid")
-    request = Request { spelling: "", word: none, pronunciations, pattern, families: kin }
-    _ = list(packed, edit file, request, edit effort)
-  }
+  index.with_open(bytes, (packed, edit file) => {
+    var effort = Effort {}
+    pronunciations = lines.flat_map(line => index.ways_to_say(packed, edit file, line.word))
+    kin = families.parse("T D N\nA E", packed.alphabet)
+    for (marks, style) in [("/", Style.spoken), ("x/", :spoken), ("/x", :spoken), ("eee", :sung)] {
+      pattern = rhythm.valid_pattern(marks, style, style == :sung)
+      request = Request { spelling: "", word: none, pronunciations, pattern, families: kin }
+      _ = list(packed, edit file, request, edit effort)
+    }
+  })
 }
