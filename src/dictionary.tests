@@ -1,14 +1,10 @@
-import ./parser { parse }
+import ./parser { parse, read_back }
 import ./plain_parser
-import ./records
 
 fn entries_of(file: [u8]) -> List<Text> {
   parsed = parse(file)
-  parsed.words.map(start => {
-    (word, _) = parsed.pool[Size(start)..].cut(0)
-    var labels = List<Label>()
-    records.read_labels(parsed.pool, Size(start) + word.size + 1, edit labels)
-    "{word.utf8_lossy()}: {labels.reversed().map(label => parsed.alphabet[label]).join(" ")}"
+  read_back(parsed).map(((word, labels)) => {
+    "{word}: {labels.map(label => parsed.alphabet[label]).join(" ")}"
   })
 }
 

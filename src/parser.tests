@@ -18,14 +18,19 @@ fn parse_in_pieces(file: [u8], lines_each: Size) -> Records {
   parser.finish()
 }
 
-fn outcome(file: [u8], lines_each: Size) -> Outcome {
-  parsed = parse_in_pieces(file, lines_each) catch e { return :refused(e) }
-  :read(parsed.alphabet, parsed.words.map(start => {
+// Returns each entry's word and labels, first sound first.
+pub fn read_back(parsed: Records) -> List<(Text, List<Label>)> {
+  parsed.words.map(start => {
     (word, _) = parsed.pool[Size(start)..].cut(0)
     var labels = List<Label>()
     records.read_labels(parsed.pool, Size(start) + word.size + 1, edit labels)
     (word.utf8_lossy(), labels.reversed())
-  }))
+  })
+}
+
+fn outcome(file: [u8], lines_each: Size) -> Outcome {
+  parsed = parse_in_pieces(file, lines_each) catch e { return :refused(e) }
+  :read(parsed.alphabet, read_back(parsed))
 }
 
 // Enough to make its sounds known before a line, and to let the vector code reach one before it.
