@@ -23,17 +23,27 @@ pub data Request {
   families: Families,
 }
 
-// Words are numbered in the order of their spelling. `said` and `spelled` are where its sounds and
-// its spelling start in the list's text. If it's sung, its beats follow its sounds.
-data Suggestion {
-  entry: ProofOnly<Size>,
-  word: Size,
+// A pronunciation that rhymes and fits, and the way to sing it that does.
+data Rhyme {
   sounds: ProofOnly<List<Sound>>,
   way: ProofOnly<List<Sound>>,
   standing: Standing,
-  said: Size,
-  spelling: ProofOnly<List<u8>> = proof_only([]),
-  spelled: Size = 0,
+  sounds_at: Size,  // In the list's text. If it's sung, its beats follow its sounds.
+}
+
+// What a search finds. An entry is one way to say one word.
+data Hit { entry: Size, rhyme: Rhyme }
+
+// A hit whose word has been looked up. Words are numbered in the order of their spelling.
+data Candidate { entry: ProofOnly<Size>, word: Size, rhyme: Rhyme }
+
+// A candidate that has been chosen and spelled, which makes one line of the list.
+data Suggestion {
+  entry: ProofOnly<Size>,
+  word: ProofOnly<Size>,
+  rhyme: Rhyme,
+  spelling: ProofOnly<List<u8>>,
+  spelling_at: Size,  // In the list's text.
 }
 
 pub type Suggestions {
@@ -44,7 +54,7 @@ pub type Suggestions {
 }
   // The text has the very sounds and spellings that the proofs speak of.
   claim every each in @ranked {
-    is_said(each, @text, @known, @style) and is_spelled(each, @text)
+    is_said(each.rhyme, @text, @known, @style) and is_spelled(each, @text)
   }
 
 pub fn list(
@@ -69,18 +79,19 @@ pub fn list(
   claim search_each_way.calls.size <= 1
   claim if succeeds {
     any search_each_way returned hits {
-      every hit in hits.found {
-        is_dealt_with(hit.entry, hit.standing, result.ranked, request)
-      }
+      every hit in hits.found { is_dealt_with(hit, result.ranked, request) }
     }
   }
 
-  Hits { found, text: said, .. } = take search_each_way(packed, edit file, request, edit effort)
   style = request.pattern.style
+  Hits { found, text: said, .. } = take search_each_way(packed, edit file, request, edit effort)
   var text = said
-  var kept = closest(look_up_words(found, packed, edit file, request), text, style)
-  spell(edit kept, packed, edit file, request, edit text)
-  Suggestions { ranked: rank(kept, style), text, known: packed.alphabet, style }
+
+  // Each step takes the list that came before it, so that none outlives its use.
+  candidates = look_up_words(found, packed, edit file, request)
+  chosen = closest(candidates, text, style)
+  spelled = spell(chosen, packed, edit file, request, edit text)
+  Suggestions { ranked: rank(spelled, style), text, known: packed.alphabet, style }
 }
 
 // Each line is just one line, and rhymes and fits. None is the word that's being rhymed, and
@@ -92,21 +103,23 @@ pub spec fn Suggestions.is_answer_to(self, request: Request, known: Alphabet) ->
     and every each in @ranked {
       each.word != request.word
         and each.spelling != request.spelling.bytes
-        and not (each.spelling + shown(each.sounds, each.way, known, @style)).has('\n')
-        and answers(each.sounds, each.way, each.standing, request)
+        and not (each.spelling + shown(each.rhyme.sounds, each.rhyme.way, known, @style)).has('\n')
+        and answers(each.rhyme.sounds, each.rhyme.way, each.rhyme.standing, request)
     }
 }
 
-spec fn are_hits(listed: [Suggestion], hits: [Suggestion]) -> Bool {
+spec fn are_hits(listed: [Suggestion], hits: [Hit]) -> Bool {
   every each in listed {
-    any hit in hits { is_same_rhyme(each, hit) }
+    any hit in hits { each.entry == hit.entry and identical(each.rhyme, hit.rhyme) }
   }
 }
 
-spec fn is_same_rhyme(a: Suggestion, b: Suggestion) -> Bool {
-  a.entry == b.entry
-    and a.standing == b.standing
-    and a.said == b.said
-    and identical(a.sounds, b.sounds)
-    and identical(a.way, b.way)
+// The hit's word is the one that's being rhymed, or is listed with a standing that's no worse.
+spec fn is_dealt_with(hit: Hit, listed: [Suggestion], request: Request) -> Bool {
+  any Index.word_of(_, _, asked) returned word {
+    asked == hit.entry
+      and (word == request.word or any each in listed {
+        each.word == word and each.rhyme.standing <= hit.rhyme.standing
+      })
+  }
 }

@@ -109,9 +109,9 @@ fn ask(
     var effort = Effort {}
     found = list(packed, edit file, request, edit effort).with_first(favorites.parse(liked))
     listed = found.ranked.map(each => Listed {
-      swaps: each.standing.swaps,
-      word: found.part(each.spelled, '\t'),
-      said: found.part(each.said, '\n'),
+      swaps: each.rhyme.standing.swaps,
+      word: found.part(each.spelling_at, '\t'),
+      said: found.part(each.rhyme.sounds_at, '\n'),
     })
 
     Answer { listed, effort }

@@ -15,7 +15,7 @@ proof fn reads_field(text: [u8], start: Int, field: [u8], last: u8) {
   claim text[start..start + text[start..].find_or_end(last) + 1] == field + [last]
 }
 
-spec fn are_among(kept: [Suggestion], all: [Suggestion]) -> Bool {
+spec fn are_among<T: Exact>(kept: [T], all: [T]) -> Bool {
   every each in kept {
     any was in all { identical(each, was) }
   }
@@ -27,8 +27,6 @@ spec fn has_rising_spellings(suggestions: [Suggestion]) -> Bool {
   }
 }
 
-spec fn has_rising_words(suggestions: [Suggestion]) -> Bool {
-  every later in 0..suggestions.size, earlier in 0..later {
-    suggestions[earlier].word < suggestions[later].word
-  }
+spec fn has_rising_words(found: [Candidate]) -> Bool {
+  every later in 0..found.size, earlier in 0..later { found[earlier].word < found[later].word }
 }

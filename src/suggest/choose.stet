@@ -3,16 +3,15 @@ part of suggest
 
 // Looks up each entry's word, and drops the word that's being rhymed.
 fn look_up_words(
-  take found: List<Suggestion>,
+  take hits: List<Hit>,
   packed: Index,
   edit file: Source,
   request: Request,
-) -> List<Suggestion> {
-  proved require every each in found { each.word == each.entry }
-
+) -> List<Candidate> {
   claim if succeeds {
     every each in result {
-      each.word != request.word and any was in old found { is_same_rhyme(each, was) }
+      each.word != request.word
+        and any hit in old hits { each.entry == hit.entry and identical(each.rhyme, hit.rhyme) }
     }
   }
 
@@ -21,35 +20,32 @@ fn look_up_words(
   }
 
   claim if succeeds {
-    every was in old found { is_dealt_with(was.entry, was.standing, result, request) }
+    every hit in old hits { is_looked_up(hit, result, request) }
   }
 
-  var count = 0
-  for at in 0..found.size {
-    invariant every k in at..found.size { identical(found[k], (old found)[k]) }
-
+  var found = List<Candidate>()
+  found.reserve_exact(hits.size)
+  for at, hit in hits {
     // No hit so far has been lost.
-    invariant every was in (old found)[..at] {
-      is_dealt_with(was.entry, was.standing, found[..count], request)
-    }
+    invariant every was in hits[..at] { is_looked_up(was, found, request) }
 
-    word = packed.word_of(edit file, found[at].word)
+    word = packed.word_of(edit file, hit.entry)
     if word == request.word { continue }
-    found[count] = Suggestion { ..found[at], word }
-    count += 1
+    found.push(Candidate { entry: proof_only(hit.entry), word, rhyme: hit.rhyme })
   }
 
-  found.truncate(count)
   found
 }
 
 // Keeps each word's closest rhyme, in order of spelling.
-fn closest(take found: List<Suggestion>, text: [u8], style: Style) -> List<Suggestion> {
+fn closest(take found: List<Candidate>, text: [u8], style: Style) -> List<Candidate> {
   claim has_rising_words(result)
   claim are_among(result, old found)
 
   claim every each in old found {
-    any kept in result { kept.word == each.word and kept.standing <= each.standing }
+    any kept in result {
+      kept.word == each.word and kept.rhyme.standing <= each.rhyme.standing
+    }
   }
 
   found.sort_by_int(each => each.word)
@@ -62,14 +58,15 @@ fn closest(take found: List<Suggestion>, text: [u8], style: Style) -> List<Sugge
     invariant every k in 0..count, later in at..found.size { found[k].word <= sorted[later].word }
     invariant every done in 0..at {
       any k in 0..count {
-        found[k].word == sorted[done].word and found[k].standing <= sorted[done].standing
+        found[k].word == sorted[done].word
+          and found[k].rhyme.standing <= sorted[done].rhyme.standing
       }
     }
 
     if count == 0 or found[count - 1].word != found[at].word {
       found[count] = found[at]
       count += 1
-    } else if is_closer(found[at], found[count - 1], text, style) {
+    } else if is_closer(found[at].rhyme, found[count - 1].rhyme, text, style) {
       found[count - 1] = found[at]
     }
   }
@@ -78,27 +75,23 @@ fn closest(take found: List<Suggestion>, text: [u8], style: Style) -> List<Sugge
   found
 }
 
-// Takes two hits for one word. If they tie, `sing` goes by their lines' bytes, which can only
+// Takes two rhymes of one word. If they tie, `sing` goes by their lines' bytes, which can only
 // differ from the sounds on, and `find` keeps the one that it found first.
-inline fn is_closer(a: Suggestion, b: Suggestion, text: [u8], style: Style) -> Bool {
+inline fn is_closer(a: Rhyme, b: Rhyme, text: [u8], style: Style) -> Bool {
   if a.standing != b.standing { return a.standing < b.standing }
-  style == :sung and field(text, a.said, '\n') < field(text, b.said, '\n')
+  style == :sung and field(text, a.sounds_at, '\n') < field(text, b.sounds_at, '\n')
 }
 
 spec fn is_word_of(entry: Int, word: Int) -> Bool {
   any Index.word_of(_, _, asked) returned number { asked == entry and number == word }
 }
 
-// The entry's word is the one that's being rhymed, or is listed with a standing that's no worse.
-spec fn is_dealt_with(
-  entry: Int,
-  standing: Standing,
-  listed: [Suggestion],
-  request: Request,
-) -> Bool {
+// The hit's word is the one that's being rhymed, or is a candidate with the hit's standing.
+spec fn is_looked_up(hit: Hit, found: [Candidate], request: Request) -> Bool {
   any Index.word_of(_, _, asked) returned word {
-    asked == entry
-      and (word == request.word
-        or any each in listed { each.word == word and each.standing <= standing })
+    asked == hit.entry
+      and (word == request.word or any each in found {
+        each.word == word and each.rhyme.standing == hit.rhyme.standing
+      })
   }
 }

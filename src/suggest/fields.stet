@@ -2,7 +2,7 @@
 // Each is a field of that text, which ends in the byte that follows it in a line.
 part of suggest
 
-// Returns where they start.
+// Adds the field that `shown` describes, and returns where it starts.
 fn add_sounds(
   edit text: List<u8>,
   sounds: [Sound],
@@ -17,17 +17,17 @@ fn add_sounds(
 
   start = text.size
   known.write(edit text, sounds)
+  text.truncate(text.size - 1)  // That drops the space after the last sound.
   if style == :sung {
-    text[text.size - 1] = '\t'
+    text.push('\t')
     rhythm.write(edit text, way)
-    text.push('\n')
-  } else {
-    text[text.size - 1] = '\n'
   }
 
+  text.push('\n')
   start
 }
 
+// Returns a field, along with the byte that ends it.
 inline fn field(text: [u8], start: Size, last: u8) -> [u8] {
   text[start..start + text[start..].find_or_end(last) + 1]
 }
@@ -35,7 +35,9 @@ inline fn field(text: [u8], start: Size, last: u8) -> [u8] {
 fn spelling_of(each: Suggestion, text: [u8]) -> [u8] {
   claim if is_spelled(each, text) { result == each.spelling }
 
-  text[each.spelled..].cut('\t').0
+  proof if is_spelled(each, text) { reads_field(text, each.spelling_at, each.spelling, '\t') }
+  with_tab = field(text, each.spelling_at, '\t')
+  with_tab[..with_tab.size - 1]
 }
 
 // Whether a field starts there, and runs up to the first `last`.
@@ -52,10 +54,10 @@ spec fn shown(sounds: [Sound], way: [Sound], known: Alphabet, style: Style) -> [
   if style == :sung { said + ['\t'] + rhythm.marks_of(way) } else { said }
 }
 
-spec fn is_said(each: Suggestion, text: [u8], known: Alphabet, style: Style) -> Bool {
-  has_field(text, each.said, shown(each.sounds, each.way, known, style), '\n')
+spec fn is_said(each: Rhyme, text: [u8], known: Alphabet, style: Style) -> Bool {
+  has_field(text, each.sounds_at, shown(each.sounds, each.way, known, style), '\n')
 }
 
 spec fn is_spelled(each: Suggestion, text: [u8]) -> Bool {
-  has_field(text, each.spelled, each.spelling, '\t') and not each.spelling.has('\n')
+  has_field(text, each.spelling_at, each.spelling, '\t') and not each.spelling.has('\n')
 }

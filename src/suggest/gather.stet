@@ -47,18 +47,18 @@ fn search_each_way(
   hits
 }
 
-// What the searches found. Each `word` is an entry's number for now, so that the file's window can
-// stay on the tree.
+// What the searches found. Their words are looked up later, so that the file's window can stay on
+// the tree.
 type Hits {
   request: read Request,
   known: read Alphabet,
-  found: List<Suggestion> = [],
+  found: List<Hit> = [],
   text: List<u8> = [],
 }
-  claim every each in @found { answers(each.sounds, each.way, each.standing, @request) }
   claim every each in @found {
-    is_said(each, @text, @known, @request.pattern.style) and each.word == each.entry
+    answers(each.rhyme.sounds, each.rhyme.way, each.rhyme.standing, @request)
   }
+  claim every each in @found { is_said(each.rhyme, @text, @known, @request.pattern.style) }
 
 fn Hits.add(edit self, given: [Sound], node: Branch, sounds: [Sound], way: [Sound], swaps: Size) {
   proved require is_own_way(given, @request)
@@ -68,23 +68,16 @@ fn Hits.add(edit self, given: [Sound], node: Branch, sounds: [Sound], way: [Soun
   claim every at in old @found.size..@found.size {
     each = @found[at]
     each.entry == node.first_entry + at - old @found.size
-      and each.standing.swaps == swaps
-      and each.sounds == sounds
-      and each.way == way
+      and each.rhyme.standing.swaps == swaps
+      and each.rhyme.sounds == sounds
+      and each.rhyme.way == way
   }
 
   standing = check(sounds, way, swaps, given, @request)
-  said = add_sounds(edit @text, sounds, way, @known, @request.pattern.style)
+  sounds_at = add_sounds(edit @text, sounds, way, @known, @request.pattern.style)
+  checked = Rhyme { sounds: proof_only(sounds), way: proof_only(way), standing, sounds_at }
   for at in 0..node.entry_count {
-    entry: Size = node.first_entry + at
-    @found.push(Suggestion {
-      entry: proof_only(entry),
-      word: entry,
-      sounds: proof_only(sounds),
-      way: proof_only(way),
-      standing,
-      said,
-    })
+    @found.push(Hit { entry: node.first_entry + at, rhyme: checked })
   }
 }
 

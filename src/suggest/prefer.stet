@@ -17,7 +17,7 @@ fn move_up(take found: List<Suggestion>, text: [u8], liked: Favorites) -> List<S
   claim is_permutation(result, old found)
   claim has_favorites_first(result, old found, liked)
 
-  found.sort_by(each => (each.standing.swaps > 0, not liked.has(spelling_of(each, text))))
+  found.sort_by(each => (each.rhyme.standing.swaps > 0, not liked.has(spelling_of(each, text))))
   found
 }
 
@@ -41,8 +41,8 @@ spec fn has_each_word_once(listed: [Suggestion]) -> Bool {
 spec fn has_favorites_first(listed: [Suggestion], usual: [Suggestion], liked: Favorites) -> Bool {
   every later in 0..listed.size, earlier in 0..later {
     (a, b) = (listed[earlier], listed[later])
-    if (a.standing.swaps == 0) != (b.standing.swaps == 0) {
-      a.standing.swaps == 0
+    if (a.rhyme.standing.swaps == 0) != (b.rhyme.standing.swaps == 0) {
+      a.rhyme.standing.swaps == 0
     } else if liked.has(a.spelling) != liked.has(b.spelling) {
       liked.has(a.spelling)
     } else {

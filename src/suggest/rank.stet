@@ -14,8 +14,8 @@ fn rank(take found: List<Suggestion>, style: Style) -> List<Suggestion> {
   claim are_among(result, old found) and are_among(old found, result)
 
   match style {
-    :spoken => found.sort_by_int(each => each.standing.swaps)
-    :sung => found.sort_by(each => each.standing)
+    :spoken => found.sort_by_int(each => each.rhyme.standing.swaps)
+    :sung => found.sort_by(each => each.rhyme.standing)
   }
 
   found
@@ -26,10 +26,11 @@ fn rank(take found: List<Suggestion>, style: Style) -> List<Suggestion> {
 spec fn is_ranked(suggestions: [Suggestion], style: Style) -> Bool {
   every later in 0..suggestions.size, earlier in 0..later {
     (a, b) = (suggestions[earlier], suggestions[later])
-    a.standing.swaps <= b.standing.swaps
+    a.rhyme.standing.swaps <= b.rhyme.standing.swaps
       and a.spelling != b.spelling
       and if style == :sung {
-        a.standing < b.standing or (a.standing == b.standing and a.spelling < b.spelling)
+        a.rhyme.standing < b.rhyme.standing
+          or (a.rhyme.standing == b.rhyme.standing and a.spelling < b.spelling)
       }
   }
 }

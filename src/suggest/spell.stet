@@ -4,48 +4,63 @@ part of suggest
 // In a sound index, spellings rise with their numbers, and only `request.word` has the request's.
 // Testing that here keeps the list's rules from resting on how the index was packed.
 fn spell(
-  edit found: List<Suggestion>,
+  take chosen: List<Candidate>,
   packed: Index,
   edit file: Source,
   request: Request,
   edit text: List<u8>,
-) {
-  claim found.size == (old found).size and (old text).is_prefix_of(text)
-  claim every at, each in found {
-    is_same_rhyme(each, (old found)[at]) and each.word == (old found)[at].word
+) -> List<Suggestion> {
+  claim (old text).is_prefix_of(text)
+  claim if succeeds {
+    result.size == (old chosen).size
+      and every at, each in result { is_made_from(each, (old chosen)[at]) }
   }
 
   claim if succeeds {
-    has_rising_spellings(found) and every each in found { was_spelled(each) }
+    has_rising_spellings(result) and every each in result { was_spelled(each) }
   }
 
   claim if succeeds {
-    every each in found {
+    every each in result {
       is_spelled(each, text) and each.spelling != request.spelling.bytes
     }
   }
 
-  if found.is_empty() { return }
-  var speller = packed.speller()
-  for at in 0..found.size {
-    invariant has_rising_spellings(found[..at])
+  if chosen.is_empty() { return [] }
+  var spelled = List<Suggestion>(), speller = packed.speller()
+  spelled.reserve_exact(chosen.size)
+  for at, each in chosen {
+    invariant spelled.size == at and has_rising_spellings(spelled)
 
     invariant at == 0
-      or (found[at - 1].spelled <= text.size
-        and text[found[at - 1].spelled..] == found[at - 1].spelling + ['\t'])
+      or (spelled[at - 1].spelling_at <= text.size
+        and text[spelled[at - 1].spelling_at..] == spelled[at - 1].spelling + ['\t'])
 
-    start = speller.write(edit file, found[at].word, edit text)
+    start = speller.write(edit file, each.word, edit text)
     spelling = text[start..]
-    is_rising = at == 0 or text[found[at - 1].spelled..start - 1] < spelling
+
+    // The previous spelling comes just before this one, with a tab between them.
+    is_rising = at == 0 or text[spelled[at - 1].spelling_at..start - 1] < spelling
     if not is_rising or spelling == request.spelling.bytes { fail Damaged {} }
     if spelling.has('\t') or spelling.has('\n') { fail Damaged {} }
-    prove at == 0 or text[found[at - 1].spelled..start - 1] == found[at - 1].spelling
-    found[at].spelled = start
-    found[at].spelling = proof_only(spelling)
+    prove at == 0 or text[spelled[at - 1].spelling_at..start - 1] == spelled[at - 1].spelling
+    spelled.push(Suggestion {
+      entry: each.entry,
+      word: proof_only(each.word),
+      rhyme: each.rhyme,
+      spelling: proof_only(spelling),
+      spelling_at: start,
+    })
+
     text.push('\t')
   }
 
   if text.utf8() is none { fail Damaged {} }
+  spelled
+}
+
+spec fn is_made_from(each: Suggestion, chosen: Candidate) -> Bool {
+  each.entry == chosen.entry and each.word == chosen.word and identical(each.rhyme, chosen.rhyme)
 }
 
 spec fn was_spelled(each: Suggestion) -> Bool {
