@@ -10,29 +10,29 @@ import ./packed/source { Source }
 import ./parser { Parser }
 import ./records { Records }
 import ./packed/damage { Damaged }
-import ./rhythm
+import ./rhythm { Pattern }
 import ./search { Effort }
 import ./singing { Style }
 import ./sound { Sound }
 import ./suggest { Request, Suggestions }
 
-// The claims on `pack` and `find` cover the only ways to change a file or to print.
+// The claims on `pack` and `list_rhymes` cover the only ways to change a file or to print.
 claim never uses files except [files.read, pack]
-claim never uses Stdout except [pack, find, cli.read, cli.report, Stdout.flush]
+claim never uses Stdout except [pack, list_rhymes, cli.read, cli.report, Stdout.flush]
 
 // Finds rhymes that fit the beat of a line.
 type Command =
   | pack(dictionary: cli.File, PackOptions)  // pack a pronouncing dictionary into an index
   // list rhymes that fit a pattern, such as x/ for weak-strong
-  | find(index: cli.File, word: Text, pattern: Text, FindOptions)
+  | find(index: cli.File, word: Text, pattern: Text, SearchOptions)
   // like find, but better for a jingle: it bends stresses, and e takes either beat
-  | sing(index: cli.File, word: Text, pattern: Text, FindOptions, SingOptions)
+  | sing(index: cli.File, word: Text, pattern: Text, SearchOptions, SingOptions)
 
 data PackOptions {
   out: cli.File,  // where to save the index
 }
 
-data FindOptions {
+data SearchOptions {
   families: cli.File?,  // list near rhymes too, using these sound families
   prefer: cli.File?,    // list this file's words first, among the perfect rhymes and the near ones
   sounds: Text?,        // say the word this way, as in "Z IH1 P OW0", in place of the dictionary's
@@ -47,7 +47,7 @@ Command is cli.Cli
 SingOptions is cli.Cli
 PackOptions is cli.Cli { out as "-o --out INDEX" }
 
-FindOptions is cli.Cli {
+SearchOptions is cli.Cli {
   families as "-f --families FILE", prefer as "--prefer FILE", sounds as "-s --sounds SOUNDS"
 }
 
@@ -137,7 +137,14 @@ fn read_in_pieces(input: io.File, size: Size) -> Records {
 }
 
 // Runs `find` if the style is spoken, and `sing` if it's sung.
-fn find(path: Path, word: Str, marks: Str, options: FindOptions, style: Style, end: Bool) -> u8 {
+fn list_rhymes(
+  path: Path,
+  word: Str,
+  marks: Str,
+  options: SearchOptions,
+  style: Style,
+  end: Bool,
+) -> u8 {
   // What's printed is the whole of a list that keeps the rules, for this word and this pattern,
   // with the user's favorites moved up.
   claim if succeeds and result == 0 {
@@ -180,45 +187,21 @@ fn find(path: Path, word: Str, marks: Str, options: FindOptions, style: Style, e
   claim before Stdout.write(_) { Source.finish returned _ }
   claim if succeeds { Source.finish returned _ }
 
-  var file = source.open(path)
-  pattern = rhythm.parse(marks, style, end) else fail Trouble {
-    message: "a pattern has / or 1 for each strong syllable, " + match style {
-      :spoken => "and x or 0 for each weak one"
-      :sung => "x or 0 for each weak one, and e for one that can take either beat"
-    },
-  }
-
+  var file = source.open(path), effort = Effort {}
+  pattern = read_pattern(marks, style, end)
   head = index.read_head(edit file)
   packed = index.open(head, file.size)
   spelling = dictionary.spelling(word)
-  number = packed.find(edit file, spelling)
-  request = (Request {
-    spelling,
-    word: number,
-    pronunciations: pronunciations(packed, edit file, spelling, number, options.sounds),
-    pattern,
-    families: read_families(options.families, packed),
-  }) catch failure {
-    file.finish()  // Damage is reported first, since it may be the cause.
-    fail failure
-  }
-
-  var effort = Effort {}
+  request = read_request(packed, edit file, spelling, pattern, options)
   ranked = suggest.list(packed, edit file, request, edit effort)
   file.finish()
+
+  // The search doesn't need the favorites, so they wait until the index has passed its checksum.
+  // That way they can't change what's found, and trouble with their file can't hide damage.
   suggestions = ranked.with_first(read_favorites(options.prefer))
 
-  strangers = request.families.strangers
-  if options.families is some(named) and not strangers.is_empty() {
-    warn("{named.text()}: the dictionary has no sound named {strangers.keys().join(" or ")}")
-  }
-
-  if options.stats {
-    warn(
-      "nodes visited: {effort.visited} of {packed.node_count()}, branches skipped: {effort.skipped}"
-    )
-  }
-
+  warn_of_strangers(request.families, options.families)
+  if options.stats { report_effort(effort, packed) }
   if suggestions.count() == 0 {
     warn(suggest.why_none(request))
     return 1
@@ -228,25 +211,35 @@ fn find(path: Path, word: Str, marks: Str, options: FindOptions, style: Style, e
   0
 }
 
-const batch_bytes = 16 * 1024
-
-fn print(suggestions: Suggestions) {
-  claim io.printed() == suggestions.lines().flat_map(line => line)
-
-  var batch = List<u8>()
-  for at in 0..suggestions.count() {
-    invariant io.printed() is some(out)
-      and out + batch == suggestions.lines()[..at].flat_map(line => line)
-
-    if batch.size >= batch_bytes {
-      Stdout.write(batch)
-      batch.clear()
-    }
-
-    suggestions.write_line(at, edit batch)
+fn read_pattern(marks: Str, style: Style, end: Bool) -> Pattern {
+  rhythm.parse(marks, style, end) else fail Trouble {
+    message: "a pattern has / or 1 for each strong syllable, " + match style {
+      :spoken => "and x or 0 for each weak one"
+      :sung => "x or 0 for each weak one, and e for one that can take either beat"
+    },
   }
+}
 
-  Stdout.write(batch)
+// The search needs the word's sounds and the families, so they're read before the index has passed
+// its checksum. If either can't be had, damage is reported first, since it may be the cause.
+fn read_request(
+  packed: Index,
+  edit file: Source,
+  spelling: Str,
+  pattern: Pattern,
+  options: SearchOptions,
+) -> Request {
+  word = packed.find(edit file, spelling)
+  (Request {
+    spelling,
+    word,
+    pronunciations: pronunciations(packed, edit file, spelling, word, options.sounds),
+    pattern,
+    families: read_families(options.families, packed),
+  }) catch failure {
+    file.finish()
+    fail failure
+  }
 }
 
 fn pronunciations(
@@ -305,13 +298,47 @@ fn read_favorites(file: cli.File?) -> Favorites {
   favorites.parse(io.read_text(named.path()))
 }
 
+fn warn_of_strangers(kin: Families, file: cli.File?) {
+  if file is some(named) and not kin.strangers.is_empty() {
+    warn("{named.text()}: the dictionary has no sound named {kin.strangers.keys().join(" or ")}")
+  }
+}
+
+fn report_effort(effort: Effort, packed: Index) {
+  warn(
+    "nodes visited: {effort.visited} of {packed.node_count()}, branches skipped: {effort.skipped}"
+  )
+}
+
+const batch_bytes = 16 * 1024
+
+fn print(suggestions: Suggestions) {
+  claim io.printed() == suggestions.lines().flat_map(line => line)
+
+  var batch = List<u8>()
+  for at in 0..suggestions.count() {
+    invariant io.printed() is some(out)
+      and out + batch == suggestions.lines()[..at].flat_map(line => line)
+
+    if batch.size >= batch_bytes {
+      Stdout.write(batch)
+      batch.clear()
+    }
+
+    suggestions.write_line(at, edit batch)
+  }
+
+  Stdout.write(batch)
+}
+
 fn run() -> u8 {
   command = cli.read<Command>("rhyme", prints_help: false) catch e { return cli.report(e) }
   match command {
     :pack(words, options) => pack(words.path(), words.text(), options.out.path())
-    :find(file, word, pattern, options) => find(file.path(), word, pattern, options, :spoken, false)
+    :find(file, word, pattern, options) =>
+      list_rhymes(file.path(), word, pattern, options, :spoken, false)
     :sing(file, word, pattern, options, sing) =>
-      find(file.path(), word, pattern, options, :sung, sing.end)
+      list_rhymes(file.path(), word, pattern, options, :sung, sing.end)
   } catch failure {
     warn(match failure {
       Trouble(trouble) => trouble.message
