@@ -14,6 +14,7 @@ part tree_builder, proofs/tree_builder
 
 import cursor { Cursor }
 import ./branch { Branch }
+import ./history { History }
 import ./packed/codes { Context }
 import ./packed/damage { Damaged }
 import ./packed/source { Source }
@@ -41,21 +42,6 @@ const entries_order = 4
 // No node takes more than this, with the slack that a reader needs.
 const max_node_bytes = 80
 
-// The kinds of the three sounds above a node, two bits each, with its parent's lowest. The root,
-// and whatever is above it, counts as a consonant.
-type History = Int where 0 <= it < 64
-
-// A node's code is chosen by the nearest vowel in its history, how far off that is, and whether the
-// node has a sibling before it.
-const first_child_contexts = List.filled_by(64, history => {
-  distance = (history | 64).trailing_zeros() / 2
-  u8(if history == 0 { 0 } else { 2 * (3 * distance + (history >> (2 * distance)) % 4) })
-})
-
-inline fn context_of(history: History, is_later: Bool) -> Context {
-  Int(first_child_contexts[history]) + Int(is_later)
-}
-
 pub type Tree {
   pub readonly node_count: Size,
   start_bit: Size,  // In the file.
@@ -73,18 +59,23 @@ pub fn read(edit head: Cursor, edit at: Size, file_size: Size) -> Tree {
   Tree { node_count, start_bit: end_bit - bits, end_bit, masks, codes: codes.read(edit head) }
 }
 
-// A node that's yet to be read: its depth, above its history, above whether it's a later sibling.
-data Due { bits: Int }
+// A node that's yet to be read. The walk stores two of these for each node, so for speed it's one
+// number: its depth, above its history, above one bit for whether it's a later sibling.
+data Due { bits: Size }
 
-inline fn Due.depth(self) -> Size { @bits >> 7 }
+const depth_step = 2 * history.count
 
-inline fn Due.history(self) -> History { (@bits >> 1) & 63 }
+inline fn Due.depth(self) -> Size { @bits / depth_step }
+
+inline fn Due.history(self) -> History { History { number: @bits % depth_step / 2 } }
+
+inline fn Due.is_later(self) -> Bool { @bits & 1 == 1 }
 
 inline fn Due.next_sibling(self) -> Due { Due { bits: @bits | 1 } }
 
 inline fn Due.first_child(self, kind: Kind) -> Due {
-  own = Int(kind) * Int(@depth() > 0)
-  Due { bits: ((@bits | 127) + 1) | ((@bits & 0b11110) << 2) | (own << 1) }
+  own = if @depth() > 0 { kind } else { Kind.consonant }  // The root's label means nothing.
+  Due { bits: (@depth() + 1) * depth_step + 2 * @history().down(own).number }
 }
 
 // Calls `enter` with the root, and with the children of each node for which it returns true.
@@ -108,7 +99,7 @@ pub simd fn Tree.walk(
 
     while (due_count > 0) & (input.at < reload_at) {
       node = due[due_count - 1]
-      symbol = decoder.get(edit input, context_of(node.history(), node.bits & 1 == 1))
+      symbol = decoder.get(edit input, node.history().context(node.is_later()))
       label = symbol >> flag_bits
       heard = sounds.get(label) else fail Damaged {}
       var entry_count = symbol % 4, goes_down = symbol & has_children != 0

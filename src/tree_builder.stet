@@ -137,7 +137,7 @@ fn Builder.draft_root(self) -> Draft {
   require @last_shared == 0
   proved require @has_every_rhythm()
 
-  @draft(proof_only(0), context_of(0, false), 0, 0, @written[0])
+  @draft(proof_only(0), history.above_root.context(false), 0, 0, @written[0])
 }
 
 // `put` writes a node, and returns how many bits that took.
@@ -159,7 +159,7 @@ inline fn Builder.add(
   spec own = Added { depth: size, beats: [] }
   @added = proof_only(@added + [own])
 
-  var history: History = Int(@kind(size - 2)) + 4 * Int(@kind(size - 3)) + 16 * Int(@kind(size - 4))
+  var above = history.of(@kind(size - 2), @kind(size - 3), @kind(size - 4))
   var entry_count = entries
 
   // Most nodes lead to nothing but this pronunciation, and have no totals to look up.
@@ -172,20 +172,20 @@ inline fn Builder.add(
     proof position_rises(own, size - 1, rhythm.empty, @labels, @kinds)
     labels = @labels[fork..root_labels + size]
     for at in reverse 1..size - fork {
-      invariant history == history_above(fork + at - 1, @labels, @kinds)
+      invariant above == history_above(fork + at - 1, @labels, @kinds)
       invariant rhythm.mask_at(beats).has(own.raised(fork + at - 1, @labels, @kinds).beats)
 
       proof position_rises(own, fork + at - 1, beats, @labels, @kinds)
       symbol = (Int(labels[root_labels + at]) << flag_bits) + flags
-      bits += put(Draft { context: context_of(history, false), symbol, entry_count })
+      bits += put(Draft { context: above.context(false), symbol, entry_count })
       (entry_count, flags) = (0, has_children)
-      beats = rhythm.position_after(beats, Kind.all[history % 4])
-      history = (history >> 2) + 16 * Int(@kinds[labels[at]])
+      beats = rhythm.position_after(beats, above.parent())
+      above = above.up(@kinds[labels[at]])
     }
 
     edit siblings = @written[fork]
     bits += put(Draft {
-      context: context_of(history, (fork == shared) & follows_sibling),
+      context: above.context((fork == shared) & follows_sibling),
       symbol: (Int(labels[root_labels]) << flag_bits)
         + flags
         + has_next_sibling * Int(siblings.nodes > 0),
@@ -195,7 +195,7 @@ inline fn Builder.add(
     proof union_has_both(siblings.rhythms, rhythm.mask_at(beats))
     siblings.add(Totals { nodes: size - fork, entries, bits, rhythms: rhythm.mask_at(beats) })
     entry_count = 0
-    history = (history >> 2) + 16 * Int(@kinds[labels[0]])
+    above = above.up(@kinds[labels[0]])
   }
 
   for at in reverse shared..fork {
@@ -209,7 +209,7 @@ inline fn Builder.add(
     var below = replace(edit @written[at + 1], Totals {})
     proof union_has_both(below.rhythms, rhythm.mask([]))
     if entry_count > 0 { below.rhythms = below.rhythms.union(rhythm.mask([])) }
-    context = context_of(history, (at == shared) & follows_sibling)
+    context = above.context((at == shared) & follows_sibling)
     unflagged =
       (Int(@labels[root_labels + at]) << flag_bits) + has_next_sibling * Int(@written[at].nodes > 0)
     bits = put(@draft(proof_only(at + 1), context, unflagged, entry_count, below))
@@ -224,7 +224,7 @@ inline fn Builder.add(
     proof union_has_both(@written[at].rhythms, whole.rhythms)
     @written[at].add(whole)
     entry_count = 0
-    history = (history >> 2) + 16 * Int(@kind(at - 4))
+    above = above.up(@kind(at - 4))
   }
 
   @added = proof_only(@added.map(each => each.raised(shared, @labels, @kinds)))

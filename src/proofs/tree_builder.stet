@@ -6,10 +6,12 @@ spec fn kind_at(at: Int, labels: [Label], kinds: [Kind]) -> Kind {
   kinds.get(label) else :consonant
 }
 
-spec fn history_above(at: Int, labels: [Label], kinds: [Kind]) -> Int {
-  Int(kind_at(at - 1, labels, kinds))
-    + 4 * Int(kind_at(at - 2, labels, kinds))
-    + 16 * Int(kind_at(at - 3, labels, kinds))
+spec fn history_above(at: Int, labels: [Label], kinds: [Kind]) -> History {
+  history.of(
+    kind_at(at - 1, labels, kinds),
+    kind_at(at - 2, labels, kinds),
+    kind_at(at - 3, labels, kinds),
+  )
 }
 
 spec fn is_noted(each: Added, written: [Totals]) -> Bool {
