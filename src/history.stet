@@ -9,6 +9,8 @@ pub data History { number: Number }
 
 type Number = Int where 0 <= it < count
 
+pub const length = 3
+
 const base = 4
 pub const count = base * base * base
 

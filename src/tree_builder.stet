@@ -62,8 +62,8 @@ spec fn Builder.is_covered(self, depth: Int, rhythms: Mask) -> Bool {
 
 const vector_labels = 32
 
-// Enough that every node has a whole history.
-const root_labels = 4
+// Enough that every node has a whole history, and so has its parent.
+const root_labels = history.length + 1
 
 fn Builder.new(sounds: [Sound], large: Size) -> Builder {
   Builder {
@@ -108,8 +108,15 @@ fn Builder.read_long(edit self, pool: [u8], place: Size, before: Size) -> (Size,
   (ours.size, shared, others.size > shared)
 }
 
-// Returns the kind of the sound at an index, or of the root before the first.
-inline fn Builder.kind(self, at: Int) -> Kind { @kinds[@labels[root_labels + at]] }
+// Returns the label at an index, or the root's before the first.
+inline fn Builder.label(self, at: Int) -> Label { @labels[root_labels + at] }
+
+inline fn Builder.kind(self, at: Int) -> Kind { @kinds[@label(at)] }
+
+// Takes the history of the node at an index, and returns its parent's.
+inline fn Builder.parent_history(self, above: History, at: Size) -> History {
+  above.up(@kind(at - 1 - history.length))
+}
 
 // Only a node that's drafted here has a mask.
 inline fn Builder.draft(
@@ -140,7 +147,11 @@ fn Builder.draft_root(self) -> Draft {
   @draft(proof_only(0), history.above_root.context(false), 0, 0, @written[0])
 }
 
-// `put` writes a node, and returns how many bits that took.
+// Writes the nodes that a pronunciation doesn't share with the one before it, deepest first. The
+// node at index `at` has the pronunciation's label `at`, and its depth is one more. `put` writes a
+// node, and returns how many bits that took.
+//
+// This and its two helpers are inline for speed, since calls here would slow `pack` by about 5%.
 inline fn Builder.add(
   edit self,
   pool: [u8],
@@ -159,46 +170,18 @@ inline fn Builder.add(
   spec own = Added { depth: size, beats: [] }
   @added = proof_only(@added + [own])
 
-  var above = history.of(@kind(size - 2), @kind(size - 3), @kind(size - 4))
-  var entry_count = entries
-
-  // Most nodes lead to nothing but this pronunciation, and have no totals to look up.
-  fork = max(max(shared, @last_shared), size + 1 - max(@large, 1))
+  // The chain is the nodes that lead to nothing else, and are too low to need a mask.
+  chain_top = max(max(shared, @last_shared), size + 1 - max(@large, 1))
   @last_shared = shared
-  if fork < size {
-    var flags = min(entries, many)
-    var bits = 0
-    var beats = rhythm.position_after(rhythm.empty, @kind(size - 1))
-    proof position_rises(own, size - 1, rhythm.empty, @labels, @kinds)
-    labels = @labels[fork..root_labels + size]
-    for at in reverse 1..size - fork {
-      invariant above == history_above(fork + at - 1, @labels, @kinds)
-      invariant rhythm.mask_at(beats).has(own.raised(fork + at - 1, @labels, @kinds).beats)
+  var above = history.of(@kind(size - 2), @kind(size - 3), @kind(size - 4))
+  var entry_count = entries  // Only the deepest node has any.
 
-      proof position_rises(own, fork + at - 1, beats, @labels, @kinds)
-      symbol = (Int(labels[root_labels + at]) << flag_bits) + flags
-      bits += put(Draft { context: above.context(false), symbol, entry_count })
-      (entry_count, flags) = (0, has_children)
-      beats = rhythm.position_after(beats, above.parent())
-      above = above.up(@kinds[labels[at]])
-    }
-
-    edit siblings = @written[fork]
-    bits += put(Draft {
-      context: above.context((fork == shared) & follows_sibling),
-      symbol: (Int(labels[root_labels]) << flag_bits)
-        + flags
-        + has_next_sibling * Int(siblings.nodes > 0),
-      entry_count,
-    })
-
-    proof union_has_both(siblings.rhythms, rhythm.mask_at(beats))
-    siblings.add(Totals { nodes: size - fork, entries, bits, rhythms: rhythm.mask_at(beats) })
+  if chain_top < size {
+    @add_chain(chain_top, size, entries, chain_top == shared and follows_sibling, edit above, put)
     entry_count = 0
-    above = above.up(@kinds[labels[0]])
   }
 
-  for at in reverse shared..fork {
+  for at in reverse shared..chain_top {
     invariant every each in old @added { is_noted(each.raised(at, @labels, @kinds), @written) }
     invariant if at == size {
       entry_count > 0
@@ -206,28 +189,98 @@ inline fn Builder.add(
       is_noted(own.raised(at, @labels, @kinds), @written)
     }
 
-    var below = replace(edit @written[at + 1], Totals {})
-    proof union_has_both(below.rhythms, rhythm.mask([]))
-    if entry_count > 0 { below.rhythms = below.rhythms.union(rhythm.mask([])) }
-    context = above.context((at == shared) & follows_sibling)
-    unflagged =
-      (Int(@labels[root_labels + at]) << flag_bits) + has_next_sibling * Int(@written[at].nodes > 0)
-    bits = put(@draft(proof_only(at + 1), context, unflagged, entry_count, below))
-    whole = Totals {
-      nodes: below.nodes + 1,
-      entries: below.entries + entry_count,
-      bits: below.bits + bits,
-      rhythms: below.rhythms.followed_by(@kind(at)),
-    }
-
-    proof mask_rises(@added, at, below.rhythms, @labels, @kinds)
-    proof union_has_both(@written[at].rhythms, whole.rhythms)
-    @written[at].add(whole)
+    @add_fork(at, entry_count, above.context(at == shared and follows_sibling), put)
     entry_count = 0
-    above = above.up(@kind(at - 4))
+    above = @parent_history(above, at)
   }
 
   @added = proof_only(@added.map(each => each.raised(shared, @labels, @kinds)))
+}
+
+// Writes the nodes from index `size - 1` up to `top`, which lead to just one pronunciation. `above`
+// is the history of the node in hand, and ends as that of the top's parent.
+//
+// `add_fork` could write these too. But most nodes are in a chain, and this is quicker, since it
+// has no totals to look up, and follows one rhythm by its position in place of a whole mask.
+inline fn Builder.add_chain(
+  edit self,
+  top: Size,
+  size: Size,
+  entries: Size,
+  is_later: Bool,
+  edit above: History,
+  put: fn(Draft) -> Int,
+) {
+  proved require top < size and above == history_above(size - 1, @labels, @kinds)
+
+  spec own = Added { depth: size, beats: [] }
+  claim identical(self, Builder { ..old self, written: @written })
+  claim is_noted(own.raised(top, @labels, @kinds), @written)
+  claim every each: Added {
+    if is_noted(each, old @written) { is_noted(each, @written) }
+  }
+
+  var entry_count = entries, flags = min(entries, many), bits = 0
+  var beats = rhythm.position_after(rhythm.empty, @kind(size - 1))
+  proof position_rises(own, size - 1, rhythm.empty, @labels, @kinds)
+  for at in reverse top + 1..size {
+    invariant above == history_above(at - 1, @labels, @kinds)
+    invariant rhythm.mask_at(beats).has(own.raised(at - 1, @labels, @kinds).beats)
+
+    proof position_rises(own, at - 1, beats, @labels, @kinds)
+    symbol = bare_symbol(@label(at), false) + flags
+    bits += put(Draft { context: above.context(false), symbol, entry_count })
+    (entry_count, flags) = (0, has_children)
+    beats = rhythm.position_after(beats, above.parent())
+    above = @parent_history(above, at)
+  }
+
+  // Only the top node can have siblings.
+  symbol = bare_symbol(@label(top), @written[top].nodes > 0) + flags
+  bits += put(Draft { context: above.context(is_later), symbol, entry_count })
+  proof union_has_both(@written[top].rhythms, rhythm.mask_at(beats))
+  @written[top].add(Totals { nodes: size - top, entries, bits, rhythms: rhythm.mask_at(beats) })
+  above = @parent_history(above, top)
+}
+
+// Writes a node that may have several pronunciations beneath it, or may need a mask. It takes its
+// children's totals, and adds its whole branch to those of its siblings.
+inline fn Builder.add_fork(
+  edit self,
+  at: Size,
+  entry_count: Size,
+  context: Context,
+  put: fn(Draft) -> Int,
+) {
+  // What's beneath the node is in its children's totals, or else ends at the node itself.
+  proved require every each in @added {
+    if each.depth > at {
+      raised = each.raised(at + 1, @labels, @kinds)
+      is_noted(raised, @written) or (entry_count > 0 and raised.beats.is_empty())
+    }
+  }
+
+  var below = replace(edit @written[at + 1], Totals {})
+  proof union_has_both(below.rhythms, rhythm.mask([]))
+  if entry_count > 0 { below.rhythms = below.rhythms.union(rhythm.mask([])) }
+  unflagged = bare_symbol(@label(at), @written[at].nodes > 0)
+  bits = put(@draft(proof_only(at + 1), context, unflagged, entry_count, below))
+  whole = Totals {
+    nodes: below.nodes + 1,
+    entries: below.entries + entry_count,
+    bits: below.bits + bits,
+    rhythms: below.rhythms.followed_by(@kind(at)),
+  }
+
+  proof mask_rises(@added, at, below.rhythms, @labels, @kinds)
+  proof union_has_both(@written[at].rhythms, whole.rhythms)
+  @written[at].add(whole)
+}
+
+// The part of a node's symbol that doesn't depend on its branch. Nodes are written backward, so its
+// next sibling is one that's already written.
+inline fn bare_symbol(label: Label, has_sibling: Bool) -> Size {
+  (Int(label) << flag_bits) + has_next_sibling * Int(has_sibling)
 }
 
 // The first string comes after an empty one, which is in the pool's slack.
