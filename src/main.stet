@@ -15,6 +15,7 @@ import ./search { Effort }
 import ./singing { Style }
 import ./sound { Sound }
 import ./suggest { Request, Suggestions }
+import ./word_lines
 
 // The claims on `pack` and `list_rhymes` cover the only ways to change a file or to print.
 claim never uses files except [files.read, pack]
@@ -270,7 +271,7 @@ fn read_families(file: cli.File?, packed: Index) -> Families {
   claim if succeeds {
     if file is some(named) {
       any io.read_text(from, _) returned text {
-        from == named.path() and result.members == families.members_of(sound.joined(text))
+        from == named.path() and result.members == word_lines.words_of(sound.joined(text))
       }
     } else {
       result.members.is_empty()
