@@ -38,6 +38,16 @@ pub LostDigit is Shown {
   }
 }
 
+// Whether a line that has this for its first field is a comment. CMUdict has words such as
+// #HASH-MARK and ;SEMI-COLON, so a mark alone isn't enough.
+pub inline fn begins_comment_line(first: Str) -> Bool { first == "#" or first.starts_with(";;") }
+
+// A line is only a comment if its first field begins with such a byte.
+pub inline fn may_begin_comment(byte: u8) -> Bool { byte is '#' | ';' }
+
+// After the word, a comment may begin anywhere, even in a field that begins with a sound.
+pub inline fn before_comment(field: Str) -> Str { field.cut('#').0.cut_text(";;").0 }
+
 pub const control_characters = ascii_set_where(c => (c < ' ' and c != '\t') or c == 0x7f)
 
 // Refuses what a comment may have, but a word or a sound may not.
@@ -61,20 +71,25 @@ pub fn spelling(word: Str) -> Text {
   unicode.nfc(lower)
 }
 
+// Splits a field that ends in parentheses, such as READ(2), into what's before and inside them.
+inline fn split_number(field: [u8]) -> ([u8], [u8])? {
+  (stem, inside) = (try field.strip_suffix(")")).cut_last('(')
+  (stem, try inside)
+}
+
 // A word's later pronunciations are numbered, as in READ(2). This measures it without the number.
+// Unlike `is_number`, it only takes one that fits in an Int. Longer ones have always been a part of
+// the word, so taking them too would change what such a dictionary says.
 pub fn stem_size(word: [u8]) -> Size {
-  (stem, some(number)) =
-    (word.strip_suffix(")") else return word.size).cut_last('(') else return word.size
+  (stem, number) = split_number(word) else return word.size
   if stem.is_empty() or number.parse_digits(10) is none { word.size } else { stem.size }
 }
 
-// Whether it's digits alone in parentheses. An older index may have such a sound, so `sound.parse`
-// still takes one.
+// Whether it's digits alone in parentheses, however many. An older index may have such a sound, so
+// `sound.parse` still takes one.
 pub fn is_number(field: Str) -> Bool {
-  field.size > 2
-    and field.starts_with("(")
-    and field.ends_with(")")
-    and field.bytes[1..field.size - 1].all(byte => byte.is_digit())
+  (stem, number) = split_number(field) else return false
+  stem.is_empty() and not number.is_empty() and number.all(byte => byte.is_digit())
 }
 
 // The bytes from 0x80 to 0x9f, which are all that differ from Latin-1. The five that aren't defined

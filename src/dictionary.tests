@@ -35,6 +35,11 @@ test "a word may be made of punctuation" {
   expect entries_of("{word} EY1") == ["{word}: EY1"]
 }
 
+test "a number that's too large for an Int is a part of its word" {
+  expect entries_of("a({Int.max_value()}) EY1\na(9223372036854775808) EY1")
+    == ["a: EY1", "a(9223372036854775808): EY1"]
+}
+
 test "a sound may have parentheses or a semicolon" {
   written = each("()", "(r)", "(2)1", "(2a)", "(2)(3)", "a(2)", ";", ";a;")
   expect entries_of("a EY1 {written}") == ["a: EY1 {written}"]

@@ -75,9 +75,7 @@ fn Parser.add_any_line(edit self, line: Str) fails Mistake {
   if line.find_in(dictionary.control_characters) is not none { fail :control_character }
   var fields = line.words()
   word = fields.next() else return
-
-  // CMUdict has words such as #HASH-MARK and ;SEMI-COLON, so only these begin a comment.
-  if word == "#" or word.starts_with(";;") { return }
+  if dictionary.begins_comment_line(word) { return }
   dictionary.check_characters(word)
 
   @labels.clear()
@@ -87,7 +85,7 @@ fn Parser.add_any_line(edit self, line: Str) fails Mistake {
       continue
     }
 
-    written = field.cut('#').0.cut_text(";;").0
+    written = dictionary.before_comment(field)
     if not written.is_empty() {
       label = @label_of(written)
       @labels.push(label)
@@ -193,7 +191,7 @@ simd fn add_ordinary_lines(
     not_ascii = u64(masks.bitmask_x32(k => line[k] >= 0x80))
     is_odd_word = (fields ^ sounds) & (not_ascii | (1 << word_bytes)) != 0
     if line[0] <= ' '
-        or line[0] is '#' | ';'
+        or dictionary.may_begin_comment(line[0])
         or is_odd_word
         or sounds == 0
         or has_run_of_8(sounds) {
