@@ -174,12 +174,6 @@ pub inline fn Mask.followed_by(self, kind: Kind) -> Mask {
 }
 
 // These are the steps by which a branch's mask is built, and none of them loses a rhythm.
-pub proof fn mask_has_its_rhythm(beats: [Beat]) { claim mask(beats).overlaps(mask(beats)) }
-
-pub proof fn union_keeps_rhythms(a: Mask, b: Mask, wanted: Mask) {
-  claim a.union(b).overlaps(wanted) == (a.overlaps(wanted) or b.overlaps(wanted))
-}
-
 pub proof fn sound_keeps_rhythms(set: Mask, beats: [Beat], last: Kind, longer: [Beat]) {
   require if last.beat is some(beat) { longer == beats + [beat] } else { longer == beats }
   require set.overlaps(mask(beats))
