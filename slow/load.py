@@ -1,9 +1,12 @@
 #!/usr/bin/env python3
-"""Times builds of the program on TICKET.md's load, and checks that they all answer alike.
+"""Times builds of the program on a large load, and checks that they all answer alike.
 
     slow/load.py FOLDER PROGRAM...
 
-The made-up dictionaries and the searches are written to FOLDER, and used again if they're there.
+The load is packing two made-up dictionaries, one the size of CMUdict and one ten times that, and
+making 2,000 searches of each.
+
+The dictionaries and the searches are written to FOLDER, and used again if they're there.
 """
 import itertools
 import os

@@ -17,7 +17,7 @@ import ./alphabet { Alphabet }
 import ./branch { Branch }
 import ./entries { Entries }
 import ./packed/damage { Damaged }
-import ./packed/source { Source }
+import ./packed/source { Source, checksum_size }
 import ./records { Records }
 import ./sorting
 import ./sound { Sound }
@@ -30,7 +30,6 @@ pub const magic = "RHYMES\u{0}"
 
 const signature = magic + "\u{2}"
 const head_start = 16
-const checksum_size = 4
 
 pub data NotAnIndex {}
 

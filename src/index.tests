@@ -30,7 +30,9 @@ pub fn ways_to_say(packed: Index, edit file: Source, spelling: Str) -> List<List
 
 fn said(bytes: [u8], spelling: Str) -> List<Text> {
   with_open(bytes, (packed, edit file) => {
-    ways_to_say(packed, edit file, spelling).map(sounds => packed.alphabet.show(sounds)).sorted()
+    ways_to_say(packed, edit file, spelling)
+      .map(sounds => alphabet.show(packed.alphabet, sounds))
+      .sorted()
   })
 }
 

@@ -86,7 +86,7 @@ pub fn with_tail_at(sounds: [Sound], start: Size) -> List<Sound> {
   })
 }
 
-// The rest is in the ticket's terms, for the claims.
+// The rest states the rules for bending a vowel again, as plainly as it can, for the claims.
 
 // A vowel that's marked 2 may be bent. So may the last, if it and the one before are marked 0.
 pub spec fn may_bend(sounds: [Sound], at: Int, style: Style) -> Bool {

@@ -7,7 +7,7 @@ import crc
 import io
 import ./damage { Damaged }
 
-const checksum_size = 4
+pub const checksum_size = 4
 
 // A read is quickest if it starts at a multiple of this.
 const alignment = 64

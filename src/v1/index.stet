@@ -1,4 +1,4 @@
-// The index's first format, which `find` still reads. These are written in order:
+// The index's first format, which `find` and `sing` still read. These are written in order:
 //
 //   8 bytes   the signature, whose last byte is the version of the format
 //   strings   the alphabet of sounds
