@@ -35,7 +35,6 @@ inline fn field(text: [u8], start: Size, last: u8) -> [u8] {
 fn spelling_of(each: Suggestion, text: [u8]) -> [u8] {
   claim if is_spelled(each, text) { result == each.spelling }
 
-  proof if is_spelled(each, text) { reads_field(text, each.spelling_at, each.spelling, '\t') }
   with_tab = field(text, each.spelling_at, '\t')
   with_tab[..with_tab.size - 1]
 }
